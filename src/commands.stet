@@ -1,0 +1,32 @@
+// The requests that write. Each edits a draft of the State, which is discarded if it's refused.
+import time
+import ./notes { Haul, Kilograms, Name, Note, NoteId }
+import ./protocol { Command }
+import ./refusal { Refusal }
+import ./state { State }
+
+const max_notes = 1_000
+
+// Returns the reply.
+pub fn run(edit state: State, name: Name, command: Command, today: time.Date) -> Text {
+  match command {
+    :lodge(haul, cod, is_private) => "OK {lodge(edit state, name, haul, cod, is_private, today)}"
+  }
+}
+
+fn lodge(
+  edit state: State,
+  name: Name,
+  haul: Haul,
+  cod: Kilograms,
+  is_private: Bool,
+  today: time.Date,
+) -> NoteId {
+  if haul.date > today { fail Refusal.future }
+  if state.notes.count_under(name) >= max_notes { fail Refusal.notes_full }
+
+  id = state.skipper(name).last_note_id + 1
+  state.edit_skipper(name, skipper => { skipper.last_note_id = id })
+  state.notes.insert((name, id), Note { author: name, id, haul, cod, is_private })
+  id
+}

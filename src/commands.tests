@@ -1,0 +1,42 @@
+import ./bench { Bench }
+
+test "a refused request is told why" {
+  var bench = Bench {}
+  for (line, reason) in [
+    ("", "unknown"),
+    ("HAUL", "unknown"),
+    ("NOTES 1", "usage"),
+    ("NOTE 41F2 90 2027-03-01", "usage"),
+    ("NOTE 41F2 90 2027-03-01 350 privat", "usage"),
+    ("NOTE 41I2 90 2027-03-01 350", "area"),
+    ("NOTE 41F2 0 2027-03-01 350", "depth"),
+    ("NOTE 41F2 11001 2027-03-01 350", "depth"),
+    ("NOTE 41F2 90 2027-02-29 350", "date"),
+    ("NOTE 41F2 90 2027-03-01 -1", "cod"),
+    ("NOTE 41F2 90 2027-03-01 99999999999999999999", "cod"),
+    ("NOTE 41F2 90 2027-03-02 350", "future"),
+  ] {
+    expect bench.send("ann", line) == "ERR {reason}"
+  }
+
+  expect bench.send("ann", "NOTES") == "OK 0"
+}
+
+test "notes are numbered and listed for each skipper" {
+  var bench = Bench {}
+  expect bench.send("ann", "NOTE 41F2 90 2027-03-01 350") == "OK 1"
+  expect bench.send("anna", "NOTE 43F1 70 2027-03-01 10") == "OK 1"
+  expect bench.send("ann", " note  42f2 110 2027-02-27 0 PRIVATE") == "OK 2"
+  expect bench.send("ann", "NOTES")
+    == "OK 2\n1 41F2 90 2027-03-01 350 shared\n2 42F2 110 2027-02-27 0 private"
+}
+
+test "a skipper may lodge 1,000 notes" {
+  var bench = Bench {}
+  for id in 1..=1_000 {
+    expect bench.send("ann", "NOTE 41F2 90 2027-03-01 1") == "OK {id}"
+  }
+
+  expect bench.send("ann", "NOTE 41F2 90 2027-03-01 1") == "ERR notes_full"
+  expect bench.send("bo", "NOTE 41F2 90 2027-03-01 1") == "OK 1"
+}

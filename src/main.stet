@@ -1,0 +1,40 @@
+// TOKENS=name:token,… relay --listen HOST:PORT
+//
+// A relay at which skippers trade catch notes in equal measure. README.md has the protocol.
+
+import cli
+import net
+import system
+import tasks
+import server/config
+import server/listener
+import server/saved_state
+import ./session
+import ./state { database }
+
+data Options is cli.Cli {
+  listen: net.Address,  // where skippers connect
+}
+
+fn serve(address: net.Address, fleet: config.Tokens) {
+  has_listened = listener.serve(
+    address.host,
+    address.port,
+    session.options,
+    port => Console.line("listening on {address.line_with_port(port)}"),
+    connection => session.handle_connection(edit connection, fleet),
+    session.send_goodbye,
+  )
+  if not has_listened { tasks.quit(1) }
+}
+
+// The exit code is 2 for a bad setting, 3 if the data is in use, 4 if it's damaged, and 1 for any
+// other failure.
+fn main() {
+  system.private_file_modes()  // so that this machine's other users can't read the notes
+  options = cli.read<Options>("relay")
+  fleet = config.tokens_from_env("TOKENS")
+  with saved_state.Store = database.open() {
+    database.upkeep().run(() => serve(options.listen, fleet))
+  }
+}

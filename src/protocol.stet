@@ -1,0 +1,54 @@
+// Parses a line into a request. README.md lists the commands.
+import time
+import ./areas { Area }
+import ./notes { Haul, Kilograms, Metres }
+import ./refusal { Refusal }
+
+pub type Request = query(Query) | command(Command) | quit
+
+pub type Query = notes
+
+pub type Command = lodge(haul: Haul, cod: Kilograms, is_private: Bool)
+
+// Returns the token in a connection's first line.
+pub fn parse_login(line: [u8]) -> Text? {
+  [verb, token] = (try line.utf8()).words().list() else return none
+  if verb.equals_no_case_ascii("LOGIN") { token } else { none }
+}
+
+pub fn parse(line: [u8]) -> Request {
+  text = line.utf8() else fail Refusal.unknown
+  words = text.words().list()
+  verb = words.first() else fail Refusal.unknown
+  match (verb.upper_ascii()[..], words[1..]) {
+    ("NOTE", [area, depth, date, cod]) =>
+      :command(:lodge(parse_haul(area, depth, date), parse_cod(cod), false))
+    ("NOTE", [area, depth, date, cod, mark]) if mark.equals_no_case_ascii("private") =>
+      :command(:lodge(parse_haul(area, depth, date), parse_cod(cod), true))
+    ("NOTES", []) => :query(:notes)
+    ("QUIT", []) => :quit
+    (other, _) => fail if is_verb(other) { Refusal.usage } else { Refusal.unknown }
+  }
+}
+
+fn is_verb(word: Str) -> Bool { word is "NOTE" | "NOTES" | "QUIT" }
+
+fn parse_haul(area: Str, depth: Str, date: Str) -> Haul {
+  Haul {
+    area: parse_area(area),
+    depth: parse_depth(depth),
+    date: time.Date.parse(date) else fail Refusal.date,
+  }
+}
+
+fn parse_area(word: Str) -> Area { Area.parse(word) else fail Refusal.area }
+
+fn parse_depth(word: Str) -> Metres {
+  number = word.parse_digits(10) else fail Refusal.depth
+  Metres.of(number) else fail Refusal.depth
+}
+
+fn parse_cod(word: Str) -> Kilograms {
+  number = word.parse_digits(10) else fail Refusal.cod
+  Kilograms.of(number) else fail Refusal.cod
+}

@@ -1,0 +1,25 @@
+// The requests that only read.
+import ./notes { Name, Note }
+import ./protocol { Query }
+import ./state { State }
+
+// Returns the reply.
+pub fn run(state: State, name: Name, query: Query) -> Text {
+  match query {
+    :notes => listing(state.notes_by(name).map(note => own_note_line(note)))
+  }
+}
+
+fn listing(lines: [Text]) -> Text {
+  var reply = "OK {lines.size}"
+  for line in lines { reply.add("\n{line}") }
+  reply
+}
+
+fn own_note_line(note: Note) -> Text {
+  "{note.id} {observation(note)} {if note.is_private { "private" } else { "shared" }}"
+}
+
+fn observation(note: Note) -> Text {
+  "{note.haul.area.code()} {note.haul.depth} {note.haul.date} {note.cod}"
+}

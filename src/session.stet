@@ -1,0 +1,80 @@
+// Handles one connection. A write gets its reply only once it's on disk, and a read sees only
+// what's on disk.
+import error
+import net
+import time
+import server/auth_throttle
+import server/config
+import server/listener
+import server/rules
+import ./commands
+import ./notes { Name }
+import ./protocol { Command }
+import ./queries
+import ./refusal { Refusal }
+import ./state { database }
+
+const max_line_size = 512
+
+pub const options: listener.Options = listener.Options {
+  files_per_connection: 0,
+  request_read_timeout: 60s,
+  shutdown_timeout: 4s,
+}
+
+pub fn handle_connection(edit connection: listener.Connection, fleet: config.Tokens) {
+  name = sign_in(edit connection, fleet) else return connection.send("{refused(:login)}\n")
+  connection.send("OK {name}\n")
+  loop {
+    connection.mark_idle()  // A shutdown doesn't wait for a connection that is between requests.
+    line = connection.read_line(max_line_size)
+    reply = respond(name, line) else return connection.send("OK\n")
+    connection.send("{reply}\n")
+  }
+}
+
+fn sign_in(edit connection: listener.Connection, fleet: config.Tokens) -> Name? {
+  connection.mark_idle()
+  token = try protocol.parse_login(connection.read_line(max_line_size))
+  match auth_throttle.verify_token_text(connection.socket, token, fleet) {
+    :valid(name) => name
+    :invalid | :try_later => none
+  }
+}
+
+// Returns the reply, or none if the skipper is leaving.
+fn respond(name: Name, line: [u8]) -> Text? {
+  {
+    match protocol.parse(line) {
+      :query(query) => queries.run(database.state(), name, query)
+      :command(command) => save(name, command)
+      :quit => return none
+    }
+  } catch e {
+    match e {
+      Refusal(reason) => refused(reason)
+      error.Error(failure) => {
+        Log.line("can't save a change: {failure}")
+        refused(if failure.had_no_effect() { :unsaved } else { :unsure })
+      }
+    }
+  }
+}
+
+fn save(name: Name, command: Command) -> Text {
+  database.change(
+    rules.no_caller(),
+    (state, tx) => commands.run(edit state, name, command, time.date(tx.now)),
+  )
+}
+
+fn refused(reason: Refusal) -> Text { "ERR {reason.name} {reason.advice}" }
+
+pub fn send_goodbye(socket: net.Conn, reason: listener.EndReason) {
+  match reason {
+    :full => _ = Net.write(socket, "* BYE the relay is full\n")
+    :draining => _ = Net.write(socket, "* BYE the relay is shutting down\n")
+    :too_long => _ = Net.write(socket, "* BYE that line is too long\n")
+    :idle | :stopped(_) | :closed | :aborted => {}
+  }
+}
