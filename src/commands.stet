@@ -11,6 +11,16 @@ const max_notes = 1_000
 pub fn run(edit state: State, name: Name, command: Command, today: time.Date) -> Text {
   match command {
     :lodge(haul, cod, is_private) => "OK {lodge(edit state, name, haul, cod, is_private, today)}"
+    :mark(id, is_private) => {
+      edit note = state.notes.get_to_edit((name, id)) else fail Refusal.no_note
+      note.is_private = is_private
+      "OK"
+    }
+    :drop(id) => {
+      if not state.notes.has((name, id)) { fail Refusal.no_note }
+      state.notes.remove((name, id))
+      "OK"
+    }
   }
 }
 

@@ -15,6 +15,10 @@ test "a refused request is told why" {
     ("NOTE 41F2 90 2027-03-01 -1", "cod"),
     ("NOTE 41F2 90 2027-03-01 99999999999999999999", "cod"),
     ("NOTE 41F2 90 2027-03-02 350", "future"),
+    ("PRIVATE one", "usage"),
+    ("PRIVATE 1", "no_note"),
+    ("SHARE 1", "no_note"),
+    ("DROP 1", "no_note"),
   ] {
     expect bench.send("ann", line) == "ERR {reason}"
   }
@@ -39,4 +43,23 @@ test "a skipper may lodge 1,000 notes" {
 
   expect bench.send("ann", "NOTE 41F2 90 2027-03-01 1") == "ERR notes_full"
   expect bench.send("bo", "NOTE 41F2 90 2027-03-01 1") == "OK 1"
+}
+
+test "only its author can mark or drop a note, and its number isn't used again" {
+  var bench = Bench {}
+  bench.send_all("ann", ["NOTE 41F2 90 2027-03-01 350 private", "NOTE 42F2 90 2027-03-01 20"])
+  for line in ["SHARE 1", "PRIVATE 2", "DROP 2"] { expect bench.send("bo", line) == "ERR no_note" }
+
+  bench.send_all("ann", ["SHARE 1", "PRIVATE 2"])
+  expect bench.send("ann", "NOTES")
+    == "OK 2\n1 41F2 90 2027-03-01 350 shared\n2 42F2 90 2027-03-01 20 private"
+
+  expect bench.send("ann", "DROP 2") == "OK"
+  expect bench.send("ann", "NOTES") == "OK 1\n1 41F2 90 2027-03-01 350 shared"
+  expect bench.send("ann", "NOTE 42F2 90 2027-03-01 25") == "OK 3"
+}
+
+test "HELP lists the commands" {
+  var bench = Bench {}
+  expect bench.send("ann", "help").lines().has("DROP note")
 }

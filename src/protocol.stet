@@ -1,14 +1,27 @@
 // Parses a line into a request. README.md lists the commands.
 import time
 import ./areas { Area }
-import ./notes { Haul, Kilograms, Metres }
+import ./notes { Haul, Kilograms, Metres, NoteId }
 import ./refusal { Refusal }
 
 pub type Request = query(Query) | command(Command) | quit
 
-pub type Query = notes
+pub type Query = help | notes
 
-pub type Command = lodge(haul: Haul, cod: Kilograms, is_private: Bool)
+pub type Command =
+  | lodge(haul: Haul, cod: Kilograms, is_private: Bool)
+  | mark(id: NoteId, is_private: Bool)
+  | drop(id: NoteId)
+
+pub const usages: List<Text> = [
+  "NOTE area metres yyyy-mm-dd kilograms [private]",
+  "NOTES",
+  "PRIVATE note",
+  "SHARE note",
+  "DROP note",
+  "HELP",
+  "QUIT",
+]
 
 // Returns the token in a connection's first line.
 pub fn parse_login(line: [u8]) -> Text? {
@@ -26,12 +39,18 @@ pub fn parse(line: [u8]) -> Request {
     ("NOTE", [area, depth, date, cod, mark]) if mark.equals_no_case_ascii("private") =>
       :command(:lodge(parse_haul(area, depth, date), parse_cod(cod), true))
     ("NOTES", []) => :query(:notes)
+    ("PRIVATE", [id]) => :command(:mark(parse_id(id), true))
+    ("SHARE", [id]) => :command(:mark(parse_id(id), false))
+    ("DROP", [id]) => :command(:drop(parse_id(id)))
+    ("HELP", []) => :query(:help)
     ("QUIT", []) => :quit
     (other, _) => fail if is_verb(other) { Refusal.usage } else { Refusal.unknown }
   }
 }
 
-fn is_verb(word: Str) -> Bool { word is "NOTE" | "NOTES" | "QUIT" }
+fn is_verb(word: Str) -> Bool { usages.any(usage => usage.cut(' ').0 == word) }
+
+fn parse_id(word: Str) -> Int { word.parse_digits(10) else fail Refusal.usage }
 
 fn parse_haul(area: Str, depth: Str, date: Str) -> Haul {
   Haul {

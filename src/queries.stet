@@ -6,6 +6,7 @@ import ./state { State }
 // Returns the reply.
 pub fn run(state: State, name: Name, query: Query) -> Text {
   match query {
+    :help => listing(protocol.usages)
     :notes => listing(state.notes_by(name).map(note => own_note_line(note)))
   }
 }

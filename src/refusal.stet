@@ -1,14 +1,15 @@
 // Why a request was refused. The client gets "ERR", the case's name and its advice.
 pub table Refusal | advice: Str {
   login           | "begin with LOGIN and your token"
-  unknown         | "there is no such command"
-  usage           | "those aren't the command's arguments"
+  unknown         | "there is no such command, and HELP lists them"
+  usage           | "those are the wrong arguments, and HELP lists the right ones"
   area            | "an area is an ICES rectangle, such as 41F2"
   depth           | "a depth is 1 to 11000 metres"
   date            | "a date is written as 2027-03-01"
   cod             | "a catch is 0 to 1000000 kilograms"
   future          | "that date is after today in UTC"
-  notes_full      | "you have too many notes"
+  no_note         | "you have no note with that number"
+  notes_full      | "you have too many notes, so DROP some"
   unsaved         | "the relay could not save that, so try again later"
   unsure          | "that may or may not have been saved, so check before you repeat it"
 }
