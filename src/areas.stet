@@ -29,3 +29,8 @@ pub fn Area.code(self) -> Text {
   past_a = @column - columns_in_a
   "{@row.zero_pad(2)}{Char(letters[1 + past_a / 10])}{past_a % 10}"
 }
+
+// The number of steps from one area to the other, where a step may be diagonal.
+pub fn Area.distance_to(self, other: Area) -> Size {
+  max((@row - other.row).abs(), (@column - other.column).abs())
+}

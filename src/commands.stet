@@ -21,6 +21,10 @@ pub fn run(edit state: State, name: Name, command: Command, today: time.Date) ->
       state.notes.remove((name, id))
       "OK"
     }
+    :set_plan(plan) => {
+      state.edit_skipper(name, skipper => { skipper.plan = plan })
+      "OK"
+    }
   }
 }
 

@@ -19,6 +19,10 @@ test "a refused request is told why" {
     ("PRIVATE 1", "no_note"),
     ("SHARE 1", "no_note"),
     ("DROP 1", "no_note"),
+    ("PLAN", "no_plan"),
+    ("PLAN 80 120", "usage"),
+    ("PLAN 120 80 41F2", "plan"),
+    ("PLAN 80 120 41F2 dogger", "area"),
   ] {
     expect bench.send("ann", line) == "ERR {reason}"
   }
@@ -62,4 +66,12 @@ test "only its author can mark or drop a note, and its number isn't used again" 
 test "HELP lists the commands" {
   var bench = Bench {}
   expect bench.send("ann", "help").lines().has("DROP note")
+}
+
+test "a plan of up to 16 areas replaces the last one" {
+  var bench = Bench {}
+  expect bench.send("ann", "PLAN 80 120{" 41F2".repeat(17)}") == "ERR plan"
+  bench.send_all("ann", ["PLAN 80 120{" 41F2".repeat(16)}", "PLAN 60 60 43f1 44F1"])
+  expect bench.send("ann", "PLAN") == "OK 60 60 43F1 44F1"
+  expect bench.send("bo", "PLAN") == "ERR no_plan"
 }

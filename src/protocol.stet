@@ -2,16 +2,18 @@
 import time
 import ./areas { Area }
 import ./notes { Haul, Kilograms, Metres, NoteId }
+import ./plans { Plan }
 import ./refusal { Refusal }
 
 pub type Request = query(Query) | command(Command) | quit
 
-pub type Query = help | notes
+pub type Query = help | notes | plan
 
 pub type Command =
   | lodge(haul: Haul, cod: Kilograms, is_private: Bool)
   | mark(id: NoteId, is_private: Bool)
   | drop(id: NoteId)
+  | set_plan(Plan)
 
 pub const usages: List<Text> = [
   "NOTE area metres yyyy-mm-dd kilograms [private]",
@@ -19,6 +21,7 @@ pub const usages: List<Text> = [
   "PRIVATE note",
   "SHARE note",
   "DROP note",
+  "PLAN [shallowest deepest area...]",
   "HELP",
   "QUIT",
 ]
@@ -42,6 +45,9 @@ pub fn parse(line: [u8]) -> Request {
     ("PRIVATE", [id]) => :command(:mark(parse_id(id), true))
     ("SHARE", [id]) => :command(:mark(parse_id(id), false))
     ("DROP", [id]) => :command(:drop(parse_id(id)))
+    ("PLAN", []) => :query(:plan)
+    ("PLAN", [shallowest, deepest, _, ..]) =>
+      :command(:set_plan(parse_plan(shallowest, deepest, words[3..])))
     ("HELP", []) => :query(:help)
     ("QUIT", []) => :quit
     (other, _) => fail if is_verb(other) { Refusal.usage } else { Refusal.unknown }
@@ -58,6 +64,12 @@ fn parse_haul(area: Str, depth: Str, date: Str) -> Haul {
     depth: parse_depth(depth),
     date: time.Date.parse(date) else fail Refusal.date,
   }
+}
+
+fn parse_plan(from_depth: Str, to_depth: Str, codes: [Str]) -> Plan {
+  (shallowest, deepest) = (parse_depth(from_depth), parse_depth(to_depth))
+  if shallowest > deepest or codes.size > plans.max_areas { fail Refusal.plan }
+  Plan { shallowest, deepest, areas: codes.map(code => parse_area(code)) }
 }
 
 fn parse_area(word: Str) -> Area { Area.parse(word) else fail Refusal.area }

@@ -1,6 +1,7 @@
 // The requests that only read.
 import ./notes { Name, Note }
 import ./protocol { Query }
+import ./refusal { Refusal }
 import ./state { State }
 
 // Returns the reply.
@@ -8,6 +9,10 @@ pub fn run(state: State, name: Name, query: Query) -> Text {
   match query {
     :help => listing(protocol.usages)
     :notes => listing(state.notes_by(name).map(note => own_note_line(note)))
+    :plan => {
+      plan = state.skipper(name).plan else fail Refusal.no_plan
+      "OK {plan.shallowest} {plan.deepest} {plan.areas.map(area => area.code()).join(" ")}"
+    }
   }
 }
 

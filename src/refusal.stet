@@ -8,6 +8,8 @@ pub table Refusal | advice: Str {
   date            | "a date is written as 2027-03-01"
   cod             | "a catch is 0 to 1000000 kilograms"
   future          | "that date is after today in UTC"
+  plan            | "a plan has the shallower depth first, and at most 16 areas"
+  no_plan         | "say where you mean to fish first, with PLAN"
   no_note         | "you have no note with that number"
   notes_full      | "you have too many notes, so DROP some"
   unsaved         | "the relay could not save that, so try again later"

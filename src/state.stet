@@ -2,8 +2,9 @@
 import server/saved_state
 import server/store
 import ./notes { Name, Note, NoteId }
+import ./plans { Plan }
 
-pub data Skipper { last_note_id: NoteId = 0 }
+pub data Skipper { last_note_id: NoteId = 0, plan: Plan? = none }
 
 pub type State {
   pub skippers: store.Table<Name, Skipper> = store.Table(),
