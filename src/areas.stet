@@ -3,6 +3,7 @@
 
 const row_count = 99
 const column_count = 113
+pub const count = row_count * column_count
 
 // Each letter has ten columns, except that the first has only A0 to A3 and the last ends at M8.
 const letters = "ABCDEFGHJKLM"
@@ -33,4 +34,11 @@ pub fn Area.code(self) -> Text {
 // The number of steps from one area to the other, where a step may be diagonal.
 pub fn Area.distance_to(self, other: Area) -> Size {
   max((@row - other.row).abs(), (@column - other.column).abs())
+}
+
+// The area's place in a list of them all.
+pub fn Area.index(self) -> Int {
+  claim 0 <= result < count
+
+  (@row - 1) * column_count + @column
 }

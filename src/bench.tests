@@ -4,12 +4,10 @@ import server/saved_state
 import ./commands
 import ./protocol
 import ./queries
+import ./samples
 import ./state { State }
 
-pub type Bench {
-  pub state: State = State {},
-  pub today: time.Date = time.Date { year: 2027, month: 3, day: 1 },
-}
+pub type Bench { pub state: State = State {}, pub today: time.Date = samples.today }
 
 // Handles a request as a session does. A refusal is returned without its advice.
 pub fn Bench.send(edit self, name: Str, line: Str) -> Text {

@@ -1,4 +1,4 @@
-fn area(code: Str) -> Area { Area.parse(code) else panic("{code} isn't an area") }
+import ./samples { area }
 
 fn plan() -> Plan {
   Plan { shallowest: 80, deepest: 120, areas: [area("41F0"), area("50F0")] }

@@ -1,0 +1,26 @@
+// Short ways to write notes and outlooks in tests.
+import time
+import ./areas { Area }
+import ./notes { Haul, Kilograms, Metres, Note }
+import ./plans { Plan }
+import ./worth { Outlook }
+
+pub const today = time.Date { year: 2027, month: 3, day: 1 }
+
+pub fn area(code: Str) -> Area { Area.parse(code) else panic("{code} isn't an area") }
+
+pub fn note(
+  author: Str,
+  code: Str,
+  age: Int = 0,
+  depth: Metres = 100,
+  cod: Kilograms = 300,
+) -> Note {
+  date = today.plus_days(-age) else panic("no such date")
+  Note { author, id: 1, haul: Haul { area: area(code), depth, date }, cod, is_private: false }
+}
+
+// The outlook of a skipper who means to fish one area, at 80 to 120 metres.
+pub fn outlook(code: Str, held: List<Note> = []) -> Outlook {
+  Outlook { plan: Plan { shallowest: 80, deepest: 120, areas: [area(code)] }, held, today }
+}

@@ -1,0 +1,104 @@
+// What notes are worth to the skipper who would receive them. A catch plays no part in that, so a
+// price can't give one away, and nobody gains by inflating or dividing one.
+import time
+import ./areas
+import ./notes { Haul, Note }
+import ./plans { Plan }
+
+const fresh_days = 14
+const max_points = fresh_days * 4 * 4
+
+pub type Points = Int where 0 <= it <= max_points
+
+// What a skipper wants to know, and what they know already. `held` has their own notes, private or
+// not, and those that they have received.
+pub data Outlook { plan: Plan, held: List<Note>, today: time.Date }
+
+// This loses a point a day.
+fn freshness(date: time.Date, today: time.Date) -> Int {
+  age = time.days_between(date, today)
+  if 0 <= age < fresh_days { fresh_days - age } else { 0 }
+}
+
+// What news of a haul would be worth if the skipper knew nothing of its area.
+fn Outlook.relevance(self, haul: Haul) -> Points {
+  freshness(haul.date, @today) * @plan.area_nearness(haul.area) * @plan.depth_nearness(haul.depth)
+}
+
+// How much of a note's relevance the skipper already has from one that they hold. Another boat's
+// word only counts for half, so a second opinion is still worth something.
+fn Outlook.overlap(self, held: Note, note: Note) -> Points {
+  if held.haul.area != note.haul.area { return 0 }
+  is_same_source = held.author == note.author or held.haul == note.haul
+  if is_same_source { @relevance(held.haul) } else { @relevance(held.haul) / 2 }
+}
+
+// What one note adds to the skipper's knowledge.
+pub fn Outlook.worth(self, note: Note) -> Points {
+  // **Held notes.** A note is worth nothing to a skipper who holds one of that haul, whoever wrote
+  // it and whatever its catch.
+  claim if @held.any(held => held.haul == note.haul) { result == 0 }
+
+  // Nor can its author sell the same news twice, by holding back a piece for a later trade.
+  claim every held in @held {
+    if held.author == note.author and held.haul.area == note.haul.area {
+      result <= max(@relevance(note.haul) - @relevance(held.haul), 0)
+    }
+  }
+
+  // News of an area that the skipper knows nothing of has its full worth.
+  claim if @held.all(held => held.haul.area != note.haul.area) { result == @relevance(note.haul) }
+
+  var known: Points = 0
+  for held in @held { known = max(known, @overlap(held, note)) }
+  max(@relevance(note.haul) - known, 0)
+}
+
+// What one skipper's notes add when they arrive together. Each area counts for its best note alone.
+pub fn Outlook.bundle_worth(self, bundle: [Note]) -> Int {
+  claim result == @worth_by_area(bundle).sum()
+
+  var best = List.filled(areas.count, 0)
+  for at, note in bundle {
+    invariant best.size == areas.count
+    invariant every index in 0..areas.count { best[index] == @best_in_area(bundle[..at], index) }
+
+    index = note.haul.area.index()
+    best[index] = max(best[index], @worth(note))
+  }
+
+  prove best == @worth_by_area(bundle)
+  best.sum()
+}
+
+spec fn Outlook.worth_by_area(self, bundle: [Note]) -> [Int] {
+  range_list(0, areas.count).map(index => @best_in_area(bundle, index))
+}
+
+spec fn Outlook.best_in_area(self, bundle: [Note], index: Int) -> Int {
+  claim result >= 0
+  claim every note in bundle {
+    if note.haul.area.index() == index { @worth(note) <= result }
+  }
+
+  claim result == 0
+    or any note in bundle { note.haul.area.index() == index and @worth(note) == result }
+
+  last = bundle.last() else return 0
+  earlier = @best_in_area(bundle[..bundle.size - 1], index)
+  if last.haul.area.index() == index { max(earlier, @worth(last)) } else { earlier }
+}
+
+// **Splitting.** However notes are divided, and whatever catch each piece is given, the pieces are
+// worth no more than the notes that they came from.
+pub proof fn splitting_adds_nothing(outlook: Outlook, wholes: [Note], pieces: [Note]) {
+  require every piece in pieces {
+    any whole in wholes { piece.author == whole.author and piece.haul == whole.haul }
+  }
+
+  claim outlook.bundle_worth(pieces) <= outlook.bundle_worth(wholes)
+
+  prove every index in 0..areas.count {
+    outlook.best_in_area(pieces, index) <= outlook.best_in_area(wholes, index)
+  }
+}
