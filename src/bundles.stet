@@ -9,7 +9,7 @@ import ./worth { Outlook, Points }
 pub data Trader { own_notes: List<Note>, outlook: Outlook }
 
 // `worth` is what the notes are worth to the skipper who would receive them.
-pub data Bundle { notes: List<Note>, worth: Int }
+pub data Bundle { notes: List<Note>, worth: Int, area_count: Size }
 
 // A day's notes on one area. They travel together, so that a skipper who splits a note can't be
 // paid in full for a part of its catch.
@@ -76,5 +76,5 @@ fn pack(offered: [Note], chosen: [Lot], receiver: Outlook) -> Bundle {
   packed = offered.filter(
     note => chosen.any(lot => lot.area == note.haul.area and lot.date == note.haul.date)
   )
-  Bundle { notes: packed, worth: receiver.bundle_worth(packed) }
+  Bundle { notes: packed, worth: receiver.bundle_worth(packed), area_count: chosen.size }
 }

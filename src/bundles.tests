@@ -13,13 +13,16 @@ test "each bundle is valued by the other's plan, and useless notes stay behind" 
   (wanted, useless, spare) = (note("ann", "50F0"), note("ann", "20E0"), note("ann", "52F0"))
   payment = note("bo", "41F2", age: 1)
   expect propose(ann([useless, spare, wanted]), bo([payment]))
-    == (Bundle { notes: [wanted], worth: 224 }, Bundle { notes: [payment], worth: 208 })
+    == (
+      Bundle { notes: [wanted], worth: 224, area_count: 1 },
+      Bundle { notes: [payment], worth: 208, area_count: 1 },
+    )
 }
 
 test "a day's notes on an area go together, and older ones stay behind" {
   day = [note("ann", "50F0", cod: 10), note("ann", "50F0", depth: 130, cod: 900)]
   offer = propose(ann([note("ann", "50F0", age: 1), day[0], day[1]]), bo([note("bo", "41F2")]))
-  expect offer?.0 == Bundle { notes: day, worth: 224 }
+  expect offer?.0 == Bundle { notes: day, worth: 224, area_count: 1 }
 }
 
 test "a private note isn't offered, and nor is a copy of it" {
