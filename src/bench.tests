@@ -7,7 +7,7 @@ import ./queries
 import ./samples
 import ./state { State }
 
-pub type Bench { pub state: State = State {}, pub today: time.Date = samples.today }
+pub type Bench { pub state: State = State(), pub today: time.Date = samples.today }
 
 // Handles a request as a session does. A refusal is returned without its advice.
 pub fn Bench.send(edit self, name: Str, line: Str) -> Text {
@@ -29,7 +29,7 @@ pub fn Bench.send_all(edit self, name: Str, lines: [Str]) {
 fn respond(edit state: State, name: Str, line: Str, today: time.Date) -> Text {
   match protocol.parse(line) {
     :query(query) => queries.run(state, name, query)
-    :command(command) => commands.run(edit state, name, command, today)
+    :command(command) => commands.run(edit state, ["ann", "bo", "cy"], name, command, today)
     :quit => "OK"
   }
 }

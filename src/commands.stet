@@ -1,15 +1,40 @@
 // The requests that write. Each edits a draft of the State, which is discarded if it's refused.
 import time
 import ./notes { Haul, Kilograms, Name, Note, NoteId }
-import ./protocol { Command }
+import ./offers
+import ./protocol { Command, LogbookEdit }
 import ./refusal { Refusal }
 import ./state { State }
 
 const max_notes = 1_000
 
 // Returns the reply.
-pub fn run(edit state: State, name: Name, command: Command, today: time.Date) -> Text {
+pub fn run(
+  edit state: State,
+  fleet: [Name],
+  name: Name,
+  command: Command,
+  today: time.Date,
+) -> Text {
   match command {
+    :logbook(change) => {
+      // The offer may hold a note that is now private, or be priced on what is no longer so.
+      offers.call_off(edit state, name, :changed)
+      return edit_logbook(edit state, name, change, today)
+    }
+    :ask(partner) => {
+      if not fleet.has(partner) { fail Refusal.no_skipper }
+      offers.ask(edit state, name, partner, today)
+    }
+    :accept(id) => offers.accept(edit state, name, id, today)
+    :cancel => offers.cancel(edit state, name)
+  }
+
+  "OK"
+}
+
+fn edit_logbook(edit state: State, name: Name, change: LogbookEdit, today: time.Date) -> Text {
+  match change {
     :lodge(haul, cod, is_private) => "OK {lodge(edit state, name, haul, cod, is_private, today)}"
     :mark(id, is_private) => {
       edit note = state.notes.get_to_edit((name, id)) else fail Refusal.no_note

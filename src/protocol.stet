@@ -1,15 +1,19 @@
 // Parses a line into a request. README.md lists the commands.
 import time
 import ./areas { Area }
-import ./notes { Haul, Kilograms, Metres, NoteId }
+import ./notes { Haul, Kilograms, Metres, Name, NoteId }
 import ./plans { Plan }
 import ./refusal { Refusal }
+import ./trades { TradeId }
 
 pub type Request = query(Query) | command(Command) | quit
 
-pub type Query = help | notes | plan
+pub type Query = help | notes | plan | status | trades | read(TradeId)
 
-pub type Command =
+pub type Command = logbook(LogbookEdit) | ask(Name) | accept(TradeId) | cancel
+
+// These change what an offer would be based on.
+pub type LogbookEdit =
   | lodge(haul: Haul, cod: Kilograms, is_private: Bool)
   | mark(id: NoteId, is_private: Bool)
   | drop(id: NoteId)
@@ -22,6 +26,12 @@ pub const usages: List<Text> = [
   "SHARE note",
   "DROP note",
   "PLAN [shallowest deepest area...]",
+  "TRADE skipper",
+  "ACCEPT offer",
+  "CANCEL",
+  "STATUS",
+  "TRADES",
+  "READ trade",
   "HELP",
   "QUIT",
 ]
@@ -38,21 +48,29 @@ pub fn parse(line: [u8]) -> Request {
   verb = words.first() else fail Refusal.unknown
   match (verb.upper_ascii()[..], words[1..]) {
     ("NOTE", [area, depth, date, cod]) =>
-      :command(:lodge(parse_haul(area, depth, date), parse_cod(cod), false))
+      logbook(:lodge(parse_haul(area, depth, date), parse_cod(cod), false))
     ("NOTE", [area, depth, date, cod, mark]) if mark.equals_no_case_ascii("private") =>
-      :command(:lodge(parse_haul(area, depth, date), parse_cod(cod), true))
+      logbook(:lodge(parse_haul(area, depth, date), parse_cod(cod), true))
     ("NOTES", []) => :query(:notes)
-    ("PRIVATE", [id]) => :command(:mark(parse_id(id), true))
-    ("SHARE", [id]) => :command(:mark(parse_id(id), false))
-    ("DROP", [id]) => :command(:drop(parse_id(id)))
+    ("PRIVATE", [id]) => logbook(:mark(parse_id(id), true))
+    ("SHARE", [id]) => logbook(:mark(parse_id(id), false))
+    ("DROP", [id]) => logbook(:drop(parse_id(id)))
     ("PLAN", []) => :query(:plan)
     ("PLAN", [shallowest, deepest, _, ..]) =>
-      :command(:set_plan(parse_plan(shallowest, deepest, words[3..])))
+      logbook(:set_plan(parse_plan(shallowest, deepest, words[3..])))
+    ("TRADE", [partner]) => :command(:ask(partner))
+    ("ACCEPT", [id]) => :command(:accept(parse_id(id)))
+    ("CANCEL", []) => :command(:cancel)
+    ("STATUS", []) => :query(:status)
+    ("TRADES", []) => :query(:trades)
+    ("READ", [id]) => :query(:read(parse_id(id)))
     ("HELP", []) => :query(:help)
     ("QUIT", []) => :quit
     (other, _) => fail if is_verb(other) { Refusal.usage } else { Refusal.unknown }
   }
 }
+
+fn logbook(change: LogbookEdit) -> Request { :command(:logbook(change)) }
 
 fn is_verb(word: Str) -> Bool { usages.any(usage => usage.cut(' ').0 == word) }
 

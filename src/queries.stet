@@ -3,6 +3,7 @@ import ./notes { Name, Note }
 import ./protocol { Query }
 import ./refusal { Refusal }
 import ./state { State }
+import ./trades { Terms, TradeId }
 
 // Returns the reply.
 pub fn run(state: State, name: Name, query: Query) -> Text {
@@ -13,6 +14,13 @@ pub fn run(state: State, name: Name, query: Query) -> Text {
       plan = state.skipper(name).plan else fail Refusal.no_plan
       "OK {plan.shallowest} {plan.deepest} {plan.areas.map(area => area.code()).join(" ")}"
     }
+    :status =>
+      listing([standing_line(state, name)] + state.askers_of(name).map(asker => "ASKED {asker}"))
+    :trades => listing(state.trades_released_to(name).map(id => trade_line(state, name, id)))
+    :read(id) => {
+      if not state.trades_released_to(name).has(id) { fail Refusal.no_trade }
+      listing(state.trade(id).received_by(name).map(note => received_note_line(note)))
+    }
   }
 }
 
@@ -21,6 +29,39 @@ fn listing(lines: [Text]) -> Text {
   for line in lines { reply.add("\n{line}") }
   reply
 }
+
+fn standing_line(state: State, name: Name) -> Text {
+  match state.skipper(name).standing {
+    :idle => "IDLE"
+    :asking(partner) => "ASKING {partner}"
+    :offered(id) => {
+      terms = state.trade(id).terms_for(name)
+      accepted = if terms.has_accepted {
+        "you"
+      } else if terms.partner_has_accepted {
+        "them"
+      } else {
+        "nobody"
+      }
+
+      "OFFER {id} {terms_text(terms)} ACCEPTED {accepted}"
+    }
+    :ended(partner, ending) => "ENDED {partner} {ending.name}"
+  }
+}
+
+fn trade_line(state: State, name: Name, id: TradeId) -> Text {
+  trade = state.trade(id)
+  "{id} {trade.date} {terms_text(trade.terms_for(name))}"
+}
+
+fn terms_text(terms: Terms) -> Text {
+  note_ids = terms.own_note_ids.map(id => "{id}").join(",")
+  "WITH {terms.partner} GIVE {terms.worth_given} NOTES {note_ids} "
+    + "GET {terms.worth_received} AREAS {terms.areas_received}"
+}
+
+fn received_note_line(note: Note) -> Text { "{note.author} {observation(note)}" }
 
 fn own_note_line(note: Note) -> Text {
   "{note.id} {observation(note)} {if note.is_private { "private" } else { "shared" }}"

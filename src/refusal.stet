@@ -12,6 +12,13 @@ pub table Refusal | advice: Str {
   no_plan         | "say where you mean to fish first, with PLAN"
   no_note         | "you have no note with that number"
   notes_full      | "you have too many notes, so DROP some"
+  no_skipper      | "nobody in the fleet has that name"
+  yourself        | "it takes two to trade"
+  busy            | "ACCEPT or CANCEL your open offer first"
+  no_offer        | "you have no such offer or request"
+  lapsed          | "that offer lapsed at midnight UTC"
+  no_trade        | "no trade with that number has been released to you"
+  trades_full     | "you have received too many notes to trade again yet"
   unsaved         | "the relay could not save that, so try again later"
   unsure          | "that may or may not have been saved, so check before you repeat it"
 }

@@ -25,10 +25,11 @@ pub const options: listener.Options = listener.Options {
 pub fn handle_connection(edit connection: listener.Connection, fleet: config.Tokens) {
   name = sign_in(edit connection, fleet) else return connection.send("{refused(:login)}\n")
   connection.send("OK {name}\n")
+  names = fleet.names()
   loop {
     connection.mark_idle()  // A shutdown doesn't wait for a connection that is between requests.
     line = connection.read_line(max_line_size)
-    reply = respond(name, line) else return connection.send("OK\n")
+    reply = respond(names, name, line) else return connection.send("OK\n")
     connection.send("{reply}\n")
   }
 }
@@ -43,11 +44,11 @@ fn sign_in(edit connection: listener.Connection, fleet: config.Tokens) -> Name? 
 }
 
 // Returns the reply, or none if the skipper is leaving.
-fn respond(name: Name, line: [u8]) -> Text? {
+fn respond(fleet: [Name], name: Name, line: [u8]) -> Text? {
   {
     match protocol.parse(line) {
       :query(query) => queries.run(database.state(), name, query)
-      :command(command) => save(name, command)
+      :command(command) => save(fleet, name, command)
       :quit => return none
     }
   } catch e {
@@ -61,10 +62,10 @@ fn respond(name: Name, line: [u8]) -> Text? {
   }
 }
 
-fn save(name: Name, command: Command) -> Text {
+fn save(fleet: [Name], name: Name, command: Command) -> Text {
   database.change(
     rules.no_caller(),
-    (state, tx) => commands.run(edit state, name, command, time.date(tx.now)),
+    (state, tx) => commands.run(edit state, fleet, name, command, time.date(tx.now)),
   )
 }
 

@@ -3,21 +3,69 @@ import server/saved_state
 import server/store
 import ./notes { Name, Note, NoteId }
 import ./plans { Plan }
+import ./trades { Trade, TradeId }
 
-pub data Skipper { last_note_id: NoteId = 0, plan: Plan? = none }
+// Why a request or an offer came to nothing.
+pub type Ending = uneven | declined | changed
+
+pub type Standing = idle | asking(Name) | offered(TradeId) | ended(Name, Ending)
+
+pub data Skipper { last_note_id: NoteId = 0, plan: Plan? = none, standing: Standing = :idle }
+
+pub data SkipperIndexes { asking: store.Index<Name> }
+
+pub SkipperIndexes is store.Indexes<Name, Skipper> {
+  fn add_keys(edit self, _name: Name, skipper: Skipper) {
+    if skipper.standing is :asking(partner) { @asking.add(partner) }
+  }
+}
+
+pub data TradeIndexes { released_to: store.Index<Name> }
+
+pub TradeIndexes is store.Indexes<TradeId, Trade> {
+  fn add_keys(edit self, _id: TradeId, trade: Trade) {
+    if not trade.is_released() { return }
+    for name in trade.skippers() { @released_to.add(name) }
+  }
+}
 
 pub type State {
-  pub skippers: store.Table<Name, Skipper> = store.Table(),
+  pub skippers: store.Table<Name, Skipper, store.InMemory, SkipperIndexes> = store.Table(),
   pub notes: store.Table<(Name, NoteId), Note> = store.Table(),
+  // Open offers and released trades. One row holds both bundles, so they're released in one write.
+  pub trades: store.Table<TradeId, Trade, store.InMemory, TradeIndexes> = store.Table(),
+  last_trade_id: TradeId = 0,
 }
 
 pub State is store.Tables
 
+pub fn State.new() -> State { State {} }
+
 pub const database = saved_state.Database<State>.new()
 
 pub State is saved_state.Stored {
-  fn rules(_before: State, _after: State, edit _tx: saved_state.Tx) {}
+  // This runs after every change, and nothing is saved if a rule is broken.
+  fn rules(before: State, after: State, edit tx: saved_state.Tx) {
+    is_final = after.trades.all_old_rows(before.trades, trade => not trade.is_released())
+    tx.guard_rule("a released trade is never taken back", is_final)
+
+    is_shared = after.trades.all_changes(before.trades, (_, _, saved) => if saved is some(trade) {
+      after.shares_every_note_in(trade)
+    } else {
+      true
+    })
+
+    tx.guard_rule("a note is offered or released only while its author shares it", is_shared)
+  }
 }
+
+fn State.shares_every_note_in(self, trade: Trade) -> Bool {
+  trade.skippers().all(name => {
+    trade.terms_for(name).own_note_ids.all(id => @notes.get((name, id))?.is_private == false)
+  })
+}
+
+// ## Skippers
 
 // A skipper has no row until their first change.
 pub fn State.skipper(self, name: Name) -> Skipper { @skippers.get(name) else Skipper {} }
@@ -28,4 +76,33 @@ pub fn State.edit_skipper(edit self, name: Name, make_edit: fn(edit Skipper)) {
   @skippers.put(name, skipper)
 }
 
+pub fn State.set_standing(edit self, name: Name, standing: Standing) {
+  @edit_skipper(name, skipper => { skipper.standing = standing })
+}
+
+pub fn State.askers_of(self, name: Name) -> List<Name> {
+  @skippers.all_with_key(it => it.asking, name).keys()
+}
+
+// ## Notes and trades
+
 pub fn State.notes_by(self, name: Name) -> List<Note> { @notes.all().under(name).values() }
+
+pub fn State.notes_received_by(self, name: Name) -> List<Note> {
+  @trades_released_to(name).flat_map(id => @trade(id).received_by(name))
+}
+
+pub fn State.trades_released_to(self, name: Name) -> List<TradeId> {
+  @trades.all_with_key(it => it.released_to, name).keys()
+}
+
+// This is for an id that came from the State, and not from a client.
+pub fn State.trade(self, id: TradeId) -> Trade {
+  @trades.get(id) else panic("trade {id} is missing")
+}
+
+pub fn State.add_trade(edit self, take trade: Trade) -> TradeId {
+  @last_trade_id += 1
+  @trades.insert(@last_trade_id, trade)
+  @last_trade_id
+}

@@ -1,0 +1,84 @@
+// How two skippers get from asking each other to a released trade. A skipper is in one offer at a
+// time, so no other trade can change what its notes are worth.
+import time
+import ./bundles { Trader }
+import ./notes { Name }
+import ./refusal { Refusal }
+import ./state { Ending, State }
+import ./trades { Trade, TradeId }
+import ./worth { Outlook }
+
+const max_received_notes = 5_000
+
+// Makes an offer if the partner has asked too. That uses up both requests, so that nobody can probe
+// another's notes by trying one plan after another.
+pub fn ask(edit state: State, name: Name, partner: Name, today: time.Date) {
+  skipper = state.skipper(name)
+  if partner == name { fail Refusal.yourself }
+  if skipper.plan is none { fail Refusal.no_plan }
+  if skipper.standing is :offered(_) { fail Refusal.busy }
+  if skipper.standing == :asking(partner) { return }
+  if state.notes_received_by(name).size >= max_received_notes { fail Refusal.trades_full }
+
+  if state.skipper(partner).standing == :asking(name) {
+    make_offer(edit state, partner, name, today)
+  } else {
+    state.set_standing(name, :asking(partner))
+  }
+}
+
+fn make_offer(edit state: State, first: Name, second: Name, today: time.Date) {
+  (from_first, from_second) = bundles.propose(
+    trader(state, first, today),
+    trader(state, second, today),
+  ) else return end(edit state, first, second, :uneven)
+
+  id = state.add_trade(Trade(today, first, from_first, second, from_second))
+  for name in [first, second] { state.set_standing(name, :offered(id)) }
+}
+
+fn trader(state: State, name: Name, today: time.Date) -> Trader {
+  plan = state.skipper(name).plan else panic("a skipper needs a plan to ask, and can't remove it")
+  own_notes = state.notes_by(name)
+  Trader {
+    own_notes,
+    outlook: Outlook { plan, held: own_notes + state.notes_received_by(name), today },
+  }
+}
+
+// Accepting again does no harm, even after the release, so it's safe to repeat after a lost reply.
+pub fn accept(edit state: State, name: Name, id: TradeId, today: time.Date) {
+  var trade = state.trades.get(id) else fail Refusal.no_offer
+  if not trade.involves(name) { fail Refusal.no_offer }
+  if trade.is_released() { return }
+  if trade.date != today { fail Refusal.lapsed }
+  if trade.terms_for(name).has_accepted { return }
+
+  trade.accept(name)
+  state.trades.put(id, trade)
+  for skipper in trade.skippers() {
+    state.set_standing(skipper, if trade.is_released() { :idle } else { :offered(id) })
+  }
+}
+
+// Withdraws a request, or declines an offer.
+pub fn cancel(edit state: State, name: Name) {
+  match state.skipper(name).standing {
+    :asking(_) => state.set_standing(name, :idle)
+    :offered(_) => call_off(edit state, name, :declined)
+    :idle | :ended(_, _) => fail Refusal.no_offer
+  }
+}
+
+// Ends the skipper's open offer, if they have one.
+pub fn call_off(edit state: State, name: Name, ending: Ending) {
+  :offered(id) = state.skipper(name).standing else return
+  [first, second] = state.trade(id).skippers()
+  state.trades.remove(id)
+  end(edit state, first, second, ending)
+}
+
+fn end(edit state: State, first: Name, second: Name, ending: Ending) {
+  state.set_standing(first, :ended(second, ending))
+  state.set_standing(second, :ended(first, ending))
+}

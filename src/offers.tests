@@ -1,0 +1,109 @@
+import ./bench { Bench }
+
+const anns_offer = "OFFER 1 WITH bo GIVE 224 NOTES 1 GET 208 AREAS 1"
+
+// Ann and Bo each have a note that the other wants, and have been made offer 1.
+fn bench_with_offer() -> Bench {
+  var bench = Bench {}
+  bench.send_all("ann", ["PLAN 80 120 41F2", "NOTE 50F0 100 2027-03-01 350", "TRADE bo"])
+  bench.send_all("bo", ["PLAN 80 120 50F0", "NOTE 41F2 90 2027-02-28 1200", "TRADE ann"])
+  bench
+}
+
+fn Bench.status(edit self, name: Str) -> Text { @send(name, "STATUS").lines()[1..].join("; ") }
+
+fn Bench.ask_each_other(edit self, first: Str, second: Str) {
+  @send_all(first, ["TRADE {second}"])
+  @send_all(second, ["TRADE {first}"])
+}
+
+test "a request needs a plan and a partner, and can be withdrawn" {
+  var bench = Bench {}
+  expect bench.send("ann", "TRADE bo") == "ERR no_plan"
+  bench.send_all("ann", ["PLAN 80 120 41F2"])
+  expect bench.send("ann", "TRADE dee") == "ERR no_skipper"
+  expect bench.send("ann", "TRADE ann") == "ERR yourself"
+
+  bench.send_all("ann", ["TRADE cy", "TRADE bo"])
+  expect bench.status("ann") == "ASKING bo"
+  expect bench.status("bo") == "IDLE; ASKED ann"
+  expect bench.status("cy") == "IDLE"
+
+  expect bench.send("ann", "CANCEL") == "OK"
+  expect bench.status("bo") == "IDLE"
+  expect bench.send("ann", "CANCEL") == "ERR no_offer"
+}
+
+test "notes can be read once both have accepted, and only by those two" {
+  var bench = bench_with_offer()
+  expect bench.status("ann") == "{anns_offer} ACCEPTED nobody"
+  expect bench.send("ann", "TRADE cy") == "ERR busy"
+
+  bench.send_all("ann", ["ACCEPT 1", "ACCEPT 1"])
+  expect bench.send("cy", "ACCEPT 1") == "ERR no_offer"
+  expect bench.status("ann") == "{anns_offer} ACCEPTED you"
+  expect bench.status("bo") == "OFFER 1 WITH ann GIVE 208 NOTES 1 GET 224 AREAS 1 ACCEPTED them"
+  for name in ["ann", "bo"] { expect bench.send(name, "READ 1") == "ERR no_trade" }
+
+  bench.send_all("bo", ["ACCEPT 1", "ACCEPT 1"])
+  expect bench.send("ann", "CANCEL") == "ERR no_offer"
+  expect bench.send("ann", "TRADES")
+    == "OK 1\n1 2027-03-01 WITH bo GIVE 224 NOTES 1 GET 208 AREAS 1"
+  expect bench.send("ann", "READ 1") == "OK 1\nbo 41F2 90 2027-02-28 1200"
+  expect bench.send("bo", "READ 1") == "OK 1\nann 50F0 100 2027-03-01 350"
+  expect bench.send("cy", "READ 1") == "ERR no_trade"
+}
+
+test "an acceptance doesn't carry over to the next offer" {
+  var bench = bench_with_offer()
+  bench.send_all("ann", ["ACCEPT 1"])
+  bench.send_all(each("ann", "bo"), ["CANCEL"])
+  expect bench.status("ann") == "ENDED bo declined"
+
+  bench.ask_each_other("ann", "bo")
+  expect bench.send("bo", "ACCEPT 1") == "ERR no_offer"
+  bench.send_all("bo", ["ACCEPT 2"])
+  expect bench.send("bo", "READ 2") == "ERR no_trade"
+}
+
+test "any change to notes or a plan ends the offer, and a refused one doesn't" {
+  var bench = bench_with_offer()
+  expect bench.send("ann", "DROP 9") == "ERR no_note"
+  bench.send_all("ann", ["ACCEPT 1"])
+
+  change = each("PRIVATE 1", "DROP 1", "PLAN 10 20 01A0", "NOTE 41F2 90 2027-02-28 1200")
+  bench.send_all(each("ann", "bo"), [change])
+  expect bench.send("bo", "ACCEPT 1") == "ERR no_offer"
+  expect bench.status("bo") == "ENDED ann changed"
+}
+
+test "an offer can't be accepted on another day" {
+  var bench = bench_with_offer()
+  bench.send_all("ann", ["ACCEPT 1"])
+  bench.today = time.Date { year: 2027, month: 3, day: 2 }
+  expect bench.send("bo", "ACCEPT 1") == "ERR lapsed"
+}
+
+test "a traded note can't be sold again, whole or in pieces" {
+  var bench = bench_with_offer()
+  for name in ["ann", "bo"] { bench.send_all(name, ["ACCEPT 1"]) }
+  bench.send_all("ann", ["DROP 1", "NOTE 50F0 100 2027-03-01 175", "NOTE 50F0 101 2027-03-01 175"])
+  bench.send_all("bo", ["NOTE 41F3 90 2027-03-01 5", "NOTE 41F2 90 2027-03-01 5"])
+
+  bench.ask_each_other("ann", "bo")
+  expect bench.status("ann") == "ENDED bo uneven"
+  expect bench.send("bo", "READ 1") == "OK 1\nann 50F0 100 2027-03-01 350"
+}
+
+test "a received note isn't offered to anyone else" {
+  var bench = bench_with_offer()
+  for name in ["ann", "bo"] { bench.send_all(name, ["ACCEPT 1"]) }
+  bench.send_all("cy", [
+    "PLAN 80 120 41F2",
+    "NOTE 41F3 100 2027-03-01 0",
+    "NOTE 41F4 100 2027-02-20 0",
+  ])
+
+  bench.ask_each_other("ann", "cy")
+  expect bench.status("cy") == "ENDED ann uneven"
+}
