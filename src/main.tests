@@ -1,5 +1,8 @@
 // These tests run the real main on a simulated network, disk and clock. They start on 2027-03-01.
-import server/scenarios { checkpoint, power_loss, send_sigterm, set_disk_fault, start, write_bytes }
+import tasks
+import server/scenarios {
+  checkpoint, close, wait, power_loss, send_sigterm, set_disk_fault, start, write_bytes,
+}
 
 with scenarios
 
@@ -13,6 +16,10 @@ fn with_server(scene: fn()) {
 // Sends a line on the named connection, which stays open, and returns all that comes back.
 fn send(connection: Str, line: Str) -> Text {
   write_bytes(connection, "{line}\n", 5s).bytes().utf8_lossy().trim_end()
+}
+
+fn receive(connection: Str) -> Text {
+  write_bytes(connection, "", 1s).bytes().utf8_lossy().trim_end()
 }
 
 // Signs in on a connection that's named after the skipper.
@@ -70,5 +77,113 @@ test "a shutdown doesn't wait for an idle skipper" {
     send_sigterm()
     expect since.exit_codes() == [0]
     expect checkpoint().at - since.at < 1000
+  })
+}
+
+const anns_offer = "OFFER 1 WITH bo GIVE 224 NOTES 1 GET 208 AREAS 1"
+const bos_offer = "OFFER 1 WITH ann GIVE 208 NOTES 1 GET 224 AREAS 1"
+const anns_note = "ann 50F0 100 2027-03-01 350"
+const bos_note = "bo 41F2 90 2027-02-28 1200"
+
+// Ann and Bo sign in, and each lodges a note that the other wants.
+fn lodge_notes() {
+  for name in ["ann", "bo"] { sign_in(name) }
+  expect send("ann", "PLAN 80 120 41F2\nNOTE 50F0 100 2027-03-01 350") == "OK\nOK 1"
+  expect send("bo", "PLAN 80 120 50F0\nNOTE 41F2 90 2027-02-28 1200") == "OK\nOK 1"
+}
+
+// Goes on until Ann has accepted offer 1, and Bo has yet to.
+fn reach_last_acceptance() {
+  lodge_notes()
+  expect send("ann", "TRADE bo") == "OK\n* ASKING bo"
+  expect receive("bo") == "* ASKED ann"
+  expect send("bo", "TRADE ann") == "OK\n* {bos_offer} ACCEPTED nobody"
+  expect receive("ann") == "* {anns_offer} ACCEPTED nobody"
+  expect send("ann", "ACCEPT 1") == "OK\n* {anns_offer} ACCEPTED you"
+  expect receive("bo") == "* {bos_offer} ACCEPTED them"
+}
+
+// Sends a line on a new connection, and returns the reply without any news.
+fn ask_afresh(name: Str, line: Str) -> Text {
+  replies = send("afresh", "LOGIN {token(name)}\n{line}")
+  close("afresh")
+  replies.lines().filter(reply => not reply.starts_with("* "))[1..].join("\n")
+}
+
+// Returns whether trade 1 was released, and fails unless that's so for both or for neither.
+fn is_released_to_both() -> Bool {
+  (anns, bos) = (ask_afresh("ann", "READ 1"), ask_afresh("bo", "READ 1"))
+  if anns.starts_with("ERR no_trade ") and bos.starts_with("ERR no_trade ") { return false }
+  expect (anns, bos) == ("OK 1\n{bos_note}", "OK 1\n{anns_note}")
+  true
+}
+
+test "both bundles arrive at the last acceptance, and a third skipper hears nothing" {
+  with_server(() => {
+    sign_in("cy")
+    reach_last_acceptance()
+    wait(20m)
+    expect send("bo", "ACCEPT 1") == "OK\n* NOTE 1 {anns_note}\n* TRADED 1 WITH ann"
+    expect receive("ann") == "* NOTE 1 {bos_note}\n* TRADED 1 WITH bo"
+    expect receive("cy") == ""
+  })
+}
+
+test "a skipper whose link dropped hears of the trade and of requests on their return" {
+  with_server(() => {
+    reach_last_acceptance()
+    close("ann")
+    expect send("bo", "ACCEPT 1\nTRADE ann").ends_with("OK\n* ASKING ann")
+    expect send("ann", "LOGIN {token("ann")}") == "OK ann\n* TRADED 1 WITH bo\n* ASKED bo"
+    expect is_released_to_both()
+  })
+}
+
+test "each request is announced, and so is each failure to find a trade" {
+  with_server(() => {
+    lodge_notes()
+    expect send("ann", "PRIVATE 1") == "OK"
+    for _ in 0..2 {
+      expect send("ann", "TRADE bo\nTRADE bo") == "OK\n* ASKING bo\nOK"
+      expect send("bo", "TRADE ann") == "* ASKED ann\nOK\n* ENDED ann uneven"
+      expect receive("ann") == "* ENDED bo uneven"
+    }
+  })
+}
+
+test "skippers who ask and accept at once make one trade" {
+  with_server(() => {
+    lodge_notes()
+    simulate(only: [], () => {
+      _ = tasks.all(() => send("ann", "TRADE bo"), () => send("bo", "TRADE ann"))
+      _ = tasks.map(["ann", "bo"], name => send(name, "ACCEPT 1"))
+    })
+
+    expect is_released_to_both()
+  })
+}
+
+test "when a change of mind races the last acceptance, exactly one of them wins" {
+  with_server(() => {
+    reach_last_acceptance()
+    second_thought = each("CANCEL", "PRIVATE 1")
+    (anns, bos) = simulate(
+      only: [],
+      () => tasks.all(() => send("ann", second_thought), () => send("bo", "ACCEPT 1")),
+    )
+    is_released = is_released_to_both()
+    expect anns.contains("* ENDED") == not is_released
+    expect bos.contains("ERR no_offer") == not is_released
+    expect bos.contains(anns_note) == is_released
+  })
+}
+
+// This runs many times, with a crash, a power loss, a full disk or a failed sync at each step.
+test "whatever fails, both get their bundles or neither does" {
+  with_server(() => {
+    reach_last_acceptance()
+    reply = simulate(() => send("bo", "ACCEPT 1"))
+    is_released = is_released_to_both()
+    expect is_released or not (reply.starts_with("OK") or reply.contains(anns_note))
   })
 }

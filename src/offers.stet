@@ -57,7 +57,11 @@ pub fn accept(edit state: State, name: Name, id: TradeId, today: time.Date) {
   trade.accept(name)
   state.trades.put(id, trade)
   for skipper in trade.skippers() {
-    state.set_standing(skipper, if trade.is_released() { :idle } else { :offered(id) })
+    partner = trade.terms_for(skipper).partner
+    state.set_standing(
+      skipper,
+      if trade.is_released() { :traded(id, partner) } else { :offered(id) },
+    )
   }
 }
 
@@ -66,7 +70,7 @@ pub fn cancel(edit state: State, name: Name) {
   match state.skipper(name).standing {
     :asking(_) => state.set_standing(name, :idle)
     :offered(_) => call_off(edit state, name, :declined)
-    :idle | :ended(_, _) => fail Refusal.no_offer
+    :idle | :traded(_, _) | :ended(_, _) => fail Refusal.no_offer
   }
 }
 

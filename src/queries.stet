@@ -30,7 +30,7 @@ fn listing(lines: [Text]) -> Text {
   reply
 }
 
-fn standing_line(state: State, name: Name) -> Text {
+pub fn standing_line(state: State, name: Name) -> Text {
   match state.skipper(name).standing {
     :idle => "IDLE"
     :asking(partner) => "ASKING {partner}"
@@ -46,6 +46,7 @@ fn standing_line(state: State, name: Name) -> Text {
 
       "OFFER {id} {terms_text(terms)} ACCEPTED {accepted}"
     }
+    :traded(id, partner) => "TRADED {id} WITH {partner}"
     :ended(partner, ending) => "ENDED {partner} {ending.name}"
   }
 }
@@ -61,7 +62,7 @@ fn terms_text(terms: Terms) -> Text {
     + "GET {terms.worth_received} AREAS {terms.areas_received}"
 }
 
-fn received_note_line(note: Note) -> Text { "{note.author} {observation(note)}" }
+pub fn received_note_line(note: Note) -> Text { "{note.author} {observation(note)}" }
 
 fn own_note_line(note: Note) -> Text {
   "{note.id} {observation(note)} {if note.is_private { "private" } else { "shared" }}"

@@ -8,6 +8,7 @@ import server/config
 import server/listener
 import server/rules
 import ./commands
+import ./news
 import ./notes { Name }
 import ./protocol { Command }
 import ./queries
@@ -26,9 +27,16 @@ pub fn handle_connection(edit connection: listener.Connection, fleet: config.Tok
   name = sign_in(edit connection, fleet) else return connection.send("{refused(:login)}\n")
   connection.send("OK {name}\n")
   names = fleet.names()
+  connection.idle_timeout = forever  // A skipper may only listen. TCP keepalive drops a dead link.
+  var told = news.bookmark_at_sign_in(database.state(), name)
   loop {
+    connection.send(news.catch_up(database.state(), name, edit told))
+    watch = database.watch(state => news.bookmark(state, name) != told) catch _ {
+      fail listener.EndReason.aborted
+    }
+
     connection.mark_idle()  // A shutdown doesn't wait for a connection that is between requests.
-    line = connection.read_line(max_line_size)
+    line = connection.read_line_or(max_line_size, watch.key, () => watch.is_due()) else continue
     reply = respond(names, name, line) else return connection.send("OK\n")
     connection.send("{reply}\n")
   }

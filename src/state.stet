@@ -8,9 +8,19 @@ import ./trades { Trade, TradeId }
 // Why a request or an offer came to nothing.
 pub type Ending = uneven | declined | changed
 
-pub type Standing = idle | asking(Name) | offered(TradeId) | ended(Name, Ending)
+pub type Standing =
+  | idle
+  | asking(Name)
+  | offered(TradeId)
+  | traded(TradeId, Name)
+  | ended(Name, Ending)
 
-pub data Skipper { last_note_id: NoteId = 0, plan: Plan? = none, standing: Standing = :idle }
+pub data Skipper {
+  last_note_id: NoteId = 0,
+  plan: Plan? = none,
+  standing: Standing = :idle,
+  turn: Int = 0,  // This goes up whenever there is news of the standing.
+}
 
 pub data SkipperIndexes { asking: store.Index<Name> }
 
@@ -77,7 +87,10 @@ pub fn State.edit_skipper(edit self, name: Name, make_edit: fn(edit Skipper)) {
 }
 
 pub fn State.set_standing(edit self, name: Name, standing: Standing) {
-  @edit_skipper(name, skipper => { skipper.standing = standing })
+  @edit_skipper(name, skipper => {
+    skipper.standing = standing
+    skipper.turn += 1
+  })
 }
 
 pub fn State.askers_of(self, name: Name) -> List<Name> {

@@ -1,0 +1,50 @@
+// The lines that a connection is sent without asking. They're worked out from the saved State, so
+// nothing is announced before it's on disk, and a slow client needs no queue.
+import ./notes { Name }
+import ./queries
+import ./state { State }
+import ./trades { TradeId }
+
+// How much of a skipper's state a connection has been told of.
+pub data Bookmark { turn: Int, requests: List<Request>, last_trade_id: TradeId }
+
+// The asker's turn tells a new request from one that was announced before.
+data Request { asker: Name, turn: Int }
+
+pub fn bookmark(state: State, name: Name) -> Bookmark {
+  Bookmark {
+    turn: state.skipper(name).turn,
+    requests: state.askers_of(name)
+      .map(asker => Request { asker, turn: state.skipper(asker).turn }),
+    last_trade_id: state.trades_released_to(name).last() else 0,
+  }
+}
+
+// A new connection is told where its skipper stands and who is asking, but not the history.
+pub fn bookmark_at_sign_in(state: State, name: Name) -> Bookmark {
+  now = bookmark(state, name)
+  Bookmark {
+    ..now,
+    turn: if state.skipper(name).standing is :idle { now.turn } else { 0 },
+    requests: [],
+  }
+}
+
+// Returns what has happened since the bookmark, and moves that up to date.
+pub fn catch_up(state: State, name: Name, edit told: Bookmark) -> Text {
+  now = bookmark(state, name)
+  var lines = List<Text>()
+  for id in state.trades_released_to(name).filter(id => id > told.last_trade_id) {
+    for note in state.trade(id).received_by(name) {
+      lines.push("NOTE {id} {queries.received_note_line(note)}")
+    }
+  }
+
+  if now.turn != told.turn { lines.push(queries.standing_line(state, name)) }
+  for request in now.requests {
+    if not told.requests.has(request) { lines.push("ASKED {request.asker}") }
+  }
+
+  told = now
+  lines.map(line => "* {line}\n").join("")
+}
