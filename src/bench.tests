@@ -29,7 +29,8 @@ pub fn Bench.send_all(edit self, name: Str, lines: [Str]) {
 fn respond(edit state: State, name: Str, line: Str, today: time.Date) -> Text {
   match protocol.parse(line) {
     :query(query) => queries.run(state, name, query)
-    :command(command) => commands.run(edit state, ["ann", "bo", "cy"], name, command, today)
+    :command(command) =>
+      commands.run(edit state, ["ann", "bo", "cy"], name, command, today.start_of_day())
     :quit => "OK"
   }
 }

@@ -1,5 +1,6 @@
 // The requests that write. Each edits a draft of the State, which is discarded if it's refused.
 import time
+import ./chat
 import ./notes { Haul, Kilograms, Name, Note, NoteId }
 import ./offers
 import ./protocol { Command, LogbookEdit }
@@ -9,13 +10,8 @@ import ./state { State }
 const max_notes = 1_000
 
 // Returns the reply.
-pub fn run(
-  edit state: State,
-  fleet: [Name],
-  name: Name,
-  command: Command,
-  today: time.Date,
-) -> Text {
+pub fn run(edit state: State, fleet: [Name], name: Name, command: Command, now: Moment) -> Text {
+  today = time.date(now)
   match command {
     :logbook(change) => {
       // The offer may hold a note that is now private, or be priced on what is no longer so.
@@ -28,6 +24,7 @@ pub fn run(
     }
     :accept(id) => offers.accept(edit state, name, id, today)
     :cancel => offers.cancel(edit state, name)
+    :say(partner, line) => chat.say(edit state, name, partner, line, now)
   }
 
   "OK"

@@ -187,3 +187,19 @@ test "whatever fails, both get their bundles or neither does" {
     expect is_released or not (reply.starts_with("OK") or reply.contains(anns_note))
   })
 }
+
+test "messages arrive at once and in order, and wait for a skipper who is away" {
+  with_server(() => {
+    sign_in("cy")
+    reach_last_acceptance()
+    expect send("bo", "ACCEPT 1\nSAY ann one\nSAY ann two").ends_with("WITH ann\nOK\nOK")
+    expect receive("ann").ends_with("* TRADED 1 WITH bo\n* SAID bo one\n* SAID bo two")
+    expect receive("cy") == ""
+
+    close("bo")
+    expect send("ann", "SAY bo three") == "OK"
+    history = ask_afresh("bo", "CHAT ann")
+    expect history.lines().map(line => Text(line.cut(' ').1 else ""))
+      == ["3", "bo one", "bo two", "ann three"]
+  })
+}

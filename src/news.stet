@@ -1,12 +1,18 @@
 // The lines that a connection is sent without asking. They're worked out from the saved State, so
 // nothing is announced before it's on disk, and a slow client needs no queue.
+import ./messages { MessageId }
 import ./notes { Name }
 import ./queries
 import ./state { State }
 import ./trades { TradeId }
 
 // How much of a skipper's state a connection has been told of.
-pub data Bookmark { turn: Int, requests: List<Request>, last_trade_id: TradeId }
+pub data Bookmark {
+  turn: Int,
+  requests: List<Request>,
+  last_trade_id: TradeId,
+  last_message_id: MessageId,
+}
 
 // The asker's turn tells a new request from one that was announced before.
 data Request { asker: Name, turn: Int }
@@ -17,6 +23,7 @@ pub fn bookmark(state: State, name: Name) -> Bookmark {
     requests: state.askers_of(name)
       .map(asker => Request { asker, turn: state.skipper(asker).turn }),
     last_trade_id: state.trades_released_to(name).last() else 0,
+    last_message_id: state.skipper(name).last_message_id,
   }
 }
 
@@ -43,6 +50,10 @@ pub fn catch_up(state: State, name: Name, edit told: Bookmark) -> Text {
   if now.turn != told.turn { lines.push(queries.standing_line(state, name)) }
   for request in now.requests {
     if not told.requests.has(request) { lines.push("ASKED {request.asker}") }
+  }
+
+  for message in state.messages.all().under(name).after((name, told.last_message_id)).values() {
+    if message.receiver == name { lines.push("SAID {message.sender} {message.line}") }
   }
 
   told = now

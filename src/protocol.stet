@@ -1,6 +1,7 @@
 // Parses a line into a request. README.md lists the commands.
 import time
 import ./areas { Area }
+import ./messages { Line }
 import ./notes { Haul, Kilograms, Metres, Name, NoteId }
 import ./plans { Plan }
 import ./refusal { Refusal }
@@ -8,9 +9,9 @@ import ./trades { TradeId }
 
 pub type Request = query(Query) | command(Command) | quit
 
-pub type Query = help | notes | plan | status | trades | read(TradeId)
+pub type Query = help | notes | plan | status | trades | read(TradeId) | chat(Name)
 
-pub type Command = logbook(LogbookEdit) | ask(Name) | accept(TradeId) | cancel
+pub type Command = logbook(LogbookEdit) | ask(Name) | accept(TradeId) | cancel | say(Name, Line)
 
 // These change what an offer would be based on.
 pub type LogbookEdit =
@@ -32,6 +33,8 @@ pub const usages: List<Text> = [
   "STATUS",
   "TRADES",
   "READ trade",
+  "SAY skipper message",
+  "CHAT skipper",
   "HELP",
   "QUIT",
 ]
@@ -64,6 +67,8 @@ pub fn parse(line: [u8]) -> Request {
     ("STATUS", []) => :query(:status)
     ("TRADES", []) => :query(:trades)
     ("READ", [id]) => :query(:read(parse_id(id)))
+    ("SAY", [partner, _, ..]) => :command(:say(partner, parse_message(text, verb, partner)))
+    ("CHAT", [partner]) => :query(:chat(partner))
     ("HELP", []) => :query(:help)
     ("QUIT", []) => :quit
     (other, _) => fail if is_verb(other) { Refusal.usage } else { Refusal.unknown }
@@ -75,6 +80,12 @@ fn logbook(change: LogbookEdit) -> Request { :command(:logbook(change)) }
 fn is_verb(word: Str) -> Bool { usages.any(usage => usage.cut(' ').0 == word) }
 
 fn parse_id(word: Str) -> Int { word.parse_digits(10) else fail Refusal.usage }
+
+// The message is the rest of the line, with its own spacing.
+fn parse_message(text: Str, verb: Str, partner: Str) -> Line {
+  rest = text.trim().trim_prefix(verb).trim().trim_prefix(partner).trim()
+  Line.of(rest) else fail Refusal.message
+}
 
 fn parse_haul(area: Str, depth: Str, date: Str) -> Haul {
   Haul {

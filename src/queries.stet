@@ -1,4 +1,6 @@
 // The requests that only read.
+import ./chat
+import ./messages { Message }
 import ./notes { Name, Note }
 import ./protocol { Query }
 import ./refusal { Refusal }
@@ -21,6 +23,8 @@ pub fn run(state: State, name: Name, query: Query) -> Text {
       if not state.trades_released_to(name).has(id) { fail Refusal.no_trade }
       listing(state.trade(id).received_by(name).map(note => received_note_line(note)))
     }
+    :chat(partner) =>
+      listing(chat.history(state, name, partner).map(message => message_line(message)))
   }
 }
 
@@ -63,6 +67,8 @@ fn terms_text(terms: Terms) -> Text {
 }
 
 pub fn received_note_line(note: Note) -> Text { "{note.author} {observation(note)}" }
+
+fn message_line(message: Message) -> Text { "{message.sent_at} {message.sender} {message.line}" }
 
 fn own_note_line(note: Note) -> Text {
   "{note.id} {observation(note)} {if note.is_private { "private" } else { "shared" }}"

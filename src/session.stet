@@ -2,7 +2,6 @@
 // what's on disk.
 import error
 import net
-import time
 import server/auth_throttle
 import server/config
 import server/listener
@@ -73,7 +72,7 @@ fn respond(fleet: [Name], name: Name, line: [u8]) -> Text? {
 fn save(fleet: [Name], name: Name, command: Command) -> Text {
   database.change(
     rules.no_caller(),
-    (state, tx) => commands.run(edit state, fleet, name, command, time.date(tx.now)),
+    (state, tx) => commands.run(edit state, fleet, name, command, tx.now),
   )
 }
 

@@ -1,6 +1,7 @@
 // The stored data, and the rules that every change to it has to follow.
 import server/saved_state
 import server/store
+import ./messages { Message, MessageId }
 import ./notes { Name, Note, NoteId }
 import ./plans { Plan }
 import ./trades { Trade, TradeId }
@@ -17,6 +18,7 @@ pub type Standing =
 
 pub data Skipper {
   last_note_id: NoteId = 0,
+  last_message_id: MessageId = 0,
   plan: Plan? = none,
   standing: Standing = :idle,
   turn: Int = 0,  // This goes up whenever there is news of the standing.
@@ -39,12 +41,25 @@ pub TradeIndexes is store.Indexes<TradeId, Trade> {
   }
 }
 
+// A chat's key is the name of the skipper whose copy it is, and then their partner's.
+pub data MessageIndexes { chat: store.Index<(Name, Name)> }
+
+pub MessageIndexes is store.Indexes<(Name, MessageId), Message> {
+  fn add_keys(edit self, key: (Name, MessageId), message: Message) {
+    owner = key.0
+    @chat.add((owner, if message.sender == owner { message.receiver } else { message.sender }))
+  }
+}
+
 pub type State {
   pub skippers: store.Table<Name, Skipper, store.InMemory, SkipperIndexes> = store.Table(),
   pub notes: store.Table<(Name, NoteId), Note> = store.Table(),
   // Open offers and released trades. One row holds both bundles, so they're released in one write.
   pub trades: store.Table<TradeId, Trade, store.InMemory, TradeIndexes> = store.Table(),
   last_trade_id: TradeId = 0,
+  // The sender and the receiver each have a copy, so that all of a skipper's are in one order.
+  pub messages: store.Table<(Name, MessageId), Message, store.InMemory, MessageIndexes> =
+    store.Table(),
 }
 
 pub State is store.Tables
@@ -118,4 +133,12 @@ pub fn State.add_trade(edit self, take trade: Trade) -> TradeId {
   @last_trade_id += 1
   @trades.insert(@last_trade_id, trade)
   @last_trade_id
+}
+
+// ## Messages
+
+pub fn State.add_message(edit self, owner: Name, message: Message) {
+  id = @skipper(owner).last_message_id + 1
+  @edit_skipper(owner, skipper => { skipper.last_message_id = id })
+  @messages.insert((owner, id), message)
 }

@@ -1,0 +1,29 @@
+// The chat between two skippers, which their first released trade opens.
+import ./messages { Line, Message }
+import ./notes { Name }
+import ./refusal { Refusal }
+import ./state { State }
+
+const max_messages = 1_000
+
+pub fn say(edit state: State, name: Name, partner: Name, line: Line, now: Moment) {
+  check_open(state, name, partner)
+  if state.messages.count_by(it => it.chat, (name, partner)) >= max_messages {
+    fail Refusal.chat_full
+  }
+
+  message = Message { sender: name, receiver: partner, sent_at: now, line }
+  for owner in [name, partner] { state.add_message(owner, message) }
+}
+
+// Returns both skippers' messages, oldest first.
+pub fn history(state: State, name: Name, partner: Name) -> List<Message> {
+  check_open(state, name, partner)
+  state.messages.all_with_key(it => it.chat, (name, partner)).values()
+}
+
+fn check_open(state: State, name: Name, partner: Name) {
+  if partner == name { fail Refusal.yourself }
+  has_traded = state.trades_released_to(name).any(id => state.trade(id).involves(partner))
+  if not has_traded { fail Refusal.no_chat }
+}

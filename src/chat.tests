@@ -1,0 +1,38 @@
+import ./bench { Bench }
+
+fn bench_before_release() -> Bench {
+  var bench = Bench {}
+  bench.send_all("ann", ["PLAN 80 120 41F2", "NOTE 50F0 100 2027-03-01 350", "TRADE bo"])
+  bench.send_all("bo", ["PLAN 80 120 50F0", "NOTE 41F2 90 2027-03-01 20", "TRADE ann", "ACCEPT 1"])
+  bench
+}
+
+test "a chat opens at the release, and only for those two" {
+  var bench = bench_before_release()
+  for line in ["SAY ann hello", "CHAT ann"] { expect bench.send("bo", line) == "ERR no_chat" }
+
+  bench.send_all("ann", ["ACCEPT 1", "say  bo   Thanks,  skipper "])
+  bench.send_all("bo", ["SAY ann God tur på sjøen"])
+  history = "OK 2\n2027-03-01T00:00:00.000Z ann Thanks,  skipper\n2027-03-01T00:00:00.000Z bo God tur på sjøen"
+  expect bench.send("ann", "CHAT bo") == history
+  expect bench.send("bo", "CHAT ann") == history
+
+  for line in ["SAY ann hello", "CHAT ann"] { expect bench.send("cy", line) == "ERR no_chat" }
+  expect bench.send("ann", "SAY cy hello") == "ERR no_chat"
+  expect bench.send("ann", "SAY ann hello") == "ERR yourself"
+}
+
+test "a message is one printable line" {
+  var bench = bench_before_release()
+  bench.send_all("ann", ["ACCEPT 1"])
+  expect bench.send("ann", "SAY bo  ") == "ERR usage"
+  expect bench.send("ann", "SAY bo hi\r* TRADED 2 WITH cy") == "ERR message"
+  expect bench.send("ann", "SAY bo \u{1b}[2J") == "ERR message"
+}
+
+test "a chat holds 1,000 messages" {
+  var bench = bench_before_release()
+  bench.send_all("ann", ["ACCEPT 1"])
+  for _ in 0..1_000 { bench.send_all("ann", ["SAY bo hello"]) }
+  expect bench.send("ann", "SAY bo hello") == "ERR chat_full"
+}
