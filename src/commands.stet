@@ -5,7 +5,7 @@ import ./notes { Haul, Kilograms, Name, Note, NoteId }
 import ./offers
 import ./protocol { Command, LogbookEdit }
 import ./refusal { Refusal }
-import ./state { State }
+import ./state { is_forgotten, State }
 
 const max_notes = 1_000
 
@@ -59,6 +59,7 @@ fn lodge(
   today: time.Date,
 ) -> NoteId {
   if haul.date > today { fail Refusal.future }
+  if is_forgotten(haul.date, today) { fail Refusal.too_old }
   if state.notes.count_under(name) >= max_notes { fail Refusal.notes_full }
 
   id = state.skipper(name).last_note_id + 1

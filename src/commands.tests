@@ -15,6 +15,7 @@ test "a refused request is told why" {
     ("NOTE 41F2 90 2027-03-01 -1", "cod"),
     ("NOTE 41F2 90 2027-03-01 99999999999999999999", "cod"),
     ("NOTE 41F2 90 2027-03-02 350", "future"),
+    ("NOTE 41F2 90 2027-01-29 350", "too_old"),
     ("PRIVATE one", "usage"),
     ("PRIVATE 1", "no_note"),
     ("SHARE 1", "no_note"),

@@ -9,6 +9,7 @@ import tasks
 import server/config
 import server/listener
 import server/saved_state
+import ./expiry
 import ./session
 import ./state { database }
 
@@ -24,6 +25,7 @@ fn serve(address: net.Address, fleet: config.Tokens) {
     port => Console.line("listening on {address.line_with_port(port)}"),
     connection => session.handle_connection(edit connection, fleet),
     session.send_goodbye,
+    background: expiry.run,
   )
   if not has_listened { tasks.quit(1) }
 }

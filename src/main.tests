@@ -1,7 +1,7 @@
 // These tests run the real main on a simulated network, disk and clock. They start on 2027-03-01.
 import tasks
 import server/scenarios {
-  checkpoint, close, wait, power_loss, send_sigterm, set_disk_fault, start, write_bytes,
+  checkpoint, close, move_clock, wait, power_loss, send_sigterm, set_disk_fault, start, write_bytes,
 }
 
 with scenarios
@@ -201,5 +201,22 @@ test "messages arrive at once and in order, and wait for a skipper who is away" 
     history = ask_afresh("bo", "CHAT ann")
     expect history.lines().map(line => Text(line.cut(' ').1 else ""))
       == ["3", "bo one", "bo two", "ann three"]
+  })
+}
+
+test "the server ends an offer after midnight, and forgets a trade after 30 days" {
+  with_server(() => {
+    reach_last_acceptance()
+    move_clock(15h)
+    wait(1m)
+    expect receive("ann") == "* ENDED bo lapsed"
+    expect receive("bo") == "* ENDED ann lapsed"
+
+    _ = send("ann", "TRADE bo")
+    _ = send("bo", "TRADE ann\nACCEPT 2")
+    expect send("ann", "ACCEPT 2").ends_with("* TRADED 2 WITH bo")
+    move_clock(24h * 31)
+    wait(1m)
+    expect send("ann", "TRADES\nNOTES") == "OK 0\nOK 0"
   })
 }

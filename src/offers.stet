@@ -51,7 +51,7 @@ pub fn accept(edit state: State, name: Name, id: TradeId, today: time.Date) {
   var trade = state.trades.get(id) else fail Refusal.no_offer
   if not trade.involves(name) { fail Refusal.no_offer }
   if trade.is_released() { return }
-  if trade.date != today { fail Refusal.lapsed }
+  if trade.has_lapsed(today) { fail Refusal.lapsed }
   if trade.terms_for(name).has_accepted { return }
 
   trade.accept(name)

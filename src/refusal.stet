@@ -8,6 +8,7 @@ pub table Refusal | advice: Str {
   date            | "a date is written as 2027-03-01"
   cod             | "a catch is 0 to 1000000 kilograms"
   future          | "that date is after today in UTC"
+  too_old         | "the relay keeps notes for only 30 days"
   plan            | "a plan has the shallower depth first, and at most 16 areas"
   no_plan         | "say where you mean to fish first, with PLAN"
   no_note         | "you have no note with that number"

@@ -1,4 +1,5 @@
 // The stored data, and the rules that every change to it has to follow.
+import time
 import server/saved_state
 import server/store
 import ./messages { Message, MessageId }
@@ -6,8 +7,15 @@ import ./notes { Name, Note, NoteId }
 import ./plans { Plan }
 import ./trades { Trade, TradeId }
 
+// This is longer than a note keeps any worth, so a forgotten note can't be sold again.
+const days_kept = 30
+
+pub fn is_forgotten(date: time.Date, today: time.Date) -> Bool {
+  time.days_between(date, today) > days_kept
+}
+
 // Why a request or an offer came to nothing.
-pub type Ending = uneven | declined | changed
+pub type Ending = uneven | declined | changed | lapsed
 
 pub type Standing =
   | idle
@@ -71,8 +79,11 @@ pub const database = saved_state.Database<State>.new()
 pub State is saved_state.Stored {
   // This runs after every change, and nothing is saved if a rule is broken.
   fn rules(before: State, after: State, edit tx: saved_state.Tx) {
-    is_final = after.trades.all_old_rows(before.trades, trade => not trade.is_released())
-    tx.guard_rule("a released trade is never taken back", is_final)
+    is_final = after.trades.all_old_rows(
+      before.trades,
+      trade => not trade.is_released() or is_forgotten(trade.date, time.date(tx.now)),
+    )
+    tx.guard_rule("a released trade stays as it is until it expires", is_final)
 
     is_shared = after.trades.all_changes(before.trades, (_, _, saved) => if saved is some(trade) {
       after.shares_every_note_in(trade)

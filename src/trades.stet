@@ -57,6 +57,9 @@ pub fn Trade.involves(self, name: Name) -> Bool {
 
 pub fn Trade.is_released(self) -> Bool { @first.has_accepted and @second.has_accepted }
 
+// Worths change with the date, so the bundles are only known to be even on the day of the offer.
+pub fn Trade.has_lapsed(self, today: time.Date) -> Bool { today != @date }
+
 spec fn Trade.is_accepted_by(self, name: Name) -> Bool {
   [@first, @second].any(side => side.skipper == name and side.has_accepted)
 }

@@ -1,0 +1,50 @@
+// The daily sweep, which ends yesterday's offers and forgets old notes, trades and messages.
+import tasks
+import time
+import server/rules
+import ./notes { Name }
+import ./offers
+import ./state { database, is_forgotten, State }
+
+// Sweeps at startup, and within a minute of each midnight in UTC. A failed sweep is tried again.
+pub fn run() {
+  var swept_on: time.Date? = none
+  loop {
+    today = time.date(Clock.now())
+    if swept_on != today and sweep_everyone() { swept_on = today }
+    if tasks.sleep(1m) is not :woke { return }
+  }
+}
+
+// Each skipper has a change of their own, so that nobody waits for the whole fleet.
+fn sweep_everyone() -> Bool {
+  for name in database.state().skippers.all().keys() {
+    database.change(rules.no_caller(), (state, tx) => {
+      tx.allow_when_full()
+      sweep(edit state, name, time.date(tx.now))
+    }) catch e {
+      Log.line("can't remove what has expired: {e}")
+      return false
+    }
+  }
+
+  true
+}
+
+pub fn sweep(edit state: State, name: Name, today: time.Date) {
+  if state.skipper(name).standing is :offered(id) and state.trade(id).has_lapsed(today) {
+    offers.call_off(edit state, name, :lapsed)
+  }
+
+  for note in state.notes_by(name) {
+    if is_forgotten(note.haul.date, today) { state.notes.remove((name, note.id)) }
+  }
+
+  for id in state.trades_released_to(name) {
+    if is_forgotten(state.trade(id).date, today) { state.trades.remove(id) }
+  }
+
+  for (key, message) in state.messages.all().under(name).to_list() {
+    if is_forgotten(time.date(message.sent_at), today) { state.messages.remove(key) }
+  }
+}
