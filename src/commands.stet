@@ -9,6 +9,10 @@ import ./state { is_forgotten, State }
 
 const max_notes = 1_000
 
+// A day's notes on an area are traded as one. Without this limit, a skipper could fill a partner's
+// quota with the pieces of a single note.
+const max_notes_per_area_and_day = 24
+
 // Returns the reply.
 pub fn run(edit state: State, fleet: [Name], name: Name, command: Command, now: Moment) -> Text {
   today = time.date(now)
@@ -60,7 +64,11 @@ fn lodge(
 ) -> NoteId {
   if haul.date > today { fail Refusal.future }
   if is_forgotten(haul.date, today) { fail Refusal.too_old }
-  if state.notes.count_under(name) >= max_notes { fail Refusal.notes_full }
+
+  lodged = state.notes_by(name)
+  if lodged.size >= max_notes { fail Refusal.notes_full }
+  same_day = lodged.count(note => note.haul.area == haul.area and note.haul.date == haul.date)
+  if same_day >= max_notes_per_area_and_day { fail Refusal.day_full }
 
   id = state.skipper(name).last_note_id + 1
   state.edit_skipper(name, skipper => { skipper.last_note_id = id })

@@ -43,11 +43,18 @@ test "notes are numbered and listed for each skipper" {
 test "a skipper may lodge 1,000 notes" {
   var bench = Bench {}
   for id in 1..=1_000 {
-    expect bench.send("ann", "NOTE 41F2 90 2027-03-01 1") == "OK {id}"
+    expect bench.send("ann", "NOTE {10 + id % 50}F2 90 2027-03-01 1") == "OK {id}"
   }
 
-  expect bench.send("ann", "NOTE 41F2 90 2027-03-01 1") == "ERR notes_full"
-  expect bench.send("bo", "NOTE 41F2 90 2027-03-01 1") == "OK 1"
+  expect bench.send("ann", "NOTE 99F2 90 2027-03-01 1") == "ERR notes_full"
+  expect bench.send("bo", "NOTE 99F2 90 2027-03-01 1") == "OK 1"
+}
+
+test "a skipper may lodge 24 notes for one area and day" {
+  var bench = Bench {}
+  for depth in 1..=24 { bench.send_all("ann", ["NOTE 41F2 {depth} 2027-03-01 1"]) }
+  expect bench.send("ann", "NOTE 41F2 90 2027-03-01 1") == "ERR day_full"
+  bench.send_all("ann", ["NOTE 41F2 90 2027-02-28 1", "NOTE 41F3 90 2027-03-01 1"])
 }
 
 test "only its author can mark or drop a note, and its number isn't used again" {

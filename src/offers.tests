@@ -1,4 +1,6 @@
 import ./bench { Bench }
+import ./bundles { Bundle }
+import ./samples
 
 const anns_offer = "OFFER 1 WITH bo GIVE 224 NOTES 1 GET 208 AREAS 1"
 
@@ -106,4 +108,17 @@ test "a received note isn't offered to anyone else" {
 
   bench.ask_each_other("ann", "cy")
   expect bench.status("cy") == "ENDED ann uneven"
+}
+
+test "a skipper who has received 5,000 notes can't ask for more" {
+  var bench = Bench {}
+  bench.send_all("ann", ["PLAN 80 120 41F2"])
+  count = each(4_999, 5_000)
+  one = Bundle { notes: [samples.note("ann", "50F0")], worth: 224, area_count: 1 }
+  many = Bundle { ..one, notes: List.filled(count, samples.note("bo", "41F2")) }
+  var trade = Trade(bench.today, "ann", one, "bo", many)
+  for name in ["ann", "bo"] { trade.accept(name) }
+  _ = bench.state.add_trade(trade)
+
+  expect bench.send("ann", "TRADE bo") == if count == 5_000 { "ERR trades_full" } else { "OK" }
 }

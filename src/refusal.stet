@@ -13,6 +13,7 @@ pub table Refusal | advice: Str {
   no_plan         | "say where you mean to fish first, with PLAN"
   no_note         | "you have no note with that number"
   notes_full      | "you have too many notes, so DROP some"
+  day_full        | "you have too many notes for that area and day"
   no_skipper      | "nobody in the fleet has that name"
   yourself        | "it takes two to trade"
   busy            | "ACCEPT or CANCEL your open offer first"
