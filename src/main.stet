@@ -10,6 +10,7 @@ import server/config
 import server/listener
 import server/saved_state
 import ./expiry
+import ./notes
 import ./session
 import ./state { database }
 
@@ -36,6 +37,10 @@ fn main() {
   system.private_file_modes()  // so that this machine's other users can't read the notes
   options = cli.read<Options>("relay")
   fleet = config.tokens_from_env("TOKENS")
+  if not fleet.names().all(name => notes.is_name(name)) {
+    fail config.exit_error(2, "a name in TOKENS has to be one word of printable ASCII")
+  }
+
   with saved_state.Store = database.open() {
     database.upkeep().run(() => serve(options.listen, fleet))
   }

@@ -220,3 +220,12 @@ test "the server ends an offer after midnight, and forgets a trade after 30 days
     expect send("ann", "TRADES\nNOTES") == "OK 0\nOK 0"
   })
 }
+
+test "the server doesn't start with a name that couldn't be typed" {
+  with_server(() => {
+    send_sigterm()
+    since = checkpoint()
+    start(["TOKENS=ann marie:{token("ann")}"])
+    expect since.exit_codes() == [2]
+  })
+}
