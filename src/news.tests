@@ -1,0 +1,180 @@
+// Three skippers act at random, while a referee who sees only their lines checks the rules in
+// NOTES.md. It prices notes by README.md's words, and shares no code with the relay.
+import random
+import ./bench { Bench }
+import ./expiry
+
+const fleet: List<Text> = ["ann", "bo", "cy"]
+
+// Every note is in row 41. Its catch is unique, which lets the referee trace it.
+data Slip { author: Text, id: Int, column: Int, depth: Int, day: Int, cod: Int }
+
+data Boat {
+  column: Int = 1,          // The plan is this one area, at 80 to 120 metres.
+  next_line: Text? = none,  // The natural answer to the latest news.
+  own: List<Slip> = [],
+  private_ids: Set<Int> = Set(),
+  received: List<Slip> = [],
+  accepted: Set<Int> = Set(),
+  offered_ids: Map<Int, List<Int>> = Map(),  // The notes that each offer said this boat would give.
+}
+
+type Referee { boats: Map<Text, Boat>, day: Int = 10, last_cod: Int = 900_000, last_offer: Int = 0 }
+
+fn is_same_haul(a: Slip, b: Slip) -> Bool {
+  (a.column, a.depth, a.day) == (b.column, b.depth, b.day)
+}
+
+fn Referee.relevance(self, boat: Boat, slip: Slip) -> Int {
+  depth_points = if slip.depth <= 120 { 4 } else { 3 }
+  max(14 - (@day - slip.day), 0) * max(4 - (slip.column - boat.column).abs(), 0) * depth_points
+}
+
+fn Referee.worth(self, boat: Boat, bundle: [Slip]) -> Int {
+  var best = Map<Int, Int>()
+  for slip in bundle {
+    var worth = @relevance(boat, slip)
+    for held in (boat.own + boat.received).filter(other => other.column == slip.column) {
+      share = if held.author == slip.author or is_same_haul(held, slip) { 1 } else { 2 }
+      worth = min(worth, @relevance(boat, slip) - @relevance(boat, held) / share)
+    }
+
+    best[slip.column] = max(best.get(slip.column) else 0, worth)
+  }
+
+  best.values().sum()
+}
+
+// Sends one random request, and returns all that the relay said in reply.
+fn Referee.act(edit self, edit bench: Bench, edit rng: random.Rng, name: Text) -> Text {
+  edit boat = @boats.get(name) else panic("{name} isn't in the fleet")
+  id = boat.own.last()?.id else 1
+  if rng.chance(0.8) and boat.next_line.take() is some(line) {
+    return boat.send(edit bench, name, line)
+  }
+
+  match rng.below(16) {
+    0..=4 => {
+      @last_cod += 1
+      (column, depth, day) = (rng.below(5), 100 + 30 * rng.below(2), @day - rng.below(3))
+      reply = bench.send(name, "NOTE 41F{column} {depth} {date_of(day)} {@last_cod}")
+      new_id = reply.trim_prefix("OK ").to_int() else panic("{reply}")
+      boat.own.push(Slip { author: name, id: new_id, column, depth, day, cod: @last_cod })
+      reply
+    }
+    5 => {
+      if not boat.own.is_empty() { boat.private_ids.add(id) }
+      bench.send(name, "PRIVATE {id}")
+    }
+    6 => {
+      _ = boat.own.pop()
+      bench.send(name, "DROP {id}")
+    }
+    7 => {
+      boat.column = rng.below(5)
+      bench.send(name, "PLAN 80 120 41F{boat.column}")
+    }
+    8 => bench.send(name, "CANCEL")
+    9..=13 => bench.send(name, "TRADE {fleet[rng.below(3)]}")
+    else => boat.send(edit bench, name, "ACCEPT {max(@last_offer - rng.below(2), 1)}")
+  }
+}
+
+fn Boat.send(edit self, edit bench: Bench, name: Str, line: Str) -> Text {
+  reply = bench.send(name, line)
+  if reply == "OK" and line.strip_prefix("ACCEPT ") is some(offer) { @accepted.add(number(offer)) }
+  reply
+}
+
+fn date_of(day: Int) -> Text { "2027-03-{day.zero_pad(2)}" }
+
+fn number(word: Str) -> Int { word.to_int() else panic("{word} isn't a number") }
+
+// Returns the notes that this news delivers, and checks that each may be delivered.
+fn Referee.hear(edit self, name: Text, pushed: Str) -> List<Slip> {
+  var delivered = List<Slip>()
+  for line in pushed.lines() {
+    match line.words().list() {
+      ["*", "OFFER", offer, "WITH", _, "GIVE", _, "NOTES", ids, ..] => {
+        @last_offer = max(@last_offer, number(offer))
+        @boats[name].offered_ids[number(offer)] = ids.split(',').map(id => number(id))
+        if not line.ends_with(" you") { @boats[name].next_line = "ACCEPT {offer}" }
+      }
+      ["*", "ASKED", asker] => @boats[name].next_line = "TRADE {asker}"
+      ["*", "NOTE", offer, author, _, _, _, cod] => {
+        (giver, receiver) = (@boats[author], @boats[name])
+        slip = giver.own.first_where(own => own.cod == number(cod)) else panic("it was dropped")
+        expect giver.accepted.has(number(offer)) and receiver.accepted.has(number(offer))
+        expect giver.offered_ids[number(offer)].has(slip.id)
+        expect not giver.private_ids.has(slip.id)
+        expect not (receiver.own + receiver.received).any(held => is_same_haul(held, slip))
+        delivered.push(slip)
+      }
+      else => {}
+    }
+  }
+
+  delivered
+}
+
+// Checks that deliveries come in an even pair, and records them.
+fn Referee.settle(edit self, deliveries: [(Text, List<Slip>)]) {
+  [(first, to_first), (second, to_second)] = deliveries else panic("only one bundle was released")
+  (a, b) = (@worth(@boats[first], to_first), @worth(@boats[second], to_second))
+  expect a > 0 and 10 * a >= 9 * b and 10 * b >= 9 * a
+  for (name, slips) in deliveries { @boats[name].received += slips }
+}
+
+fn Referee.check_secrecy(self, name: Text, heard: Str) {
+  for word in heard.words() {
+    cod = word.to_int() else continue
+    if cod > 900_000 { expect @boats[name].received.any(slip => slip.cod == cod) }
+  }
+}
+
+// Returns the number of trades that were released.
+fn play(seed: u64) -> Int {
+  var rng = random.new(seed), bench = Bench {}, releases = 0
+  var referee = Referee { boats: Map.of(fleet, name => (name, Boat {})) }
+  var bookmarks = fleet.map(name => bookmark_at_sign_in(bench.state, name))
+  for name in fleet { bench.send_all(name, ["PLAN 80 120 41F1"]) }
+
+  for step in 0..400 {
+    // The sweep comes a little after midnight, so some requests get in ahead of it.
+    referee.day = 10 + step / 50
+    bench.today = bench.today.with_day(referee.day)
+    if step % 50 == 5 {
+      for name in fleet { expiry.sweep(edit bench.state, name, bench.today) }
+    }
+
+    actor = fleet[rng.below(3)]
+    referee.check_secrecy(actor, referee.act(edit bench, edit rng, actor))
+    pushed = List.filled_by(3, i => catch_up(bench.state, fleet[i], edit bookmarks[i]))
+    deliveries = List
+      .filled_by(3, i => (fleet[i], referee.hear(fleet[i], pushed[i])))
+      .filter(((_, slips)) => not slips.is_empty())
+    if not deliveries.is_empty() {
+      referee.settle(deliveries)
+      releases += 1
+    }
+
+    for i, name in fleet {
+      referee.check_secrecy(name, pushed[i])
+      for query in ["STATUS", "TRADES", "READ {referee.last_offer}"] {
+        referee.check_secrecy(name, bench.send(name, query))
+      }
+    }
+  }
+
+  releases
+}
+
+test "whatever skippers do, the rules hold" (seed: u64) {
+  set_time_limit(120s)
+  _ = play(seed)
+}
+
+test "random skippers do reach trades" {
+  set_time_limit(120s)
+  expect List.filled_by(10, seed => play(u64(seed))).sum() >= 50
+}
