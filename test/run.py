@@ -1,0 +1,140 @@
+#!/usr/bin/env python3
+"""Runs the built relay on real sockets: many skippers at once, the largest trades, and a kill."""
+import datetime
+import os
+import secrets
+import socket
+import subprocess
+import time
+from concurrent.futures import ThreadPoolExecutor
+
+PORT = int(os.environ["PORT"])
+TOKENS = {f"boat{n}": secrets.token_hex(16) for n in range(120)}
+
+
+def start_relay():
+    tokens = ",".join(f"{name}:{token}" for name, token in TOKENS.items())
+    relay = subprocess.Popen(
+        [os.environ["PROGRAM"], "--listen", f"127.0.0.1:{PORT}"],
+        env={**os.environ, "TOKENS": tokens},
+        stdout=subprocess.PIPE,
+    )
+    assert relay.stdout.readline().startswith(b"listening on")
+    return relay
+
+
+def utc_now():
+    return datetime.datetime.now(datetime.timezone.utc)
+
+
+class Skipper:
+    def __init__(self, number):
+        self.name = f"boat{number}"
+        self.socket = socket.create_connection(("127.0.0.1", PORT), timeout=60)
+        self.lines = self.socket.makefile(encoding="utf-8")
+        assert self.send(f"LOGIN {TOKENS[self.name]}") == f"OK {self.name}"
+
+    def send(self, line):
+        """Returns the first line of the reply, and skips any news."""
+        self.socket.sendall(f"{line}\n".encode())
+        while (reply := self.lines.readline()).startswith("* "):
+            pass
+        return reply.rstrip("\n")
+
+    def do(self, line):
+        reply = self.send(line)
+        assert reply.startswith("OK"), (line, reply)
+        return reply
+
+    def listing(self, line):
+        count = int(self.do(line).split()[1])
+        return [self.lines.readline().rstrip("\n") for _ in range(count)]
+
+    def lodge(self, areas, count, depth=100):
+        for n in range(count):
+            self.do(f"NOTE {areas[n % len(areas)]} {depth + n // len(areas)} {utc_now().date()} {n}")
+
+
+def trade(first, second):
+    """Returns the trade's number, and the seconds that the relay took to make the offer."""
+    first.do(f"TRADE {second.name}")
+    began = time.monotonic()
+    second.do(f"TRADE {first.name}")
+    seconds = time.monotonic() - began
+    kind, number = first.listing("STATUS")[0].split()[:2]
+    assert kind == "OFFER", kind
+    for skipper in first, second:
+        skipper.do(f"ACCEPT {number}")
+    return number, seconds
+
+
+def around(row, letter):
+    """The 49 areas within reach of a plan for the middle one."""
+    return [f"{r:02}{letter}{c}" for r in range(row - 3, row + 4) for c in range(1, 8)]
+
+
+def trade_in_pair(pair):
+    first, second = Skipper(20 + 2 * pair), Skipper(21 + 2 * pair)
+    for skipper, wants, has in (first, "41F2", "50F0"), (second, "50F0", "41F2"):
+        skipper.do(f"PLAN 80 120 {wants}")
+        skipper.do(f"NOTE {has} 100 {utc_now().date()} {pair}")
+    number, _ = trade(first, second)
+    assert first.listing(f"READ {number}") == [f"{second.name} 41F2 100 {utc_now().date()} {pair}"]
+    assert second.listing(f"READ {number}") == [f"{first.name} 50F0 100 {utc_now().date()} {pair}"]
+
+
+def widest_trade():
+    """Two plans of 16 areas, and 1,000 notes each over all 784 areas in reach. Then a full chat."""
+    first, second = Skipper(0), Skipper(1)
+    for planner, writer, letters in (first, second, "BC"), (second, first, "DE"):
+        centres = [(row, letter) for row in range(10, 90, 10) for letter in letters]
+        planner.do("PLAN 80 130 " + " ".join(f"{row}{letter}4" for row, letter in centres))
+        writer.lodge([area for centre in centres for area in around(*centre)], 1000)
+    number, seconds = trade(first, second)
+    print(f"the widest offer took {seconds:.3f} s")
+    assert len(first.listing(f"READ {number}")) == len(second.listing(f"READ {number}")) == 1000
+
+    for _ in range(1000):
+        first.do(f"SAY {second.name} ".ljust(512, "x"))
+    assert len(second.listing(f"CHAT {first.name}")) == 1000
+    return number
+
+
+def fullest_logbook():
+    """One skipper receives 1,000 notes on the same areas from each of five others."""
+    hub = Skipper(2)
+    hub.do("PLAN 80 300 " + " ".join(f"{row}F4" for row in range(10, 26)))
+    hub.lodge(around(50, "G"), 1000)
+    for n in range(3, 8):
+        partner = Skipper(n)
+        partner.do("PLAN 80 130 " + " ".join(f"{row}G{c}" for row in range(48, 52) for c in range(2, 6)))
+        partner.lodge(around(15, "F")[:42], 1000, depth=30 * n)  # At one depth, they'd be held already.
+        number, seconds = trade(hub, partner)
+        assert len(hub.listing(f"READ {number}")) == 1000
+    print(f"the offer to the fullest logbook took {seconds:.3f} s")
+    assert hub.send("TRADE boat0").startswith("ERR trades_full ")
+
+
+def main():
+    # Offers lapse at midnight in UTC, so don't run across it.
+    while utc_now().strftime("%H:%M") >= "23:59":
+        time.sleep(1)
+
+    relay = start_relay()
+    try:
+        with ThreadPoolExecutor(50) as pool:
+            list(pool.map(trade_in_pair, range(50)))
+        number = widest_trade()
+        fullest_logbook()
+
+        relay.kill()
+        relay.wait()
+        relay = start_relay()
+        assert len(Skipper(0).listing(f"READ {number}")) == 1000
+        relay.terminate()
+        assert relay.wait(10) == 0
+    finally:
+        relay.kill()
+
+
+main()
