@@ -11,24 +11,29 @@ pub fn run() {
   var swept_on: time.Date? = none
   loop {
     today = time.date(Clock.now())
-    if swept_on != today and sweep_everyone() { swept_on = today }
+    if swept_on != today and try_to_sweep() { swept_on = today }
     if tasks.sleep(1m) is not :woke { return }
   }
 }
 
+// The sweep is isolated, so that a panic in it doesn't end the server.
+fn try_to_sweep() -> Bool {
+  tasks.isolated(sweep_everyone) catch e {
+    Log.line("can't remove what has expired: {e}")
+    return false
+  }
+
+  true
+}
+
 // Each skipper has a change of their own, so that nobody waits for the whole fleet.
-fn sweep_everyone() -> Bool {
+fn sweep_everyone() {
   for name in database.state().skippers.all().keys() {
     database.change(rules.no_caller(), (state, tx) => {
       tx.allow_when_full()
       sweep(edit state, name, time.date(tx.now))
-    }) catch e {
-      Log.line("can't remove what has expired: {e}")
-      return false
-    }
+    })
   }
-
-  true
 }
 
 pub fn sweep(edit state: State, name: Name, today: time.Date) {

@@ -229,3 +229,17 @@ test "the server doesn't start with a name that couldn't be typed" {
     expect since.exit_codes() == [2]
   })
 }
+
+test "a sweep that can't be saved is tried again, and the offer can't be accepted meanwhile" {
+  with_server(() => {
+    reach_last_acceptance()
+    set_disk_fault(:full)
+    move_clock(15h)
+    wait(1m)
+    expect send("bo", "ACCEPT 1").starts_with("ERR lapsed ")
+
+    set_disk_fault(:ok)
+    wait(1m)
+    expect receive("ann") == "* ENDED bo lapsed"
+  })
+}
