@@ -67,12 +67,13 @@ spec fn Trade.is_accepted_by(self, name: Name) -> Bool {
 pub fn Trade.accept(edit self, name: Name) {
   require @involves(name)
 
-  // A skipper accepts only for themselves, and that changes neither bundle.
+  // A skipper accepts only for themselves, and that changes neither bundle nor who gets it.
   claim every who: Name {
     @is_accepted_by(who) == (who == name or (old self).is_accepted_by(who))
   }
 
   claim @first.gives == old @first.gives and @second.gives == old @second.gives
+  claim @first.skipper == old @first.skipper and @second.skipper == old @second.skipper
 
   if name == @first.skipper { @first.has_accepted = true } else { @second.has_accepted = true }
 }
