@@ -60,8 +60,9 @@ pub fn Outlook.bundle_worth(self, bundle: [Note]) -> Int {
 
   var best = List.filled(areas.count, 0)
   for at, note in bundle {
+    // Each area's slot has the worth of its best note so far.
     invariant best.size == areas.count
-    invariant every index in 0..areas.count { best[index] == @best_in_area(bundle[..at], index) }
+      and every index in 0..areas.count { best[index] == @best_in_area(bundle[..at], index) }
 
     index = note.haul.area.index()
     best[index] = max(best[index], @worth(note))
@@ -97,8 +98,4 @@ pub proof fn splitting_adds_nothing(outlook: Outlook, wholes: [Note], pieces: [N
   }
 
   claim outlook.bundle_worth(pieces) <= outlook.bundle_worth(wholes)
-
-  prove every index in 0..areas.count {
-    outlook.best_in_area(pieces, index) <= outlook.best_in_area(wholes, index)
-  }
 }
