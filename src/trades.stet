@@ -82,7 +82,8 @@ pub fn Trade.received_by(self, name: Name) -> List<Note> {
   spec both_accepted = @is_accepted_by(@first.skipper) and @is_accepted_by(@second.skipper)
 
   // **Sealed notes.** Nothing comes out before both have accepted, or to anyone else.
-  claim if not both_accepted or not @involves(name) { result.is_empty() }
+  claim if not both_accepted { result.is_empty() }
+  claim if name != @first.skipper and name != @second.skipper { result.is_empty() }
 
   // **Release together.** From then on, each has the whole of the other's bundle.
   claim if both_accepted and name == @first.skipper { result == @second.gives.notes }
