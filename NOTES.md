@@ -4,8 +4,9 @@
 - **What is "a sea area", and whose catch?** An area is an ICES statistical rectangle, such as 41F2, so the relay only covers the north-east Atlantic. A catch is kilograms of cod, and 0 is good news.
 - **How near is "nearly equal"?** The smaller bundle is worth at least nine tenths of the larger.
 - **Does an offer count as reading a note?** It has to say something to be worth accepting. It gives both bundles' worth, the number of areas that you'd get, and which of your own notes you'd give. With a narrow plan, that hints at where the other boat has fished or means to, though never at a catch. So every offer takes a fresh request from both skippers.
+- **When does a receiver "already hold" a note?** When they have any note of the same area, depth and date, even a private one or one with another catch. Otherwise splitting a catch would make it new again.
 - **May a skipper sell on what they were given?** No. Only a skipper's own notes are offered. Nothing stops them from typing one in as their own.
-- **What about lies?** The relay can't tell a false note or plan from a true one. It relies on a closed fleet, whose tokens the operator hands out, and on naming who each note came from.
+- **What about lies?** The relay can't tell a false note or plan from a true one. Pieces of a note that are given false depths or dates count only as the best of them, but that one may pass for another haul, and pieces with false areas count apart. So it relies on a closed fleet, whose tokens the operator hands out, and on naming who each note came from.
 
 ## Rules that must always hold
 1. Nobody reads a note of mine until we have both accepted the same trade.
@@ -15,3 +16,17 @@
 5. Nobody gets more from me by splitting a note into pieces.
 6. What I get is worth nearly as much to me as what I give is worth to them.
 7. Nobody can chat to me unless we have traded.
+
+## Other rules
+- A private note also keeps back its author's other notes of the same area, depth and date.
+- Dropping a note, or making it private, doesn't take it back from anyone who has received it.
+- A note can't be dated after today in UTC, or more than 30 days ago. Its depth is 1 to 11,000 metres, and its catch 0 to 1,000,000 kilograms.
+- Notes, trades and messages are deleted once they're over 30 days old. A chat closes when the pair's last trade is deleted.
+- A skipper has one request or one offer at a time. A new request replaces the last, and an offer has to be accepted or canceled first.
+- Requests and offers outlast a dropped link and a restart. A request never lapses.
+- On signing in, a skipper is told where they stand and who is asking. What was released or said while they were away is in TRADES, READ and CHAT.
+- News of where a skipper stands gives the latest standing, so a slow connection may skip one. It never skips a released note or a message.
+- A skipper may have 1,000 notes, and 24 for one area and day. One who holds 5,000 received notes can't ask for a trade until some expire.
+- A chat holds 1,000 messages, which can't have control characters. A line of over 512 bytes closes the connection.
+- Commands and areas may be in either case. Names are exact, and each is one word of printable ASCII.
+- A skipper may have several connections, and each gets the news. Tokens are read at startup, so removing one takes a restart.

@@ -1,3 +1,110 @@
 # Even Trade of Fishing Notes
 
-A relay at which two skippers swap recent catch notes in equal measure. SPEC.md describes it.
+A relay at which two skippers swap recent cod observations in equal measure. Each lodges notes and says where they mean to fish. The relay values each note for the other skipper, and offers two sealed bundles of nearly equal worth. When both accept, it releases the bundles together and opens a chat.
+
+## Running it
+Build it with `stet build`. Then give each skipper a random token, and start the relay:
+
+    ANN=$(openssl rand -hex 16) BO=$(openssl rand -hex 16)
+    echo "ann $ANN, bo $BO"
+    TOKENS="ann:$ANN,bo:$BO" tmp/main --listen 127.0.0.1:7000
+
+It keeps its data in ./data, or in the folder that DATA names. Whoever runs it can read every note. The protocol is plain text, so beyond a trusted network put it behind a TLS tunnel or a VPN.
+
+## A trade
+Connect with any line client, such as `nc 127.0.0.1 7000`. Use your own tokens, and today's and yesterday's dates in UTC. This was on 2027-01-09:
+
+    ann> LOGIN <her token>
+    ann< OK ann
+    ann> PLAN 80 120 41F2
+    ann< OK
+    ann> NOTE 50F0 100 2027-01-09 350
+    ann< OK 1
+    ann> NOTE 50F1 110 2027-01-09 0 private
+    ann< OK 2
+    ann> TRADE bo
+    ann< OK
+    ann< * ASKING bo
+     bo> LOGIN <his token>
+     bo< OK bo
+     bo< * ASKED ann
+     bo> PLAN 80 120 50F0
+     bo< OK
+     bo> NOTE 41F2 90 2027-01-08 1200
+     bo< OK 1
+     bo> TRADE ann
+     bo< OK
+     bo< * OFFER 1 WITH ann GIVE 208 NOTES 1 GET 224 AREAS 1 ACCEPTED nobody
+    ann< * OFFER 1 WITH bo GIVE 224 NOTES 1 GET 208 AREAS 1 ACCEPTED nobody
+    ann> ACCEPT 1
+    ann< OK
+    ann< * OFFER 1 WITH bo GIVE 224 NOTES 1 GET 208 AREAS 1 ACCEPTED you
+     bo< * OFFER 1 WITH ann GIVE 208 NOTES 1 GET 224 AREAS 1 ACCEPTED them
+     bo> ACCEPT 1
+     bo< OK
+     bo< * NOTE 1 ann 50F0 100 2027-01-09 350
+     bo< * TRADED 1 WITH ann
+    ann< * NOTE 1 bo 41F2 90 2027-01-08 1200
+    ann< * TRADED 1 WITH bo
+    ann> SAY bo Thanks, I'll keep clear of there
+    ann< OK
+     bo< * SAID ann Thanks, I'll keep clear of there
+
+## The protocol
+It's lines of UTF-8 over TCP. A reply is `OK …` or `ERR word advice`, and a listing is `OK n` followed by n lines. Anything that gets `OK` is on disk.
+
+| Command | What it does |
+|-|-|
+| `LOGIN token` | Signs in. Any other first line closes the connection |
+| `NOTE area metres yyyy-mm-dd kilograms [private]` | Lodges a catch of cod in an ICES rectangle, and returns the note's number |
+| `NOTES` | Lists your own notes |
+| `PRIVATE note`, `SHARE note`, `DROP note` | Withholds a note, offers it again, or deletes it |
+| `PLAN shallowest deepest area…` | Says where you mean to fish, in up to 16 areas. `PLAN` alone shows it |
+| `TRADE skipper` | Asks for an offer, which is made once they have asked for you too |
+| `ACCEPT offer` | Accepts an offer. It's safe to repeat |
+| `CANCEL` | Withdraws your request, or declines your offer if it hasn't been released |
+| `STATUS` | Lists where you stand, and then who is asking for you |
+| `TRADES`, `READ trade` | Lists your released trades, or the notes that one brought you |
+| `SAY skipper message`, `CHAT skipper` | Sends a message to someone you have traded with, or lists your chat |
+| `HELP`, `QUIT` | Lists the commands, or hangs up |
+
+News comes between replies, on lines that begin with `* `:
+
+| News | Meaning |
+|-|-|
+| `ASKED skipper` | They want to trade with you |
+| `ASKING skipper`, `IDLE` | Your request is waiting, or has been withdrawn |
+| `OFFER n WITH skipper GIVE worth NOTES 1,2 GET worth AREAS count ACCEPTED nobody\|you\|them` | You would give those notes of yours, and get news of that many areas |
+| `ENDED skipper why` | `uneven` if no even trade can be made, `declined` after a CANCEL, `changed` if either skipper changed a note or plan, or `lapsed` at midnight UTC |
+| `NOTE n skipper area metres date kilograms`, then `TRADED n WITH skipper` | The trade is released |
+| `SAID skipper message` | A chat message |
+| `BYE why` | The relay is closing the connection |
+
+## What a note is worth
+A note's *relevance* to its receiver is the product of three scores, none of which goes below 0:
+- **Freshness:** 14, less its age in days.
+- **Area:** 4, less one for each step from the nearest planned area, where a step may be diagonal.
+- **Depth:** 4, less one for each 25 metres, or part of that, outside the planned depths.
+
+Its *worth* is how far that exceeds the most relevant note that the receiver holds on the same area. A held note counts in full if it's by the same author or of the same *haul* (area, depth and date). Otherwise it counts for half, so a second opinion still has a price. The catch plays no part.
+
+A bundle is worth the sum of its best note in each area, and brings the author's other useful notes of that area and day along. The relay offers the largest two bundles of which the smaller is worth at least nine tenths of the larger.
+
+## How sure it is
+**Proved**
+- A trade gives up no note until both of its skippers have accepted it, and never to anyone else. From then on, it gives each the whole of the other's bundle. Accepting counts for one skipper alone, and changes neither bundle.
+- An offer's terms say nothing of the other bundle's notes beyond their worth and the number of areas.
+- A proposed bundle has only the giver's own notes, none that is private or of a private note's haul, and none of a haul that the receiver holds.
+- A note of a haul that the receiver holds is worth nothing, and one from the same author on the same area is worth no more than its gain in relevance.
+- Pieces that keep a note's area, depth and date are together worth no more than the note, whatever their catches. Each proposed bundle is priced by that same rule.
+
+**Checked as it runs,** with nothing saved if the check fails
+- The two worths in an offer are within nine tenths of each other.
+- No note is offered or released after its author has dropped it or made it private.
+- A released trade stays as it is until it expires.
+
+**Only tested**
+- That the commands act for the skipper who signed in, gather all that they hold, and send each bundle to the right connection. A referee checks this, and the prices, while three skippers act at random.
+- The three scores, and that the largest even trade is found.
+- That both get their bundles or neither does, through races, crashes, power loss and a full disk.
+- Sign-in, chat, expiry and the quotas. test/run.py runs the largest trades through the built relay, where an offer takes about a tenth of a second.
