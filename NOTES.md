@@ -3,7 +3,7 @@
 ## Open questions about the spec
 - **What is "a sea area", and whose catch?** An area is an ICES statistical rectangle, such as 41F2, so the relay only covers the north-east Atlantic. A catch is kilograms of cod, and 0 is good news.
 - **How near is "nearly equal"?** The smaller bundle is worth at least nine tenths of the larger.
-- **Does an offer count as reading a note?** It has to say something to be worth accepting. It gives both bundles' worth, the number of areas that you'd get, and which of your own notes you'd give. With a narrow plan, that hints at where the other boat has fished or means to, though never at a catch. So every offer takes a fresh request from both skippers.
+- **Does an offer count as reading a note?** It has to say something to be worth accepting. It gives both bundles' worth, the number of areas that you'd get, and the notes of your own that your bundle is drawn from. With a narrow plan, that hints at where the other boat has fished or means to, though never at a catch. So every offer takes a fresh request from both skippers.
 - **When does a receiver "already hold" a note?** When they have any note of the same area, depth and date, even a private one or one with another catch. Otherwise splitting a catch would make it new again.
 - **May a skipper sell on what they were given?** No. Only a skipper's own notes are offered. Nothing stops them from typing one in as their own.
 - **What about lies?** The relay can't tell a false note or plan from a true one. Pieces of a note that are given false depths or dates count only as the best of them, but that one may pass for another haul, and pieces with false areas count apart. So it relies on a closed fleet, whose tokens the operator hands out, and on naming who each note came from.
@@ -19,6 +19,7 @@
 
 ## Other rules
 - A private note also keeps back its author's other notes of the same area, depth and date.
+- An offer lists every note of yours that isn't kept back and is relevant to the other's plan. You're never told which of those they got, even after the trade, since a gap would show a haul that they hold.
 - Dropping a note, or making it private, doesn't take it back from anyone who has received it.
 - A note can't be dated after today in UTC, or more than 30 days ago. Its depth is 1 to 11,000 metres, and its catch 0 to 1,000,000 kilograms.
 - Notes, trades and messages are deleted once they're over 30 days old. A chat closes when the pair's last trade is deleted.

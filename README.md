@@ -74,7 +74,7 @@ News comes between replies, on lines that begin with `* `:
 |-|-|
 | `ASKED skipper` | They want to trade with you |
 | `ASKING skipper`, `IDLE` | Your request is waiting, or has been withdrawn |
-| `OFFER n WITH skipper GIVE worth NOTES 1,2 GET worth AREAS count ACCEPTED nobody\|you\|them` | You would give those notes of yours, and get news of that many areas |
+| `OFFER n WITH skipper GIVE worth NOTES 1,2 GET worth AREAS count ACCEPTED nobody\|you\|them` | You would give some or all of those notes of yours, and get news of that many areas |
 | `ENDED skipper why` | `uneven` if no even trade can be made, `declined` after a CANCEL, `changed` if either skipper changed a note or plan, or `lapsed` at midnight UTC |
 | `NOTE n skipper area metres date kilograms`, then `TRADED n WITH skipper` | The trade is released |
 | `SAID skipper message` | A chat message |

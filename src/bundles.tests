@@ -10,19 +10,20 @@ fn bo(own_notes: List<Note>) -> Trader { Trader { own_notes, outlook: outlook("5
 fn private(shared: Note) -> Note { Note { ..shared, is_private: true } }
 
 test "each bundle is valued by the other's plan, and useless notes stay behind" {
-  (wanted, useless, spare) = (note("ann", "50F0"), note("ann", "20E0"), note("ann", "52F0"))
+  wanted = note("ann", "50F0")
+  (useless, spare) = (Note { ..note("ann", "20E0"), id: 2 }, Note { ..note("ann", "52F0"), id: 3 })
   payment = note("bo", "41F2", age: 1)
   expect propose(ann([useless, spare, wanted]), bo([payment]))
     == (
-      Bundle { notes: [wanted], worth: 224, area_count: 1 },
-      Bundle { notes: [payment], worth: 208, area_count: 1 },
+      Bundle { notes: [wanted], worth: 224, area_count: 1, drawn_from: [3, 1] },
+      Bundle { notes: [payment], worth: 208, area_count: 1, drawn_from: [1] },
     )
 }
 
 test "a day's notes on an area go together, and older ones stay behind" {
   day = [note("ann", "50F0", cod: 10), note("ann", "50F0", depth: 130, cod: 900)]
   offer = propose(ann([note("ann", "50F0", age: 1), day[0], day[1]]), bo([note("bo", "41F2")]))
-  expect offer?.0 == Bundle { notes: day, worth: 224, area_count: 1 }
+  expect offer?.0 == Bundle { notes: day, worth: 224, area_count: 1, drawn_from: [1, 1, 1] }
 }
 
 test "a private note isn't offered, and nor is a copy of it" {
@@ -80,4 +81,10 @@ test "catches make no difference to the worths" (anns: Sketches, bos: Sketches) 
   blank = anns.map(sketch => Sketch { ..sketch, cod: 0 })
   expect worths(propose(trader("ann", blank), trader("bo", bos)))
     == worths(propose(trader("ann", anns), trader("bo", bos)))
+}
+
+test "a bundle that was saved before there were shortlists is drawn from its own notes" {
+  notes = [Note { ..note("ann", "50F0"), id: 7 }]
+  expect Bundle.upgrade(BundleV1 { notes, worth: 224, area_count: 1 })
+    == Bundle { notes, worth: 224, area_count: 1, drawn_from: [7] }
 }

@@ -114,11 +114,38 @@ test "a skipper who has received 5,000 notes can't ask for more" {
   var bench = Bench {}
   bench.send_all("ann", ["PLAN 80 120 41F2"])
   count = each(4_999, 5_000)
-  one = Bundle { notes: [samples.note("ann", "50F0")], worth: 224, area_count: 1 }
+  one = Bundle { notes: [samples.note("ann", "50F0")], worth: 224, area_count: 1, drawn_from: [1] }
   many = Bundle { ..one, notes: List.filled(count, samples.note("bo", "41F2")) }
   var trade = Trade(bench.today, "ann", one, "bo", many)
   for name in ["ann", "bo"] { trade.accept(name) }
   _ = bench.state.add_trade(trade)
 
   expect bench.send("ann", "TRADE bo") == if count == 5_000 { "ERR trades_full" } else { "OK" }
+}
+
+// Bo lodges a note at each of 24 depths, to see which of them Ann holds already.
+fn bench_after_probing(secret_depth: Int) -> Bench {
+  var bench = Bench {}
+  bench.send_all("ann", [
+    "PLAN 80 120 41F2",
+    "NOTE 41F2 {secret_depth} 2027-03-01 900 private",
+    "NOTE 50F0 100 2027-02-22 350",
+  ])
+
+  bench.send_all("bo", ["PLAN 80 120 50F0"])
+  for depth in 90..=113 { bench.send_all("bo", ["NOTE 41F2 {depth} 2027-03-01 1"]) }
+  bench.ask_each_other("ann", "bo")
+  bench
+}
+
+test "the notes that an offer lists don't show which of them the partner holds" {
+  depth = each(80..=120)
+  var bench = bench_after_probing(depth)
+  all_of_them = List.filled_by(24, i => "{i + 1}").join(",")
+  terms = "WITH ann GIVE 112 NOTES {all_of_them} GET 112 AREAS 1"
+  expect bench.status("bo") == "OFFER 1 {terms} ACCEPTED nobody"
+
+  for name in ["ann", "bo"] { bench.send_all(name, ["ACCEPT 1"]) }
+  expect bench.send("bo", "TRADES") == "OK 1\n1 2027-03-01 {terms}"
+  expect not bench.send("ann", "READ 1").contains(" 41F2 {depth} ")
 }

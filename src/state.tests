@@ -11,7 +11,9 @@ fn state_with_offer() -> State {
   state
 }
 
-fn bundle_of(only: Note) -> Bundle { Bundle { notes: [only], worth: 224, area_count: 1 } }
+fn bundle_of(only: Note) -> Bundle {
+  Bundle { notes: [only], worth: 224, area_count: 1, drawn_from: [1] }
+}
 
 fn State.release(edit self) {
   expect @trades.update(1, trade => {

@@ -18,7 +18,7 @@ pub Trade is store.Row
 // All that a skipper is told before accepting.
 pub data Terms {
   partner: Name,
-  own_note_ids: List<NoteId>,
+  own_note_ids: List<NoteId>,  // The bundle that they give has some or all of these.
   worth_given: Int,
   worth_received: Int,
   areas_received: Size,
@@ -99,7 +99,7 @@ pub fn Trade.terms_for(self, name: Name) -> Terms {
   (own, partner) = @sides_for(name)
   Terms {
     partner: partner.skipper,
-    own_note_ids: own.gives.notes.map(note => note.id),
+    own_note_ids: own.gives.drawn_from,
     worth_given: own.gives.worth,
     worth_received: partner.gives.worth,
     areas_received: partner.gives.area_count,
@@ -113,20 +113,23 @@ fn Trade.sides_for(self, name: Name) -> (Side, Side) {
   if name == @first.skipper { (@first, @second) } else { (@second, @first) }
 }
 
-// The terms would be the same with any other notes in the partner's bundle, given its worth and its
-// number of areas.
+// The terms would be the same with any other notes in either bundle, given the two worths, the
+// number of areas that the viewer gets, and the list that their own bundle was drawn from.
 pub proof fn terms_hide_the_notes(a: Trade, b: Trade, name: Name) {
   require a.involves(name), b.involves(name)
-  require differ_only_in_others_notes(a.first, b.first, name)
-  require differ_only_in_others_notes(a.second, b.second, name)
+  require differ_only_in_secrets(a.first, b.first, name)
+  require differ_only_in_secrets(a.second, b.second, name)
 
   claim a.terms_for(name) == b.terms_for(name)
 }
 
-spec fn differ_only_in_others_notes(a: Side, b: Side, viewer: Name) -> Bool {
+spec fn differ_only_in_secrets(a: Side, b: Side, viewer: Name) -> Bool {
   a.skipper == b.skipper
     and a.has_accepted == b.has_accepted
     and a.gives.worth == b.gives.worth
-    and a.gives.area_count == b.gives.area_count
-    and (a.skipper != viewer or a.gives.notes == b.gives.notes)
+    and if a.skipper == viewer {
+      a.gives.drawn_from == b.gives.drawn_from
+    } else {
+      a.gives.area_count == b.gives.area_count
+    }
 }

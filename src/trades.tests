@@ -1,8 +1,14 @@
 import ./samples { note, today }
 
 fn trade() -> Trade {
-  from_ann = Bundle { notes: [note("ann", "50F0")], worth: 224, area_count: 1 }
-  from_bo = Bundle { notes: [note("bo", "41F2"), note("bo", "41F3")], worth: 208, area_count: 2 }
+  from_ann = Bundle { notes: [note("ann", "50F0")], worth: 224, area_count: 1, drawn_from: [1] }
+  from_bo = Bundle {
+    notes: [note("bo", "41F2"), note("bo", "41F3")],
+    worth: 208,
+    area_count: 2,
+    drawn_from: [1],
+  }
+
   Trade(today, "ann", from_ann, "bo", from_bo)
 }
 

@@ -20,10 +20,12 @@ fn freshness(date: time.Date, today: time.Date) -> Int {
   if 0 <= age < fresh_days { fresh_days - age } else { 0 }
 }
 
-// What news of a haul would be worth if the skipper knew nothing of its area.
-fn Outlook.relevance(self, haul: Haul) -> Points {
-  freshness(haul.date, @today) * @plan.area_nearness(haul.area) * @plan.depth_nearness(haul.depth)
+// What news of a haul would be worth to a skipper who knew nothing of its area.
+pub fn relevance(haul: Haul, plan: Plan, today: time.Date) -> Points {
+  freshness(haul.date, today) * plan.area_nearness(haul.area) * plan.depth_nearness(haul.depth)
 }
+
+fn Outlook.relevance(self, haul: Haul) -> Points { relevance(haul, @plan, @today) }
 
 // How much of a note's relevance the skipper already has from one that they hold. Another boat's
 // word only counts for half, so a second opinion is still worth something.
