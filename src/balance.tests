@@ -27,7 +27,7 @@ fn every_total(worths: [Size]) -> List<Int> {
   totals
 }
 
-fn total_of(worths: [Size], items: [Size]) -> Int {
+fn checked_total(worths: [Size], items: [Size]) -> Int {
   expect Set.of(items).size == items.size
   items.sum(item => worths[item])
 }
@@ -44,6 +44,7 @@ test "it agrees with trying every pair of bundles" (few: Few, others: Few) {
   best = even.max_by(((a, b)) => (min(a, b), -max(a, b)))
   match pick(first, second) {
     none => expect best is none
-    some(picks) => expect best == (total_of(first, picks.first), total_of(second, picks.second))
+    some(picks) =>
+      expect best == (checked_total(first, picks.first), checked_total(second, picks.second))
   }
 }
