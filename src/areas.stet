@@ -40,5 +40,8 @@ pub fn Area.distance_to(self, other: Area) -> Size {
 pub fn Area.index(self) -> Int {
   claim 0 <= result < count
 
+  // No two areas have the same place.
+  claim result / column_count == @row - 1 and result % column_count == @column
+
   (@row - 1) * column_count + @column
 }

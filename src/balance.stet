@@ -21,6 +21,16 @@ pub spec fn can_total(worths: [Size], count: Int, total: Int) -> Bool {
   can_total(worths, count - 1, total) or can_total(worths, count - 1, total - worths[count - 1])
 }
 
+// Taking each worth or leaving it gives such a total.
+pub proof fn parts_can_be_totaled(worths: [Size], parts: [Int], count: Int) {
+  require 0 <= count <= worths.size, parts.size == worths.size
+  require every at, part in parts { part == 0 or part == worths[at] }
+  decreases count
+  claim can_total(worths, count, parts[..count].sum())
+
+  if count > 0 { parts_can_be_totaled(worths, parts, count - 1) }
+}
+
 // Positions in a list of that size, in order, and so with none twice.
 pub spec fn is_selection(items: [Size], size: Int) -> Bool {
   (every item in items { item < size }) and every j in 0..items.size {

@@ -1,8 +1,10 @@
 // Chooses the two bundles that the relay proposes.
+part proofs/bundles
+
 import time
 import server/store
 import ./areas { Area }
-import ./balance
+import ./balance { are_nearly_equal, can_total, is_selection, total_of }
 import ./notes { Note, NoteId }
 import ./plans { Plan }
 import ./worth { Outlook, Points }
@@ -47,6 +49,27 @@ pub spec fn is_fit_to_give(bundle: Bundle, giver: Trader, receiver: Trader) -> B
   }
 }
 
+// The number of different areas that the notes are on.
+pub spec fn area_count(notes: [Note]) -> Int {
+  range_list(0, areas.count).count(index => notes.any(note => note.haul.area.index() == index))
+}
+
+// The note is the giver's own, and no private note keeps it back.
+pub spec fn Trader.shares(self, note: Note) -> Bool {
+  @own_notes.has(note) and not @own_notes.any(own => own.is_private and own.haul == note.haul)
+}
+
+// The giver shares each of the notes, and none on its area that is worth more.
+pub spec fn are_best_of_their_areas(notes: [Note], giver: Trader, receiver: Outlook) -> Bool {
+  every note in notes {
+    giver.shares(note) and every other in giver.own_notes {
+      if giver.shares(other) and other.haul.area == note.haul.area {
+        receiver.worth(other) <= receiver.worth(note)
+      }
+    }
+  }
+}
+
 // Returns what each of the two would give, or none if no even trade can be made.
 pub fn propose(first: Trader, second: Trader) -> (Bundle, Bundle)? {
   // **Private and held notes** are never in a bundle.
@@ -60,6 +83,30 @@ pub fn propose(first: Trader, second: Trader) -> (Bundle, Bundle)? {
       and from_second.worth == first.outlook.bundle_worth(from_second.notes)
   }
 
+  // **Even trade.** The two worths are nearly equal, and each count of areas is true.
+  claim if result is some((from_first, from_second)) {
+    are_nearly_equal(from_first.worth, from_second.worth)
+      and from_first.area_count == area_count(from_first.notes)
+      and from_second.area_count == area_count(from_second.notes)
+  }
+
+  // If each has some areas whose best notes would make an even trade, then one is found, and it's
+  // at least as large.
+  claim every firsts: List<Note> {
+    every seconds: List<Note> {
+      if are_best_of_their_areas(firsts, first, second.outlook)
+          and are_best_of_their_areas(seconds, second, first.outlook)
+          and are_nearly_equal(
+            second.outlook.worth_of_areas(firsts),
+            first.outlook.worth_of_areas(seconds),
+          ) {
+        result is some((from_first, from_second))
+          and min(from_first.worth, from_second.worth)
+            >= min(second.outlook.worth_of_areas(firsts), first.outlook.worth_of_areas(seconds))
+      }
+    }
+  }
+
   // What each is told of their own bundle doesn't depend on any note that the other holds.
   claim if result is some((from_first, from_second)) {
     is_drawn_blind(from_first, first.own_notes, second.outlook.plan, second.outlook.today)
@@ -67,6 +114,30 @@ pub fn propose(first: Trader, second: Trader) -> (Bundle, Bundle)? {
   }
 
   (first_stall, second_stall) = (Stall(first, second.outlook), Stall(second, first.outlook))
+  prove every notes: List<Note> {
+    if are_best_of_their_areas(notes, first, second.outlook) {
+      can_total(
+        prices_of(first_stall.lots),
+        first_stall.lots.size,
+        second.outlook.worth_of_areas(notes),
+      )
+    }
+  } by {
+    best_notes_can_be_picked(first_stall, first, second.outlook, notes)
+  }
+
+  prove every notes: List<Note> {
+    if are_best_of_their_areas(notes, second, first.outlook) {
+      can_total(
+        prices_of(second_stall.lots),
+        second_stall.lots.size,
+        first.outlook.worth_of_areas(notes),
+      )
+    }
+  } by {
+    best_notes_can_be_picked(second_stall, second, first.outlook, notes)
+  }
+
   picks = try balance.pick(first_stall.prices(), second_stall.prices())
   (first_stall.pack(picks.first, second.outlook), second_stall.pack(picks.second, first.outlook))
 }
@@ -93,18 +164,36 @@ fn shortlist(own_notes: [Note], plan: Plan, today: time.Date) -> List<Note> {
 data Stall { shortlisted: List<NoteId>, offered: List<Note>, lots: List<Lot> }
 
 fn Stall.new(giver: Trader, receiver: Outlook) -> Stall {
+  claim result.has_all_that_is_new(giver, receiver)
+    and are_best_lots(result.lots, result.offered, receiver)
+  claim result.shortlisted
+    == shortlist(giver.own_notes, receiver.plan, receiver.today).map(note => note.id)
+  claim every note in result.offered { result.shortlisted.has(note.id) }
+
   shortlisted = shortlist(giver.own_notes, receiver.plan, receiver.today)
   offered = shortlisted.filter(note => receiver.worth(note) > 0)
   Stall { shortlisted: shortlisted.map(note => note.id), offered, lots: lots(offered, receiver) }
 }
 
-fn Stall.prices(self) -> List<Size> { @lots.map(lot => Size(lot.worth)) }
+fn Stall.prices(self) -> List<Size> {
+  claim result == prices_of(@lots)
+
+  @lots.map(lot => Size(lot.worth))
+}
 
 fn Stall.pack(self, picked: [Size], receiver: Outlook) -> Bundle {
+  proved require are_best_lots(@lots, @offered, receiver) and is_selection(picked, @lots.size)
+  claim result.worth == total_of(prices_of(@lots), picked)
+  claim result.worth == receiver.bundle_worth(result.notes)
+  claim result.area_count == area_count(result.notes)
+  claim every note in result.notes { @offered.has(note) }
+  claim result.drawn_from == @shortlisted
+
   chosen = picked.map(at => @lots[at])
   packed = @offered.filter(
     note => chosen.any(lot => lot.area == note.haul.area and lot.date == note.haul.date)
   )
+  proof packing_adds_up(chosen, packed, receiver)
   Bundle {
     notes: packed,
     worth: receiver.bundle_worth(packed),
@@ -115,8 +204,18 @@ fn Stall.pack(self, picked: [Size], receiver: Outlook) -> Bundle {
 
 // Each area's best lot, with the most valuable first.
 fn lots(offered: [Note], receiver: Outlook) -> List<Lot> {
+  claim are_best_lots(result, offered, receiver)
+
   var best = Map<Area, Lot>()
-  for note in offered {
+  for at, note in offered {
+    invariant every area, kept in best {
+      kept.area == area and any source in offered { is_lot_of(kept, source, receiver) }
+    }
+
+    invariant every earlier in offered[..at] {
+      best.get(earlier.haul.area) is some(kept) and is_no_worse(kept, earlier, receiver)
+    }
+
     lot = Lot { area: note.haul.area, date: note.haul.date, worth: receiver.worth(note) }
     edit leader = best.get_or_insert(lot.area, lot)
     if (lot.worth, lot.date) > (leader.worth, leader.date) { leader = lot }

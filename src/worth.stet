@@ -22,6 +22,14 @@ fn freshness(date: time.Date, today: time.Date) -> Int {
 
 // What news of a haul would be worth to a skipper who knew nothing of its area.
 pub fn relevance(haul: Haul, plan: Plan, today: time.Date) -> Points {
+  // Fresh news from just where they mean to fish always counts.
+  spec age = time.days_between(haul.date, today)
+  claim if 0 <= age < 14
+      and plan.areas.has(haul.area)
+      and plan.shallowest <= haul.depth <= plan.deepest {
+    result == (14 - age) * 16
+  }
+
   freshness(haul.date, today) * plan.area_nearness(haul.area) * plan.depth_nearness(haul.depth)
 }
 
@@ -48,6 +56,8 @@ pub fn Outlook.worth(self, note: Note) -> Points {
     }
   }
 
+  claim result <= @relevance(note.haul)
+
   // News of an area that the skipper knows nothing of has its full worth.
   claim if @held.all(held => held.haul.area != note.haul.area) { result == @relevance(note.haul) }
 
@@ -58,7 +68,7 @@ pub fn Outlook.worth(self, note: Note) -> Points {
 
 // What one skipper's notes add when they arrive together. Each area counts for its best note alone.
 pub fn Outlook.bundle_worth(self, bundle: [Note]) -> Int {
-  claim result == @worth_by_area(bundle).sum()
+  claim result == @worth_of_areas(bundle)
 
   var best = List.filled(areas.count, 0)
   for at, note in bundle {
@@ -74,12 +84,19 @@ pub fn Outlook.bundle_worth(self, bundle: [Note]) -> Int {
   best.sum()
 }
 
-spec fn Outlook.worth_by_area(self, bundle: [Note]) -> [Int] {
+// The same, for claims about any number of notes.
+pub spec fn Outlook.worth_of_areas(self, bundle: [Note]) -> Int {
+  claim 0 <= result <= areas.count * max_points
+
+  @worth_by_area(bundle).sum()
+}
+
+pub spec fn Outlook.worth_by_area(self, bundle: [Note]) -> [Int] {
   range_list(0, areas.count).map(index => @best_in_area(bundle, index))
 }
 
-spec fn Outlook.best_in_area(self, bundle: [Note], index: Int) -> Int {
-  claim result >= 0
+pub spec fn Outlook.best_in_area(self, bundle: [Note], index: Int) -> Int {
+  claim 0 <= result <= max_points
   claim every note in bundle {
     if note.haul.area.index() == index { @worth(note) <= result }
   }
