@@ -1,5 +1,5 @@
 // Chooses the two bundles that the relay proposes.
-part proofs/bundles
+part proofs/bundles, proofs/splitting
 
 import time
 import server/store
@@ -168,6 +168,9 @@ fn Stall.new(giver: Trader, receiver: Outlook) -> Stall {
     and are_best_lots(result.lots, result.offered, receiver)
   claim result.shortlisted
     == shortlist(giver.own_notes, receiver.plan, receiver.today).map(note => note.id)
+  claim is_in_order(result.lots)
+  claim result.offered == shortlist(giver.own_notes, receiver.plan, receiver.today)
+    .filter(note => receiver.worth(note) > 0)
   claim every note in result.offered { result.shortlisted.has(note.id) }
 
   shortlisted = shortlist(giver.own_notes, receiver.plan, receiver.today)
@@ -204,7 +207,7 @@ fn Stall.pack(self, picked: [Size], receiver: Outlook) -> Bundle {
 
 // Each area's best lot, with the most valuable first.
 fn lots(offered: [Note], receiver: Outlook) -> List<Lot> {
-  claim are_best_lots(result, offered, receiver)
+  claim are_best_lots(result, offered, receiver) and is_in_order(result)
 
   var best = Map<Area, Lot>()
   for at, note in offered {

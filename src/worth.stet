@@ -56,7 +56,15 @@ pub fn Outlook.worth(self, note: Note) -> Points {
     }
   }
 
+  // In all, it's what the note adds to the one that it overlaps most.
   claim result <= @relevance(note.haul)
+  claim every held in @held {
+    result <= max(@relevance(note.haul) - @overlap(held, note), 0)
+  }
+
+  claim result == @relevance(note.haul) or any held in @held {
+    result == max(@relevance(note.haul) - @overlap(held, note), 0)
+  }
 
   // News of an area that the skipper knows nothing of has its full worth.
   claim if @held.all(held => held.haul.area != note.haul.area) { result == @relevance(note.haul) }
@@ -117,4 +125,23 @@ pub proof fn splitting_adds_nothing(outlook: Outlook, wholes: [Note], pieces: [N
   }
 
   claim outlook.bundle_worth(pieces) <= outlook.bundle_worth(wholes)
+}
+
+// The two lists tell of the same hauls by the same authors, whatever their catches and however many
+// notes each haul has.
+pub spec fn have_same_hauls(some_notes: [Note], others: [Note]) -> Bool {
+  (every a in some_notes {
+    any b in others { a.author == b.author and a.haul == b.haul }
+  })
+    and every b in others {
+      any a in some_notes { a.author == b.author and a.haul == b.haul }
+    }
+}
+
+// Splitting the notes that a skipper holds makes nobody else's any cheaper or dearer.
+pub proof fn splitting_keeps_the_outlook(whole: Outlook, split: Outlook, note: Note) {
+  require whole.plan == split.plan,
+    whole.today == split.today,
+    have_same_hauls(whole.held, split.held)
+  claim split.worth(note) == whole.worth(note)
 }

@@ -29,6 +29,12 @@ spec fn are_best_lots(lots: [Lot], offered: [Note], receiver: Outlook) -> Bool {
     })
 }
 
+spec fn comes_before(a: Lot, b: Lot) -> Bool {
+  a.worth > b.worth or (a.worth == b.worth and a.area.index() < b.area.index())
+}
+
+spec fn is_in_order(lots: [Lot]) -> Bool { lots.strictly_sorted((a, b) => comes_before(a, b)) }
+
 // A list with a value for each area adds up to its values at the lots' areas, if the rest are 0.
 proof fn sum_over_lots(values: [Int], lots: [Lot]) {
   require values.size == areas.count, lots.all_distinct(lot => lot.area)
