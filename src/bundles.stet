@@ -70,6 +70,25 @@ pub spec fn are_best_of_their_areas(notes: [Note], giver: Trader, receiver: Outl
   }
 }
 
+// All that `propose` claims of the bundles that it returns, for claims about a saved trade.
+pub spec fn is_fair(
+  from_first: Bundle,
+  first: Trader,
+  from_second: Bundle,
+  second: Trader,
+) -> Bool {
+  are_nearly_equal(from_first.worth, from_second.worth)
+    and is_as_stated(from_first, first, second)
+    and is_as_stated(from_second, second, first)
+}
+
+spec fn is_as_stated(bundle: Bundle, giver: Trader, receiver: Trader) -> Bool {
+  is_fit_to_give(bundle, giver, receiver)
+    and bundle.worth == receiver.outlook.worth_of_areas(bundle.notes)
+    and bundle.area_count == area_count(bundle.notes)
+    and is_drawn_blind(bundle, giver.own_notes, receiver.outlook.plan, receiver.outlook.today)
+}
+
 // Returns what each of the two would give, or none if no even trade can be made.
 pub fn propose(first: Trader, second: Trader) -> (Bundle, Bundle)? {
   // **Private and held notes** are never in a bundle.

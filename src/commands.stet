@@ -38,8 +38,8 @@ fn edit_logbook(edit state: State, name: Name, change: LogbookEdit, today: time.
   match change {
     :lodge(haul, cod, is_private) => "OK {lodge(edit state, name, haul, cod, is_private, today)}"
     :mark(id, is_private) => {
-      edit note = state.notes.get_to_edit((name, id)) else fail Refusal.no_note
-      note.is_private = is_private
+      is_found = state.notes.update((name, id), note => { note.is_private = is_private })
+      if not is_found { fail Refusal.no_note }
       "OK"
     }
     :drop(id) => {

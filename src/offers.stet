@@ -4,7 +4,7 @@ import time
 import ./bundles { Trader }
 import ./notes { Name }
 import ./refusal { Refusal }
-import ./state { Ending, State }
+import ./state { Ending, State, trades_follow_the_steps }
 import ./trades { Trade, TradeId }
 import ./worth { Outlook }
 
@@ -28,16 +28,21 @@ pub fn ask(edit state: State, name: Name, partner: Name, today: time.Date) {
 }
 
 fn make_offer(edit state: State, first: Name, second: Name, today: time.Date) {
-  (from_first, from_second) = bundles.propose(
-    trader(state, first, today),
-    trader(state, second, today),
-  ) else return end(edit state, first, second, :uneven)
+  claim trades_follow_the_steps(old state, state, today)
 
-  id = state.add_trade(Trade(today, first, from_first, second, from_second))
+  (one, other) = (trader(state, first, today), trader(state, second, today))
+  (from_first, from_second) =
+    bundles.propose(one, other) else return end(edit state, first, second, :uneven)
+
+  trade = Trade(today, first, from_first, second, from_second)
+  prove state.could_offer(trade)
+  id = state.add_trade(trade)
   for name in [first, second] { state.set_standing(name, :offered(id)) }
 }
 
 fn trader(state: State, name: Name, today: time.Date) -> Trader {
+  claim state.describes(result, name, today)
+
   plan = state.skipper(name).plan else panic("a skipper needs a plan to ask, and can't remove it")
   own_notes = state.notes_by(name)
   Trader {
@@ -48,6 +53,8 @@ fn trader(state: State, name: Name, today: time.Date) -> Trader {
 
 // Accepting again does no harm, even after the release, so it's safe to repeat after a lost reply.
 pub fn accept(edit state: State, name: Name, id: TradeId, today: time.Date) {
+  claim trades_follow_the_steps(old state, state, today)
+
   var trade = state.trades.get(id) else fail Refusal.no_offer
   if not trade.involves(name) { fail Refusal.no_offer }
   if trade.is_released() { return }

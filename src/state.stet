@@ -1,7 +1,10 @@
 // The stored data, and the rules that every change to it has to follow.
+part promises
+
 import time
 import server/saved_state
 import server/store
+import ./bundles { Trader }
 import ./messages { Message, MessageId }
 import ./notes { Name, Note, NoteId }
 import ./plans { Plan }
@@ -45,7 +48,9 @@ pub data TradeIndexes { released_to: store.Index<Name> }
 pub TradeIndexes is store.Indexes<TradeId, Trade> {
   fn add_keys(edit self, _id: TradeId, trade: Trade) {
     if not trade.is_released() { return }
-    for name in trade.skippers() { @released_to.add(name) }
+    [first, second] = trade.skippers()
+    @released_to.add(first)
+    @released_to.add(second)
   }
 }
 
@@ -92,6 +97,11 @@ pub State is saved_state.Stored {
     })
 
     tx.guard_rule("a note is offered or released only while its author shares it", is_shared)
+
+    // These are proved for every change, and never run. Only tests skip a proof.
+    if not tx.skips_proof {
+      proved require trades_follow_the_steps(before, after, time.date(tx.now))
+    }
   }
 }
 
@@ -125,13 +135,36 @@ pub fn State.askers_of(self, name: Name) -> List<Name> {
 
 // ## Notes and trades
 
-pub fn State.notes_by(self, name: Name) -> List<Note> { @notes.all().under(name).values() }
+pub fn State.notes_by(self, name: Name) -> List<Note> {
+  claim every note in result { @has_lodged(name, note) }
+  claim every id: NoteId {
+    if @notes.row((name, id)) is some(note) { result.has(note) }
+  }
+
+  @notes.all().under(name).values()
+}
 
 pub fn State.notes_received_by(self, name: Name) -> List<Note> {
-  @trades_released_to(name).flat_map(id => @trade(id).received_by(name))
+  claim every note: Note { result.has(note) == @has_received(name, note) }
+
+  ids = @trades_released_to(name)
+  received = ids.flat_map(id => @trade(id).received_by(name))
+  prove every id in ids {
+    @trades.row(id) is some(trade)
+      and every note in trade.bundle_from(trade.partner_of(name)).notes { received.has(note) }
+  } by {
+    prove @trades.row(id) is some(trade)
+      and @trade(id).received_by(name) == trade.bundle_from(trade.partner_of(name)).notes
+  }
+
+  received
 }
 
 pub fn State.trades_released_to(self, name: Name) -> List<TradeId> {
+  claim every id: TradeId {
+    result.has(id) == (@trades.row(id) is some(trade) and trade.is_released_to(name))
+  }
+
   @trades.all_with_key(it => it.released_to, name).keys()
 }
 

@@ -39,6 +39,7 @@ pub fn Trade.new(
 
   // Nobody has accepted a new trade, whatever they said to an earlier one.
   claim not result.is_accepted_by(first) and not result.is_accepted_by(second)
+  claim result.date == date
   claim result.first.skipper == first and result.first.gives == from_first
   claim result.second.skipper == second and result.second.gives == from_second
 
@@ -60,7 +61,33 @@ pub fn Trade.is_released(self) -> Bool { @first.has_accepted and @second.has_acc
 // Worths change with the date, so the bundles are only known to be even on the day of the offer.
 pub fn Trade.has_lapsed(self, today: time.Date) -> Bool { today != @date }
 
-spec fn Trade.is_accepted_by(self, name: Name) -> Bool {
+// For claims: what one of its skippers would give, and who to.
+pub spec fn Trade.bundle_from(self, name: Name) -> Bundle {
+  if name == @first.skipper { @first.gives } else { @second.gives }
+}
+
+pub spec fn Trade.partner_of(self, name: Name) -> Name {
+  if name == @first.skipper { @second.skipper } else { @first.skipper }
+}
+
+pub spec fn Trade.pair(self) -> (Name, Name) { (@first.skipper, @second.skipper) }
+
+pub spec fn Trade.only_adds_acceptances_to(self, was: Trade) -> Bool {
+  @date == was.date and is_later_side(@first, was.first) and is_later_side(@second, was.second)
+}
+
+spec fn is_later_side(side: Side, was: Side) -> Bool {
+  side.skipper == was.skipper
+    and side.gives == was.gives
+    and (side.has_accepted or not was.has_accepted)
+}
+
+// The skipper is one of its two, and both have accepted it.
+pub spec fn Trade.is_released_to(self, name: Name) -> Bool {
+  @is_accepted_by(name) and @is_accepted_by(@partner_of(name))
+}
+
+pub spec fn Trade.is_accepted_by(self, name: Name) -> Bool {
   [@first, @second].any(side => side.skipper == name and side.has_accepted)
 }
 
@@ -72,6 +99,7 @@ pub fn Trade.accept(edit self, name: Name) {
     @is_accepted_by(who) == (who == name or (old self).is_accepted_by(who))
   }
 
+  claim @date == old @date
   claim @first.gives == old @first.gives and @second.gives == old @second.gives
   claim @first.skipper == old @first.skipper and @second.skipper == old @second.skipper
 
