@@ -2,11 +2,13 @@
 import ./messages { Line, Message }
 import ./notes { Name }
 import ./refusal { Refusal }
-import ./state { State }
+import ./state { has_same_offers, has_same_plans, State }
 
 const max_messages = 1_000
 
 pub fn say(edit state: State, name: Name, partner: Name, line: Line, now: Moment) {
+  claim has_same_offers(old state, state) and has_same_plans(old state, state)
+
   check_open(state, name, partner)
   if state.messages.count_by(it => it.chat, (name, partner)) >= max_messages {
     fail Refusal.chat_full

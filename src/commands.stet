@@ -5,7 +5,7 @@ import ./notes { Haul, Kilograms, Name, Note, NoteId }
 import ./offers
 import ./protocol { Command, LogbookEdit }
 import ./refusal { Refusal }
-import ./state { is_forgotten, State }
+import ./state { has_same_offers, is_forgotten, is_orderly, only_edits_logbook, State }
 
 const max_notes = 1_000
 
@@ -15,6 +15,10 @@ const max_notes_per_area_and_day = 24
 
 // Returns the reply.
 pub fn run(edit state: State, fleet: [Name], name: Name, command: Command, now: Moment) -> Text {
+  claim if succeeds and (old state).standings_match_offers() {
+    is_orderly(old state, state, time.date(now))
+  }
+
   today = time.date(now)
   match command {
     :logbook(change) => {
@@ -35,6 +39,8 @@ pub fn run(edit state: State, fleet: [Name], name: Name, command: Command, now: 
 }
 
 fn edit_logbook(edit state: State, name: Name, change: LogbookEdit, today: time.Date) -> Text {
+  claim has_same_offers(old state, state) and only_edits_logbook(old state, state, name)
+
   match change {
     :lodge(haul, cod, is_private) => "OK {lodge(edit state, name, haul, cod, is_private, today)}"
     :mark(id, is_private) => {

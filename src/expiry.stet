@@ -2,9 +2,10 @@
 import tasks
 import time
 import server/rules
-import ./notes { Name }
+import ./notes { Name, NoteId }
 import ./offers
-import ./state { database, is_forgotten, State }
+import ./state { database, is_forgotten, is_orderly, State }
+import ./trades { TradeId }
 
 // Sweeps at startup, and within a minute of each midnight in UTC. A failed sweep is tried again.
 pub fn run() {
@@ -37,19 +38,42 @@ fn sweep_everyone() {
 }
 
 pub fn sweep(edit state: State, name: Name, today: time.Date) {
+  claim if (old state).standings_match_offers() { is_orderly(old state, state, today) }
+
   if state.skipper(name).standing is :offered(id) and state.trade(id).has_lapsed(today) {
     offers.call_off(edit state, name, :lapsed)
   }
 
-  for note in state.notes_by(name) {
-    if is_forgotten(note.haul.date, today) { state.notes.remove((name, note.id)) }
+  forget_notes(edit state, name, today)
+  forget_trades(edit state, name, today)
+  for (key, message) in state.messages.all().under(name).to_list() {
+    if is_forgotten(time.date(message.sent_at), today) { state.messages.remove(key) }
+  }
+}
+
+fn forget_notes(edit state: State, name: Name, today: time.Date) {
+  claim every key: (Name, NoteId) {
+    state.notes.row(key) == (old state).notes.row(key)
+      or (state.notes.row(key) is none
+        and (old state).notes.row(key) is some(note)
+        and is_forgotten(note.haul.date, today))
+  }
+
+  for (key, note) in state.notes.all().under(name).to_list() {
+    if is_forgotten(note.haul.date, today) { state.notes.remove(key) }
+  }
+}
+
+fn forget_trades(edit state: State, name: Name, today: time.Date) {
+  claim every id: TradeId {
+    state.trades.row(id) == (old state).trades.row(id)
+      or (state.trades.row(id) is none
+        and (old state).trades.row(id) is some(trade)
+        and trade.is_released()
+        and is_forgotten(trade.date, today))
   }
 
   for id in state.trades_released_to(name) {
     if is_forgotten(state.trade(id).date, today) { state.trades.remove(id) }
-  }
-
-  for (key, message) in state.messages.all().under(name).to_list() {
-    if is_forgotten(time.date(message.sent_at), today) { state.messages.remove(key) }
   }
 }

@@ -4,7 +4,9 @@ import time
 import ./bundles { Trader }
 import ./notes { Name }
 import ./refusal { Refusal }
-import ./state { Ending, State, trades_follow_the_steps }
+import ./state {
+  Ending, has_same_plans, is_orderly, only_ends_offer, State, trades_follow_the_steps,
+}
 import ./trades { Trade, TradeId }
 import ./worth { Outlook }
 
@@ -13,6 +15,9 @@ const max_received_notes = 5_000
 // Makes an offer if the partner has asked too. That uses up both requests, so that nobody can probe
 // another's notes by trying one plan after another.
 pub fn ask(edit state: State, name: Name, partner: Name, today: time.Date) {
+  claim trades_follow_the_steps(old state, state, today)
+  claim if succeeds and (old state).standings_match_offers() { is_orderly(old state, state, today) }
+
   skipper = state.skipper(name)
   if partner == name { fail Refusal.yourself }
   if skipper.plan is none { fail Refusal.no_plan }
@@ -29,6 +34,11 @@ pub fn ask(edit state: State, name: Name, partner: Name, today: time.Date) {
 
 fn make_offer(edit state: State, first: Name, second: Name, today: time.Date) {
   claim trades_follow_the_steps(old state, state, today)
+  claim if (old state).standings_match_offers()
+      and (old state).is_free(first)
+      and (old state).is_free(second) {
+    is_orderly(old state, state, today)
+  }
 
   (one, other) = (trader(state, first, today), trader(state, second, today))
   (from_first, from_second) =
@@ -54,6 +64,7 @@ fn trader(state: State, name: Name, today: time.Date) -> Trader {
 // Accepting again does no harm, even after the release, so it's safe to repeat after a lost reply.
 pub fn accept(edit state: State, name: Name, id: TradeId, today: time.Date) {
   claim trades_follow_the_steps(old state, state, today)
+  claim if succeeds and (old state).standings_match_offers() { is_orderly(old state, state, today) }
 
   var trade = state.trades.get(id) else fail Refusal.no_offer
   if not trade.involves(name) { fail Refusal.no_offer }
@@ -74,6 +85,11 @@ pub fn accept(edit state: State, name: Name, id: TradeId, today: time.Date) {
 
 // Withdraws a request, or declines an offer.
 pub fn cancel(edit state: State, name: Name) {
+  claim has_same_plans(old state, state)
+  claim if succeeds and (old state).standings_match_offers() {
+    state.standings_match_offers() and only_ends_offer(old state, state, name)
+  }
+
   match state.skipper(name).standing {
     :asking(_) => state.set_standing(name, :idle)
     :offered(_) => call_off(edit state, name, :declined)
@@ -83,6 +99,11 @@ pub fn cancel(edit state: State, name: Name) {
 
 // Ends the skipper's open offer, if they have one.
 pub fn call_off(edit state: State, name: Name, ending: Ending) {
+  claim has_same_plans(old state, state)
+  claim if (old state).standings_match_offers() {
+    state.standings_match_offers() and only_ends_offer(old state, state, name)
+  }
+
   :offered(id) = state.skipper(name).standing else return
   [first, second] = state.trade(id).skippers()
   state.trades.remove(id)

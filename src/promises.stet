@@ -32,6 +32,19 @@ pub spec fn State.describes(self, trader: Trader, name: Name, today: time.Date) 
     }
 }
 
+// The skipper has lodged or received a note of the haul.
+pub spec fn State.holds(self, name: Name, haul: Haul) -> Bool {
+  any note: Note {
+    note.haul == haul and (@has_lodged(name, note) or @has_received(name, note))
+  }
+}
+
+pub spec fn State.keeps_private(self, name: Name, haul: Haul) -> Bool {
+  any note: Note {
+    note.haul == haul and note.is_private and @has_lodged(name, note)
+  }
+}
+
 // ## How a trade may change
 
 // A trade begins as a proposal that nobody has accepted. From then on it only gains acceptances,
@@ -57,4 +70,123 @@ pub spec fn State.could_offer(self, trade: Trade) -> Bool {
         and bundles.is_fair(trade.bundle_from(first), one, trade.bundle_from(second), other)
     }
   }
+}
+
+// ## Between an offer and its release
+
+// A new relay is valid, and every change keeps it so.
+pub spec fn State.is_valid(self) -> Bool { @standings_match_offers() and @offers_are_fit() }
+
+pub proof fn a_new_state_is_valid() { claim State {}.is_valid() }
+
+pub spec fn State.is_in_offer(self, name: Name, id: TradeId) -> Bool {
+  @trades.row(id) is some(trade) and trade.is_open_to(name)
+}
+
+// It follows that a skipper is in one offer at a time.
+pub spec fn State.standings_match_offers(self) -> Bool {
+  every name: Name {
+    every id: TradeId {
+      @is_in_offer(name, id) == (@row_of(name)?.standing is some(:offered(offer)) and offer == id)
+    }
+  }
+}
+
+pub spec fn State.offers_are_fit(self) -> Bool {
+  every id: TradeId {
+    every giver: Name {
+      if @trades.row(id) is some(trade) and trade.is_open_to(giver) {
+        @is_fit_to_release(trade, giver)
+      }
+    }
+  }
+}
+
+// Nothing that the giver would give is private, or held by their partner.
+pub spec fn State.is_fit_to_release(self, trade: Trade, giver: Name) -> Bool {
+  every note in trade.bundle_from(giver).notes {
+    not @keeps_private(giver, note.haul) and not @holds(trade.partner_of(giver), note.haul)
+  }
+}
+
+// What an offer was priced on stays as it was for as long as the offer does, up to and including
+// its release.
+pub spec fn offers_keep_their_basis(before: State, after: State, today: time.Date) -> Bool {
+  every id: TradeId {
+    every name: Name {
+      if before.is_in_offer(name, id) and after.trades.row(id) is not none {
+        learns_nothing_else(before, after, name, id) and every key: (Name, NoteId) {
+          if key.0 == name
+              and before.notes.row(key) is some(note)
+              and after.notes.row(key) is none {
+            is_forgotten(note.haul.date, today)
+          }
+        }
+      }
+    }
+  }
+}
+
+// The skipper's plan is the same, they have no new or edited note, and no trade but `id` has been
+// released to them.
+pub spec fn learns_nothing_else(before: State, after: State, name: Name, id: TradeId) -> Bool {
+  after.row_of(name)?.plan == before.row_of(name)?.plan
+    and (every key: (Name, NoteId) {
+      if key.0 == name and after.notes.row(key) is some(note) {
+        before.notes.row(key) == some(note)
+      }
+    })
+    and every other: TradeId {
+      if other != id and after.trades.row(other) is some(trade) and trade.is_released_to(name) {
+        before.trades.row(other) == some(trade)
+      }
+    }
+}
+
+pub spec fn released_trades_are_final(before: State, after: State, today: time.Date) -> Bool {
+  every id: TradeId {
+    if before.trades.row(id) is some(trade) and trade.is_released() {
+      after.trades.row(id) == some(trade)
+        or (after.trades.row(id) is none and is_forgotten(trade.date, today))
+    }
+  }
+}
+
+// **Private and held notes.** That is so at the moment of release, and not just when the offer was
+// made.
+pub spec fn releases_are_fit(before: State, after: State) -> Bool {
+  every id: TradeId {
+    every giver: Name {
+      if after.trades.row(id) is some(trade)
+          and trade.is_released_to(giver)
+          and before.trades.row(id) != some(trade) {
+        before.is_fit_to_release(trade, giver)
+      }
+    }
+  }
+}
+
+// `State.rules` has this proved of every change to a valid State. Its last part is that a change
+// which makes an offer does nothing to put that offer out of date.
+pub spec fn is_orderly(before: State, after: State, today: time.Date) -> Bool {
+  trades_follow_the_steps(before, after, today)
+    and released_trades_are_final(before, after, today)
+    and after.standings_match_offers()
+    and offers_keep_their_basis(before, after, today)
+    and every id: TradeId {
+      every name: Name {
+        if before.trades.row(id) is none and after.is_in_offer(name, id) {
+          learns_nothing_else(before, after, name, id)
+        }
+      }
+    }
+}
+
+// So every State that the relay reaches is valid, and every release is fit.
+pub proof fn stays_valid(before: State, after: State, today: time.Date) {
+  require before.is_valid(), is_orderly(before, after, today)
+  claim after.is_valid()
+  claim releases_are_fit(before, after)
+
+  offers_stay_fit(before, after, today)
 }

@@ -1,12 +1,12 @@
 // The stored data, and the rules that every change to it has to follow.
-part promises
+part promises, proofs/state
 
 import time
 import server/saved_state
 import server/store
 import ./bundles { Trader }
 import ./messages { Message, MessageId }
-import ./notes { Name, Note, NoteId }
+import ./notes { Haul, Name, Note, NoteId }
 import ./plans { Plan }
 import ./trades { Trade, TradeId }
 
@@ -98,9 +98,12 @@ pub State is saved_state.Stored {
 
     tx.guard_rule("a note is offered or released only while its author shares it", is_shared)
 
-    // These are proved for every change, and never run. Only tests skip a proof.
+    // These are proved for every change, and never run. promises.stet says what they mean, and
+    // what follows from them.
     if not tx.skips_proof {
-      proved require trades_follow_the_steps(before, after, time.date(tx.now))
+      today = time.date(tx.now)
+      proved require trades_follow_the_steps(before, after, today)
+      proved require if before.is_valid() { is_orderly(before, after, today) }
     }
   }
 }
@@ -123,6 +126,9 @@ pub fn State.edit_skipper(edit self, name: Name, make_edit: fn(edit Skipper)) {
 }
 
 pub fn State.set_standing(edit self, name: Name, standing: Standing) {
+  claim @row_of(name)?.standing == standing and has_same_plans(old self, self)
+  claim every other: Name { other == name or @row_of(other) == (old self).row_of(other) }
+
   @edit_skipper(name, skipper => {
     skipper.standing = standing
     skipper.turn += 1

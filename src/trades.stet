@@ -87,6 +87,12 @@ pub spec fn Trade.is_released_to(self, name: Name) -> Bool {
   @is_accepted_by(name) and @is_accepted_by(@partner_of(name))
 }
 
+// The skipper is one of its two, and it's still an offer.
+pub spec fn Trade.is_open_to(self, name: Name) -> Bool {
+  (name == @first.skipper or name == @second.skipper)
+    and not (@first.has_accepted and @second.has_accepted)
+}
+
 pub spec fn Trade.is_accepted_by(self, name: Name) -> Bool {
   [@first, @second].any(side => side.skipper == name and side.has_accepted)
 }
