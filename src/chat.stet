@@ -1,12 +1,25 @@
 // The chat between two skippers, which their first released trade opens.
-import ./messages { Line, Message }
+import ./messages { Line, Message, MessageId }
 import ./notes { Name }
 import ./refusal { Refusal }
-import ./state { has_same_offers, has_same_plans, State }
+import ./state { has_same_offers, has_same_plans, messages_follow_trades, State }
 
 const max_messages = 1_000
 
 pub fn say(edit state: State, name: Name, partner: Name, line: Line, now: Moment) {
+  claim messages_follow_trades(old state, state)
+
+  // Once two have traded, only a full chat refuses a message, and otherwise the partner gets it.
+  claim if (old state).have_traded(name, partner) { succeeds or fails Refusal.chat_full }
+  claim if succeeds {
+    any key: (Name, MessageId) {
+      key.0 == partner
+        and state.messages.row(key) is some(sent)
+        and sent.line == line
+        and sent.sender == name
+    }
+  }
+
   claim has_same_offers(old state, state) and has_same_plans(old state, state)
 
   check_open(state, name, partner)
@@ -25,6 +38,8 @@ pub fn history(state: State, name: Name, partner: Name) -> List<Message> {
 }
 
 fn check_open(state: State, name: Name, partner: Name) {
+  claim succeeds == state.have_traded(name, partner)
+
   if partner == name { fail Refusal.yourself }
   has_traded = state.trades_released_to(name).any(id => state.trade(id).involves(partner))
   if not has_traded { fail Refusal.no_chat }

@@ -5,7 +5,9 @@ import ./notes { Haul, Kilograms, Name, Note, NoteId }
 import ./offers
 import ./protocol { Command, LogbookEdit }
 import ./refusal { Refusal }
-import ./state { has_same_offers, is_forgotten, is_orderly, only_edits_logbook, State }
+import ./state {
+  has_same_offers, is_forgotten, is_orderly, messages_follow_trades, only_edits_logbook, State,
+}
 
 const max_notes = 1_000
 
@@ -15,6 +17,7 @@ const max_notes_per_area_and_day = 24
 
 // Returns the reply.
 pub fn run(edit state: State, fleet: [Name], name: Name, command: Command, now: Moment) -> Text {
+  claim messages_follow_trades(old state, state)
   claim if succeeds and (old state).standings_match_offers() {
     is_orderly(old state, state, time.date(now))
   }

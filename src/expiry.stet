@@ -4,7 +4,7 @@ import time
 import server/rules
 import ./notes { Name, NoteId }
 import ./offers
-import ./state { database, is_forgotten, is_orderly, State }
+import ./state { database, is_forgotten, is_orderly, messages_follow_trades, State }
 import ./trades { TradeId }
 
 // Sweeps at startup, and within a minute of each midnight in UTC. A failed sweep is tried again.
@@ -38,6 +38,7 @@ fn sweep_everyone() {
 }
 
 pub fn sweep(edit state: State, name: Name, today: time.Date) {
+  claim messages_follow_trades(old state, state)
   claim if (old state).standings_match_offers() { is_orderly(old state, state, today) }
 
   if state.skipper(name).standing is :offered(id) and state.trade(id).has_lapsed(today) {

@@ -190,3 +190,23 @@ pub proof fn stays_valid(before: State, after: State, today: time.Date) {
 
   offers_stay_fit(before, after, today)
 }
+
+// ## Chat
+
+pub spec fn State.have_traded(self, name: Name, partner: Name) -> Bool {
+  any id: TradeId {
+    @trades.row(id) is some(trade)
+      and trade.is_released_to(name)
+      and trade.partner_of(name) == partner
+  }
+}
+
+// A message is saved only between two skippers who have traded, and only for those two to read.
+pub spec fn messages_follow_trades(before: State, after: State) -> Bool {
+  every key: (Name, MessageId) {
+    if after.messages.row(key) is some(message) and before.messages.row(key) != some(message) {
+      before.have_traded(message.sender, message.receiver)
+        and (key.0 == message.sender or key.0 == message.receiver)
+    }
+  }
+}

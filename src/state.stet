@@ -103,6 +103,7 @@ pub State is saved_state.Stored {
     if not tx.skips_proof {
       today = time.date(tx.now)
       proved require trades_follow_the_steps(before, after, today)
+      proved require messages_follow_trades(before, after)
       proved require if before.is_valid() { is_orderly(before, after, today) }
     }
   }
@@ -188,6 +189,15 @@ pub fn State.add_trade(edit self, take trade: Trade) -> TradeId {
 // ## Messages
 
 pub fn State.add_message(edit self, owner: Name, message: Message) {
+  claim any key: (Name, MessageId) {
+    key.0 == owner
+      and (old self).messages.row(key) is none
+      and @messages.row(key) == some(message)
+      and @messages.differs_only_at(old @messages, key)
+  }
+
+  claim has_same_offers(old self, self) and has_same_plans(old self, self)
+
   id = @skipper(owner).last_message_id + 1
   @edit_skipper(owner, skipper => { skipper.last_message_id = id })
   @messages.insert((owner, id), message)
