@@ -2,7 +2,9 @@
 import ./messages { Line, Message, MessageId }
 import ./notes { Name }
 import ./refusal { Refusal }
-import ./state { has_same_offers, has_same_plans, messages_follow_trades, State }
+import ./state {
+  adds_no_request, only_speaks_for, has_same_offers, has_same_plans, messages_follow_trades, State,
+}
 
 const max_messages = 1_000
 
@@ -20,6 +22,7 @@ pub fn say(edit state: State, name: Name, partner: Name, line: Line, now: Moment
     }
   }
 
+  claim only_speaks_for(old state, state, name) and adds_no_request(old state, state)
   claim has_same_offers(old state, state) and has_same_plans(old state, state)
 
   check_open(state, name, partner)

@@ -6,8 +6,10 @@ import ./offers
 import ./protocol { Command, LogbookEdit }
 import ./refusal { Refusal }
 import ./state {
-  has_same_offers, is_forgotten, is_orderly, messages_follow_trades, only_edits_logbook, State,
+  adds_acceptance, adds_no_request, has_same_offers, is_forgotten, is_orderly,
+  messages_follow_trades, only_asks_for, only_edits_logbook, only_speaks_for, State,
 }
+import ./trades { TradeId }
 
 const max_notes = 1_000
 
@@ -17,6 +19,26 @@ const max_notes_per_area_and_day = 24
 
 // Returns the reply.
 pub fn run(edit state: State, fleet: [Name], name: Name, command: Command, now: Moment) -> Text {
+  // A command acts for its skipper alone.
+  claim only_edits_logbook(old state, state, name)
+  claim only_asks_for(old state, state, name)
+  claim only_speaks_for(old state, state, name)
+
+  // **Consent.** Only a skipper's own ACCEPT, with that offer's number, accepts it for them.
+  claim every id: TradeId {
+    every who: Name {
+      if adds_acceptance(old state, state, id, who) { who == name and command == :accept(id) }
+    }
+  }
+
+  // And on the day of the offer it always does.
+  claim if command is :accept(id)
+      and (old state).trades.row(id) is some(offer)
+      and offer.is_open_to(name)
+      and offer.date == time.date(now) {
+    succeeds and state.trades.row(id) is some(trade) and trade.is_accepted_by(name)
+  }
+
   claim messages_follow_trades(old state, state)
   claim if succeeds and (old state).standings_match_offers() {
     is_orderly(old state, state, time.date(now))
@@ -43,6 +65,7 @@ pub fn run(edit state: State, fleet: [Name], name: Name, command: Command, now: 
 
 fn edit_logbook(edit state: State, name: Name, change: LogbookEdit, today: time.Date) -> Text {
   claim has_same_offers(old state, state) and only_edits_logbook(old state, state, name)
+  claim adds_no_request(old state, state)
 
   match change {
     :lodge(haul, cod, is_private) => "OK {lodge(edit state, name, haul, cod, is_private, today)}"

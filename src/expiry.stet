@@ -4,7 +4,9 @@ import time
 import server/rules
 import ./notes { Name, NoteId }
 import ./offers
-import ./state { database, is_forgotten, is_orderly, messages_follow_trades, State }
+import ./state {
+  database, is_forgotten, is_orderly, only_removes_trades, messages_follow_trades, State,
+}
 import ./trades { TradeId }
 
 // Sweeps at startup, and within a minute of each midnight in UTC. A failed sweep is tried again.
@@ -38,6 +40,8 @@ fn sweep_everyone() {
 }
 
 pub fn sweep(edit state: State, name: Name, today: time.Date) {
+  // It accepts nothing for anyone.
+  claim only_removes_trades(old state, state)
   claim messages_follow_trades(old state, state)
   claim if (old state).standings_match_offers() { is_orderly(old state, state, today) }
 

@@ -14,6 +14,10 @@ import ./notes
 import ./session
 import ./state { database }
 
+// Only a signed-in connection's commands and the sweep change what is saved.
+claim never uses saved_state.Database.change except [session.save, expiry.sweep_everyone]
+claim never uses session.save except [session.handle_connection]
+
 data Options is cli.Cli {
   listen: net.Address,  // where skippers connect
 }

@@ -5,7 +5,8 @@ import ./bundles { Trader }
 import ./notes { Name }
 import ./refusal { Refusal }
 import ./state {
-  Ending, has_same_plans, is_orderly, only_ends_offer, State, trades_follow_the_steps,
+  adds_acceptance, adds_no_request, only_asks_for, adds_no_acceptance, only_removes_trades, Ending,
+  has_same_plans, is_orderly, only_ends_offer, State, trades_follow_the_steps,
 }
 import ./trades { Trade, TradeId }
 import ./worth { Outlook }
@@ -15,6 +16,8 @@ const max_received_notes = 5_000
 // Makes an offer if the partner has asked too. That uses up both requests, so that nobody can probe
 // another's notes by trying one plan after another.
 pub fn ask(edit state: State, name: Name, partner: Name, today: time.Date) {
+  claim only_asks_for(old state, state, name) and has_same_plans(old state, state)
+  claim adds_no_acceptance(old state, state)
   claim trades_follow_the_steps(old state, state, today)
   claim if succeeds and (old state).standings_match_offers() { is_orderly(old state, state, today) }
 
@@ -33,6 +36,8 @@ pub fn ask(edit state: State, name: Name, partner: Name, today: time.Date) {
 }
 
 fn make_offer(edit state: State, first: Name, second: Name, today: time.Date) {
+  claim if (old state).is_asking(first, second) { only_asks_for(old state, state, second) }
+  claim has_same_plans(old state, state) and adds_no_acceptance(old state, state)
   claim trades_follow_the_steps(old state, state, today)
   claim if (old state).standings_match_offers()
       and (old state).is_free(first)
@@ -63,6 +68,19 @@ fn trader(state: State, name: Name, today: time.Date) -> Trader {
 
 // Accepting again does no harm, even after the release, so it's safe to repeat after a lost reply.
 pub fn accept(edit state: State, name: Name, id: TradeId, today: time.Date) {
+  claim every other: TradeId {
+    every who: Name {
+      if adds_acceptance(old state, state, other, who) { who == name and other == id }
+    }
+  }
+
+  claim if (old state).trades.row(id) is some(offer)
+      and offer.is_open_to(name)
+      and offer.date == today {
+    succeeds and state.trades.row(id) is some(trade) and trade.is_accepted_by(name)
+  }
+
+  claim only_asks_for(old state, state, name) and has_same_plans(old state, state)
   claim trades_follow_the_steps(old state, state, today)
   claim if succeeds and (old state).standings_match_offers() { is_orderly(old state, state, today) }
 
@@ -85,6 +103,7 @@ pub fn accept(edit state: State, name: Name, id: TradeId, today: time.Date) {
 
 // Withdraws a request, or declines an offer.
 pub fn cancel(edit state: State, name: Name) {
+  claim only_removes_trades(old state, state) and adds_no_request(old state, state)
   claim has_same_plans(old state, state)
   claim if succeeds and (old state).standings_match_offers() {
     state.standings_match_offers() and only_ends_offer(old state, state, name)
@@ -99,6 +118,7 @@ pub fn cancel(edit state: State, name: Name) {
 
 // Ends the skipper's open offer, if they have one.
 pub fn call_off(edit state: State, name: Name, ending: Ending) {
+  claim only_removes_trades(old state, state) and adds_no_request(old state, state)
   claim has_same_plans(old state, state)
   claim if (old state).standings_match_offers() {
     state.standings_match_offers() and only_ends_offer(old state, state, name)

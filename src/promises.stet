@@ -210,3 +210,50 @@ pub spec fn messages_follow_trades(before: State, after: State) -> Bool {
     }
   }
 }
+
+// ## Who a change is made for
+
+// Everyone else's notes and plan are as they were.
+pub spec fn only_edits_logbook(before: State, after: State, name: Name) -> Bool {
+  (every key: (Name, NoteId) {
+    key.0 == name or after.notes.row(key) == before.notes.row(key)
+  })
+    and every other: Name {
+      other == name or after.row_of(other)?.plan == before.row_of(other)?.plan
+    }
+}
+
+// The change records that `who` accepts the trade.
+pub spec fn adds_acceptance(before: State, after: State, id: TradeId, who: Name) -> Bool {
+  after.trades.row(id) is some(trade)
+    and trade.is_accepted_by(who)
+    and not (before.trades.row(id) is some(was) and was.is_accepted_by(who))
+}
+
+pub spec fn State.is_asking(self, name: Name, partner: Name) -> Bool {
+  @row_of(name)?.standing is some(:asking(asked)) and asked == partner
+}
+
+// Nobody else is made to ask for a trade, and an offer is made only to someone who was asking for
+// it.
+pub spec fn only_asks_for(before: State, after: State, name: Name) -> Bool {
+  (every other: Name {
+    every partner: Name {
+      other == name or not after.is_asking(other, partner) or before.is_asking(other, partner)
+    }
+  })
+    and every id: TradeId {
+      if before.trades.row(id) is none and after.trades.row(id) is some(trade) {
+        trade.is_open_to(name) and before.is_asking(trade.partner_of(name), name)
+      }
+    }
+}
+
+pub spec fn only_speaks_for(before: State, after: State, name: Name) -> Bool {
+  every key: (Name, MessageId) {
+    after.messages.row(key) == before.messages.row(key)
+      or (before.messages.row(key) is none
+        and after.messages.row(key) is some(message)
+        and message.sender == name)
+  }
+}

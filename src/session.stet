@@ -23,6 +23,12 @@ pub const options: listener.Options = listener.Options {
 }
 
 pub fn handle_connection(edit connection: listener.Connection, fleet: config.Tokens) {
+  // All that a connection reads or changes is for the owner of the token that it began with.
+  claim auth_throttle.verify_token_text.calls.size <= 1
+  claim before commands.run(_, _, who, _, _) { has_signed_in(who) }
+  claim before queries.run(_, who, _) { has_signed_in(who) }
+  claim before news.catch_up(_, who, _) { has_signed_in(who) }
+
   name = sign_in(edit connection, fleet) else return connection.send("{refused(:login)}\n")
   connection.send("OK {name}\n")
   names = fleet.names()
@@ -38,6 +44,12 @@ pub fn handle_connection(edit connection: listener.Connection, fleet: config.Tok
     line = connection.read_line_or(max_line_size, watch.key, () => watch.is_due()) else continue
     reply = respond(names, name, line) else return connection.send("OK\n")
     connection.send("{reply}\n")
+  }
+}
+
+spec fn has_signed_in(name: Name) -> Bool {
+  any auth_throttle.verify_token_text(_, _, _) returned outcome {
+    outcome is :valid(owner) and owner == name
   }
 }
 

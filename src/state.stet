@@ -196,6 +196,7 @@ pub fn State.add_message(edit self, owner: Name, message: Message) {
       and @messages.differs_only_at(old @messages, key)
   }
 
+  claim adds_no_request(old self, self)
   claim has_same_offers(old self, self) and has_same_plans(old self, self)
 
   id = @skipper(owner).last_message_id + 1

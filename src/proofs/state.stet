@@ -12,16 +12,6 @@ pub spec fn has_same_plans(before: State, after: State) -> Bool {
   every name: Name { after.row_of(name)?.plan == before.row_of(name)?.plan }
 }
 
-// Everyone else's notes and plan are as they were.
-pub spec fn only_edits_logbook(before: State, after: State, name: Name) -> Bool {
-  (every key: (Name, NoteId) {
-    key.0 == name or after.notes.row(key) == before.notes.row(key)
-  })
-    and every other: Name {
-      other == name or after.row_of(other)?.plan == before.row_of(other)?.plan
-    }
-}
-
 pub spec fn has_same_offers(before: State, after: State) -> Bool {
   identical(after.trades, before.trades)
     and (after.standings_match_offers() or not before.standings_match_offers())
@@ -68,5 +58,25 @@ proof fn holds_no_more(before: State, after: State, name: Name, id: TradeId) {
 
   claim every haul: Haul {
     if after.keeps_private(name, haul) { before.keeps_private(name, haul) }
+  }
+}
+
+pub spec fn adds_no_request(before: State, after: State) -> Bool {
+  every name: Name {
+    every partner: Name {
+      before.is_asking(name, partner) or not after.is_asking(name, partner)
+    }
+  }
+}
+
+pub spec fn only_removes_trades(before: State, after: State) -> Bool {
+  every id: TradeId {
+    after.trades.row(id) is none or after.trades.row(id) == before.trades.row(id)
+  }
+}
+
+pub spec fn adds_no_acceptance(before: State, after: State) -> Bool {
+  every id: TradeId {
+    every who: Name { not adds_acceptance(before, after, id, who) }
   }
 }
