@@ -1,15 +1,14 @@
 // The chat between two skippers, which their first released trade opens.
 import ./messages { Line, Message, MessageId }
 import ./notes { Name }
+import ./promises
 import ./refusal { Refusal }
-import ./state {
-  adds_no_request, only_speaks_for, has_same_offers, has_same_plans, messages_follow_trades, State,
-}
+import ./state { State }
 
 const max_messages = 1_000
 
 pub fn say(edit state: State, name: Name, partner: Name, line: Line, now: Moment) {
-  claim messages_follow_trades(old state, state)
+  claim promises.messages_follow_trades(old state, state)
 
   // Once two have traded, only a full chat refuses a message, and otherwise the partner gets it.
   claim if (old state).have_traded(name, partner) { succeeds or fails Refusal.chat_full }
@@ -22,8 +21,9 @@ pub fn say(edit state: State, name: Name, partner: Name, line: Line, now: Moment
     }
   }
 
-  claim only_speaks_for(old state, state, name) and adds_no_request(old state, state)
-  claim has_same_offers(old state, state) and has_same_plans(old state, state)
+  claim promises.only_speaks_for(old state, state, name)
+    and promises.adds_no_request(old state, state)
+  claim promises.has_same_offers(old state, state) and promises.has_same_plans(old state, state)
 
   check_open(state, name, partner)
   if state.messages.count_by(it => it.chat, (name, partner)) >= max_messages {

@@ -3,12 +3,10 @@ import time
 import ./chat
 import ./notes { Haul, Kilograms, Name, Note, NoteId }
 import ./offers
+import ./promises
 import ./protocol { Command, LogbookEdit }
 import ./refusal { Refusal }
-import ./state {
-  adds_acceptance, adds_no_request, has_same_offers, is_forgotten, is_orderly,
-  messages_follow_trades, only_asks_for, only_edits_logbook, only_speaks_for, State,
-}
+import ./state { is_forgotten, State }
 import ./trades { TradeId }
 
 const max_notes = 1_000
@@ -20,14 +18,16 @@ const max_notes_per_area_and_day = 24
 // Returns the reply.
 pub fn run(edit state: State, fleet: [Name], name: Name, command: Command, now: Moment) -> Text {
   // A command acts for its skipper alone.
-  claim only_edits_logbook(old state, state, name)
-  claim only_asks_for(old state, state, name)
-  claim only_speaks_for(old state, state, name)
+  claim promises.only_edits_logbook(old state, state, name)
+  claim promises.only_asks_for(old state, state, name)
+  claim promises.only_speaks_for(old state, state, name)
 
   // **Consent.** Only a skipper's own ACCEPT, with that offer's number, accepts it for them.
   claim every id: TradeId {
     every who: Name {
-      if adds_acceptance(old state, state, id, who) { who == name and command == :accept(id) }
+      if promises.adds_acceptance(old state, state, id, who) {
+        who == name and command == :accept(id)
+      }
     }
   }
 
@@ -39,9 +39,9 @@ pub fn run(edit state: State, fleet: [Name], name: Name, command: Command, now: 
     succeeds and state.trades.row(id) is some(trade) and trade.is_accepted_by(name)
   }
 
-  claim messages_follow_trades(old state, state)
+  claim promises.messages_follow_trades(old state, state)
   claim if succeeds and (old state).standings_match_offers() {
-    is_orderly(old state, state, time.date(now))
+    promises.is_orderly(old state, state, time.date(now))
   }
 
   today = time.date(now)
@@ -64,8 +64,9 @@ pub fn run(edit state: State, fleet: [Name], name: Name, command: Command, now: 
 }
 
 fn edit_logbook(edit state: State, name: Name, change: LogbookEdit, today: time.Date) -> Text {
-  claim has_same_offers(old state, state) and only_edits_logbook(old state, state, name)
-  claim adds_no_request(old state, state)
+  claim promises.has_same_offers(old state, state)
+    and promises.only_edits_logbook(old state, state, name)
+  claim promises.adds_no_request(old state, state)
 
   match change {
     :lodge(haul, cod, is_private) => "OK {lodge(edit state, name, haul, cod, is_private, today)}"

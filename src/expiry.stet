@@ -4,9 +4,8 @@ import time
 import server/rules
 import ./notes { Name, NoteId }
 import ./offers
-import ./state {
-  database, is_forgotten, is_orderly, only_removes_trades, messages_follow_trades, State,
-}
+import ./promises
+import ./state { database, is_forgotten, State }
 import ./trades { TradeId }
 
 // Sweeps at startup, and within a minute of each midnight in UTC. A failed sweep is tried again.
@@ -41,9 +40,9 @@ fn sweep_everyone() {
 
 pub fn sweep(edit state: State, name: Name, today: time.Date) {
   // It accepts nothing for anyone.
-  claim only_removes_trades(old state, state)
-  claim messages_follow_trades(old state, state)
-  claim if (old state).standings_match_offers() { is_orderly(old state, state, today) }
+  claim promises.only_removes_trades(old state, state)
+  claim promises.messages_follow_trades(old state, state)
+  claim if (old state).standings_match_offers() { promises.is_orderly(old state, state, today) }
 
   if state.skipper(name).standing is :offered(id) and state.trade(id).has_lapsed(today) {
     offers.call_off(edit state, name, :lapsed)

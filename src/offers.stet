@@ -3,11 +3,9 @@
 import time
 import ./bundles { Trader }
 import ./notes { Name }
+import ./promises
 import ./refusal { Refusal }
-import ./state {
-  adds_acceptance, adds_no_request, only_asks_for, adds_no_acceptance, only_removes_trades, Ending,
-  has_same_plans, is_orderly, only_ends_offer, State, trades_follow_the_steps,
-}
+import ./state { Ending, State }
 import ./trades { Trade, TradeId }
 import ./worth { Outlook }
 
@@ -16,10 +14,12 @@ const max_received_notes = 5_000
 // Makes an offer if the partner has asked too. That uses up both requests, so that nobody can probe
 // another's notes by trying one plan after another.
 pub fn ask(edit state: State, name: Name, partner: Name, today: time.Date) {
-  claim only_asks_for(old state, state, name) and has_same_plans(old state, state)
-  claim adds_no_acceptance(old state, state)
-  claim trades_follow_the_steps(old state, state, today)
-  claim if succeeds and (old state).standings_match_offers() { is_orderly(old state, state, today) }
+  claim promises.only_asks_for(old state, state, name) and promises.has_same_plans(old state, state)
+  claim promises.adds_no_acceptance(old state, state)
+  claim promises.trades_follow_the_steps(old state, state, today)
+  claim if succeeds and (old state).standings_match_offers() {
+    promises.is_orderly(old state, state, today)
+  }
 
   skipper = state.skipper(name)
   if partner == name { fail Refusal.yourself }
@@ -36,13 +36,13 @@ pub fn ask(edit state: State, name: Name, partner: Name, today: time.Date) {
 }
 
 fn make_offer(edit state: State, first: Name, second: Name, today: time.Date) {
-  claim if (old state).is_asking(first, second) { only_asks_for(old state, state, second) }
-  claim has_same_plans(old state, state) and adds_no_acceptance(old state, state)
-  claim trades_follow_the_steps(old state, state, today)
+  claim if (old state).is_asking(first, second) { promises.only_asks_for(old state, state, second) }
+  claim promises.has_same_plans(old state, state) and promises.adds_no_acceptance(old state, state)
+  claim promises.trades_follow_the_steps(old state, state, today)
   claim if (old state).standings_match_offers()
       and (old state).is_free(first)
       and (old state).is_free(second) {
-    is_orderly(old state, state, today)
+    promises.is_orderly(old state, state, today)
   }
 
   (one, other) = (trader(state, first, today), trader(state, second, today))
@@ -70,7 +70,7 @@ fn trader(state: State, name: Name, today: time.Date) -> Trader {
 pub fn accept(edit state: State, name: Name, id: TradeId, today: time.Date) {
   claim every other: TradeId {
     every who: Name {
-      if adds_acceptance(old state, state, other, who) { who == name and other == id }
+      if promises.adds_acceptance(old state, state, other, who) { who == name and other == id }
     }
   }
 
@@ -80,9 +80,11 @@ pub fn accept(edit state: State, name: Name, id: TradeId, today: time.Date) {
     succeeds and state.trades.row(id) is some(trade) and trade.is_accepted_by(name)
   }
 
-  claim only_asks_for(old state, state, name) and has_same_plans(old state, state)
-  claim trades_follow_the_steps(old state, state, today)
-  claim if succeeds and (old state).standings_match_offers() { is_orderly(old state, state, today) }
+  claim promises.only_asks_for(old state, state, name) and promises.has_same_plans(old state, state)
+  claim promises.trades_follow_the_steps(old state, state, today)
+  claim if succeeds and (old state).standings_match_offers() {
+    promises.is_orderly(old state, state, today)
+  }
 
   var trade = state.trades.get(id) else fail Refusal.no_offer
   if not trade.involves(name) { fail Refusal.no_offer }
@@ -103,10 +105,11 @@ pub fn accept(edit state: State, name: Name, id: TradeId, today: time.Date) {
 
 // Withdraws a request, or declines an offer.
 pub fn cancel(edit state: State, name: Name) {
-  claim only_removes_trades(old state, state) and adds_no_request(old state, state)
-  claim has_same_plans(old state, state)
+  claim promises.only_removes_trades(old state, state)
+    and promises.adds_no_request(old state, state)
+  claim promises.has_same_plans(old state, state)
   claim if succeeds and (old state).standings_match_offers() {
-    state.standings_match_offers() and only_ends_offer(old state, state, name)
+    state.standings_match_offers() and promises.only_ends_offer(old state, state, name)
   }
 
   match state.skipper(name).standing {
@@ -118,10 +121,11 @@ pub fn cancel(edit state: State, name: Name) {
 
 // Ends the skipper's open offer, if they have one.
 pub fn call_off(edit state: State, name: Name, ending: Ending) {
-  claim only_removes_trades(old state, state) and adds_no_request(old state, state)
-  claim has_same_plans(old state, state)
+  claim promises.only_removes_trades(old state, state)
+    and promises.adds_no_request(old state, state)
+  claim promises.has_same_plans(old state, state)
   claim if (old state).standings_match_offers() {
-    state.standings_match_offers() and only_ends_offer(old state, state, name)
+    state.standings_match_offers() and promises.only_ends_offer(old state, state, name)
   }
 
   :offered(id) = state.skipper(name).standing else return

@@ -1,49 +1,12 @@
-// The words in which the claims about the stored data are made. They read the tables' rows
-// directly, and not by the indexes and helpers that the commands use.
-part of state
+// What is proved of each change to the stored data, in terms of the State before it and after it.
+// `State.rules` and `commands.run` claim these, and none of them ever runs.
+part proofs/promises
 
-// ## What a skipper holds
-
-// A proof's text may be too long to be a key.
-pub spec fn State.row_of(self, name: Name) -> Skipper? {
-  if name.size <= Size.max_items() { @skippers.row(name) } else { none }
-}
-
-pub spec fn State.has_lodged(self, name: Name, note: Note) -> Bool {
-  any key: (Name, NoteId) { key.0 == name and @notes.row(key) == some(note) }
-}
-
-pub spec fn State.has_received(self, name: Name, note: Note) -> Bool {
-  any id: TradeId {
-    @trades.row(id) is some(trade)
-      and trade.is_released_to(name)
-      and trade.bundle_from(trade.partner_of(name)).notes.has(note)
-  }
-}
-
-// The trader has the skipper's plan and just their own notes, and holds those and just the ones
-// that released trades have brought them.
-pub spec fn State.describes(self, trader: Trader, name: Name, today: time.Date) -> Bool {
-  @row_of(name)?.plan == some(trader.outlook.plan)
-    and trader.outlook.today == today
-    and (every note: Note { trader.own_notes.has(note) == @has_lodged(name, note) })
-    and every note: Note {
-      trader.outlook.held.has(note) == (@has_lodged(name, note) or @has_received(name, note))
-    }
-}
-
-// The skipper has lodged or received a note of the haul.
-pub spec fn State.holds(self, name: Name, haul: Haul) -> Bool {
-  any note: Note {
-    note.haul == haul and (@has_lodged(name, note) or @has_received(name, note))
-  }
-}
-
-pub spec fn State.keeps_private(self, name: Name, haul: Haul) -> Bool {
-  any note: Note {
-    note.haul == haul and note.is_private and @has_lodged(name, note)
-  }
-}
+import time
+import ./messages { MessageId }
+import ./notes { Haul, Name, NoteId }
+import ./state { is_forgotten, State }
+import ./trades { Trade, TradeId }
 
 // ## How a trade may change
 
@@ -60,54 +23,9 @@ pub spec fn trades_follow_the_steps(before: State, after: State, today: time.Dat
   }
 }
 
-// Nobody has accepted the trade, and its bundles are fair by all that its skippers hold.
-pub spec fn State.could_offer(self, trade: Trade) -> Bool {
-  (first, second) = trade.pair()
-  not trade.is_accepted_by(first) and not trade.is_accepted_by(second) and any one: Trader {
-    any other: Trader {
-      @describes(one, first, trade.date)
-        and @describes(other, second, trade.date)
-        and bundles.is_fair(trade.bundle_from(first), one, trade.bundle_from(second), other)
-    }
-  }
-}
-
 // ## Between an offer and its release
 
-// A new relay is valid, and every change keeps it so.
-pub spec fn State.is_valid(self) -> Bool { @standings_match_offers() and @offers_are_fit() }
-
-pub proof fn a_new_state_is_valid() { claim State {}.is_valid() }
-
-pub spec fn State.is_in_offer(self, name: Name, id: TradeId) -> Bool {
-  @trades.row(id) is some(trade) and trade.is_open_to(name)
-}
-
-// It follows that a skipper is in one offer at a time.
-pub spec fn State.standings_match_offers(self) -> Bool {
-  every name: Name {
-    every id: TradeId {
-      @is_in_offer(name, id) == (@row_of(name)?.standing is some(:offered(offer)) and offer == id)
-    }
-  }
-}
-
-pub spec fn State.offers_are_fit(self) -> Bool {
-  every id: TradeId {
-    every giver: Name {
-      if @trades.row(id) is some(trade) and trade.is_open_to(giver) {
-        @is_fit_to_release(trade, giver)
-      }
-    }
-  }
-}
-
-// Nothing that the giver would give is private, or held by their partner.
-pub spec fn State.is_fit_to_release(self, trade: Trade, giver: Name) -> Bool {
-  every note in trade.bundle_from(giver).notes {
-    not @keeps_private(giver, note.haul) and not @holds(trade.partner_of(giver), note.haul)
-  }
-}
+pub proof fn a_new_state_is_valid() { claim State().is_valid() }
 
 // What an offer was priced on stays as it was for as long as the offer does, up to and including
 // its release.
@@ -193,14 +111,6 @@ pub proof fn stays_valid(before: State, after: State, today: time.Date) {
 
 // ## Chat
 
-pub spec fn State.have_traded(self, name: Name, partner: Name) -> Bool {
-  any id: TradeId {
-    @trades.row(id) is some(trade)
-      and trade.is_released_to(name)
-      and trade.partner_of(name) == partner
-  }
-}
-
 // A message is saved only between two skippers who have traded, and only for those two to read.
 pub spec fn messages_follow_trades(before: State, after: State) -> Bool {
   every key: (Name, MessageId) {
@@ -228,10 +138,6 @@ pub spec fn adds_acceptance(before: State, after: State, id: TradeId, who: Name)
   after.trades.row(id) is some(trade)
     and trade.is_accepted_by(who)
     and not (before.trades.row(id) is some(was) and was.is_accepted_by(who))
-}
-
-pub spec fn State.is_asking(self, name: Name, partner: Name) -> Bool {
-  @row_of(name)?.standing is some(:asking(asked)) and asked == partner
 }
 
 // Nobody else is made to ask for a trade, and an offer is made only to someone who was asking for

@@ -1,5 +1,5 @@
 // The stored data, and the rules that every change to it has to follow.
-part promises, proofs/state
+part facts
 
 import time
 import server/saved_state
@@ -8,6 +8,7 @@ import ./bundles { Trader }
 import ./messages { Message, MessageId }
 import ./notes { Haul, Name, Note, NoteId }
 import ./plans { Plan }
+import ./promises
 import ./trades { Trade, TradeId }
 
 // This is longer than a note keeps any worth, so a forgotten note can't be sold again.
@@ -102,9 +103,9 @@ pub State is saved_state.Stored {
     // what follows from them.
     if not tx.skips_proof {
       today = time.date(tx.now)
-      proved require trades_follow_the_steps(before, after, today)
-      proved require messages_follow_trades(before, after)
-      proved require if before.is_valid() { is_orderly(before, after, today) }
+      proved require promises.trades_follow_the_steps(before, after, today)
+      proved require promises.messages_follow_trades(before, after)
+      proved require if before.is_valid() { promises.is_orderly(before, after, today) }
     }
   }
 }
@@ -127,7 +128,7 @@ pub fn State.edit_skipper(edit self, name: Name, make_edit: fn(edit Skipper)) {
 }
 
 pub fn State.set_standing(edit self, name: Name, standing: Standing) {
-  claim @row_of(name)?.standing == standing and has_same_plans(old self, self)
+  claim @row_of(name)?.standing == standing and promises.has_same_plans(old self, self)
   claim every other: Name { other == name or @row_of(other) == (old self).row_of(other) }
 
   @edit_skipper(name, skipper => {
@@ -196,8 +197,8 @@ pub fn State.add_message(edit self, owner: Name, message: Message) {
       and @messages.differs_only_at(old @messages, key)
   }
 
-  claim adds_no_request(old self, self)
-  claim has_same_offers(old self, self) and has_same_plans(old self, self)
+  claim promises.adds_no_request(old self, self)
+  claim promises.has_same_offers(old self, self) and promises.has_same_plans(old self, self)
 
   id = @skipper(owner).last_message_id + 1
   @edit_skipper(owner, skipper => { skipper.last_message_id = id })

@@ -1,5 +1,5 @@
 // Steps toward the promises: what each part of a change leaves alone, and why an offer stays fit.
-part of state
+part of promises
 
 // The trades are the same, except that the skipper's offer, if they had one, is gone.
 pub spec fn only_ends_offer(before: State, after: State, name: Name) -> Bool {
@@ -15,10 +15,6 @@ pub spec fn has_same_plans(before: State, after: State) -> Bool {
 pub spec fn has_same_offers(before: State, after: State) -> Bool {
   identical(after.trades, before.trades)
     and (after.standings_match_offers() or not before.standings_match_offers())
-}
-
-pub spec fn State.is_free(self, name: Name) -> Bool {
-  @row_of(name)?.standing is not some(:offered(_))
 }
 
 proof fn offers_stay_fit(before: State, after: State, today: time.Date) {

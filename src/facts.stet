@@ -1,0 +1,105 @@
+// What claims can say of one State. These read the tables' rows directly, and not by the indexes
+// and helpers that the commands use. promises.stet has what they say of a change.
+part of state
+
+// A proof's text may be too long to be a key.
+pub spec fn State.row_of(self, name: Name) -> Skipper? {
+  if name.size <= Size.max_items() { @skippers.row(name) } else { none }
+}
+
+pub spec fn State.has_lodged(self, name: Name, note: Note) -> Bool {
+  any key: (Name, NoteId) { key.0 == name and @notes.row(key) == some(note) }
+}
+
+pub spec fn State.has_received(self, name: Name, note: Note) -> Bool {
+  any id: TradeId {
+    @trades.row(id) is some(trade)
+      and trade.is_released_to(name)
+      and trade.bundle_from(trade.partner_of(name)).notes.has(note)
+  }
+}
+
+// The trader has the skipper's plan and just their own notes, and holds those and just the ones
+// that released trades have brought them.
+pub spec fn State.describes(self, trader: Trader, name: Name, today: time.Date) -> Bool {
+  @row_of(name)?.plan == some(trader.outlook.plan)
+    and trader.outlook.today == today
+    and (every note: Note { trader.own_notes.has(note) == @has_lodged(name, note) })
+    and every note: Note {
+      trader.outlook.held.has(note) == (@has_lodged(name, note) or @has_received(name, note))
+    }
+}
+
+// The skipper has lodged or received a note of the haul.
+pub spec fn State.holds(self, name: Name, haul: Haul) -> Bool {
+  any note: Note {
+    note.haul == haul and (@has_lodged(name, note) or @has_received(name, note))
+  }
+}
+
+pub spec fn State.keeps_private(self, name: Name, haul: Haul) -> Bool {
+  any note: Note {
+    note.haul == haul and note.is_private and @has_lodged(name, note)
+  }
+}
+
+// Nobody has accepted the trade, and its bundles are fair by all that its skippers hold.
+pub spec fn State.could_offer(self, trade: Trade) -> Bool {
+  (first, second) = trade.pair()
+  not trade.is_accepted_by(first) and not trade.is_accepted_by(second) and any one: Trader {
+    any other: Trader {
+      @describes(one, first, trade.date)
+        and @describes(other, second, trade.date)
+        and bundles.is_fair(trade.bundle_from(first), one, trade.bundle_from(second), other)
+    }
+  }
+}
+
+// A new relay is valid, and every change keeps it so.
+pub spec fn State.is_valid(self) -> Bool { @standings_match_offers() and @offers_are_fit() }
+
+pub spec fn State.is_in_offer(self, name: Name, id: TradeId) -> Bool {
+  @trades.row(id) is some(trade) and trade.is_open_to(name)
+}
+
+// It follows that a skipper is in one offer at a time.
+pub spec fn State.standings_match_offers(self) -> Bool {
+  every name: Name {
+    every id: TradeId {
+      @is_in_offer(name, id) == (@row_of(name)?.standing is some(:offered(offer)) and offer == id)
+    }
+  }
+}
+
+pub spec fn State.offers_are_fit(self) -> Bool {
+  every id: TradeId {
+    every giver: Name {
+      if @trades.row(id) is some(trade) and trade.is_open_to(giver) {
+        @is_fit_to_release(trade, giver)
+      }
+    }
+  }
+}
+
+// Nothing that the giver would give is private, or held by their partner.
+pub spec fn State.is_fit_to_release(self, trade: Trade, giver: Name) -> Bool {
+  every note in trade.bundle_from(giver).notes {
+    not @keeps_private(giver, note.haul) and not @holds(trade.partner_of(giver), note.haul)
+  }
+}
+
+pub spec fn State.have_traded(self, name: Name, partner: Name) -> Bool {
+  any id: TradeId {
+    @trades.row(id) is some(trade)
+      and trade.is_released_to(name)
+      and trade.partner_of(name) == partner
+  }
+}
+
+pub spec fn State.is_asking(self, name: Name, partner: Name) -> Bool {
+  @row_of(name)?.standing is some(:asking(asked)) and asked == partner
+}
+
+pub spec fn State.is_free(self, name: Name) -> Bool {
+  @row_of(name)?.standing is not some(:offered(_))
+}
