@@ -42,6 +42,9 @@ pub fn history(state: State, name: Name, partner: Name) -> List<Message> {
 
 fn check_open(state: State, name: Name, partner: Name) {
   claim succeeds == state.have_traded(name, partner)
+  claim if fails Refusal(reason) {
+    reason == if partner == name { :yourself } else { :no_chat }
+  }
 
   if partner == name { fail Refusal.yourself }
   has_traded = state.trades_released_to(name).any(id => state.trade(id).involves(partner))

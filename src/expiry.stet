@@ -63,7 +63,7 @@ fn forget_notes(edit state: State, name: Name, today: time.Date) {
         and is_forgotten(note.haul.date, today))
   }
 
-  for (key, note) in state.notes.all().under(name).to_list() {
+  for (key, note) in state.note_rows(name) {
     if is_forgotten(note.haul.date, today) { state.notes.remove(key) }
   }
 }

@@ -11,6 +11,7 @@ import server/listener
 import server/saved_state
 import ./expiry
 import ./notes
+import ./privacy
 import ./session
 import ./state { database }
 

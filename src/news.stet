@@ -40,22 +40,26 @@ pub fn bookmark_at_sign_in(state: State, name: Name) -> Bookmark {
 // Returns what has happened since the bookmark, and moves that up to date.
 pub fn catch_up(state: State, name: Name, edit told: Bookmark) -> Text {
   now = bookmark(state, name)
-  var lines = List<Text>()
-  for id in state.trades_released_to(name).filter(id => id > told.last_trade_id) {
-    for note in state.trade(id).received_by(name) {
-      lines.push("NOTE {id} {queries.received_note_line(note)}")
-    }
-  }
-
+  released = state.trades_released_to(name).filter(id => id > told.last_trade_id)
+  var lines = released.map(id => note_lines(state, name, id)).flat_map(bundle => bundle)
   if now.turn != told.turn { lines.push(queries.standing_line(state, name)) }
-  for request in now.requests {
-    if not told.requests.has(request) { lines.push("ASKED {request.asker}") }
-  }
-
-  for message in state.messages.all().under(name).after((name, told.last_message_id)).values() {
-    if message.receiver == name { lines.push("SAID {message.sender} {message.line}") }
-  }
-
+  lines += request_lines(now.requests, told.requests)
+  lines += message_lines(state, name, told.last_message_id)
   told = now
   lines.map(line => "* {line}\n").join("")
+}
+
+pub fn note_lines(state: State, name: Name, id: TradeId) -> List<Text> {
+  state.trade(id).received_by(name).map(note => "NOTE {id} {queries.received_note_line(note)}")
+}
+
+fn request_lines(requests: [Request], announced: [Request]) -> List<Text> {
+  requests.filter(request => not announced.has(request)).map(request => "ASKED {request.asker}")
+}
+
+fn message_lines(state: State, name: Name, last_told: MessageId) -> List<Text> {
+  messages = state.messages.all().under(name).after((name, last_told)).values()
+  messages
+    .filter(message => message.receiver == name)
+    .map(message => "SAID {message.sender} {message.line}")
 }

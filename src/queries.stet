@@ -9,6 +9,16 @@ import ./trades { Terms, TradeId }
 
 // Returns the reply.
 pub fn run(state: State, name: Name, query: Query) -> Text {
+  // **Release together.** READ gives each skipper of a released trade the whole of the other's
+  // bundle, and refuses anyone else.
+  claim if query is :read(id) {
+    if state.trades.row(id) is some(trade) and trade.is_released_to(name) {
+      succeeds and result == bundle_listing(trade.bundle_from(trade.partner_of(name)).notes)
+    } else {
+      fails Refusal.no_trade
+    }
+  }
+
   match query {
     :help => listing(protocol.usages)
     :notes => listing(state.notes_by(name).map(note => own_note_line(note)))
@@ -21,7 +31,7 @@ pub fn run(state: State, name: Name, query: Query) -> Text {
     :trades => listing(state.trades_released_to(name).map(id => trade_line(state, name, id)))
     :read(id) => {
       if not state.trades_released_to(name).has(id) { fail Refusal.no_trade }
-      listing(state.trade(id).received_by(name).map(note => received_note_line(note)))
+      bundle_listing(state.trade(id).received_by(name))
     }
     :chat(partner) =>
       listing(chat.history(state, name, partner).map(message => message_line(message)))
@@ -32,6 +42,10 @@ fn listing(lines: [Text]) -> Text {
   var reply = "OK {lines.size}"
   for line in lines { reply.add("\n{line}") }
   reply
+}
+
+fn bundle_listing(bundle: List<Note>) -> Text {
+  listing(bundle.map(note => received_note_line(note)))
 }
 
 pub fn standing_line(state: State, name: Name) -> Text {
@@ -55,7 +69,7 @@ pub fn standing_line(state: State, name: Name) -> Text {
   }
 }
 
-fn trade_line(state: State, name: Name, id: TradeId) -> Text {
+pub fn trade_line(state: State, name: Name, id: TradeId) -> Text {
   trade = state.trade(id)
   "{id} {trade.date} {terms_text(trade.terms_for(name))}"
 }

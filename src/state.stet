@@ -149,7 +149,17 @@ pub fn State.notes_by(self, name: Name) -> List<Note> {
     if @notes.row((name, id)) is some(note) { result.has(note) }
   }
 
-  @notes.all().under(name).values()
+  @note_rows(name).map(((_, note)) => note)
+}
+
+pub fn State.note_rows(self, name: Name) -> List<((Name, NoteId), Note)> {
+  claim result.strictly_sorted((a, b) => a.0.1 < b.0.1)
+  claim every (key, note) in result { key.0 == name and @notes.row(key) == some(note) }
+  claim every key: (Name, NoteId) {
+    if key.0 == name and @notes.row(key) is some(note) { result.has((key, note)) }
+  }
+
+  @notes.all().under(name).to_list()
 }
 
 pub fn State.notes_received_by(self, name: Name) -> List<Note> {
@@ -169,6 +179,7 @@ pub fn State.notes_received_by(self, name: Name) -> List<Note> {
 }
 
 pub fn State.trades_released_to(self, name: Name) -> List<TradeId> {
+  claim result.strictly_sorted((a, b) => a < b)
   claim every id: TradeId {
     result.has(id) == (@trades.row(id) is some(trade) and trade.is_released_to(name))
   }

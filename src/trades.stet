@@ -147,17 +147,21 @@ fn Trade.sides_for(self, name: Name) -> (Side, Side) {
   if name == @first.skipper { (@first, @second) } else { (@second, @first) }
 }
 
-// The terms would be the same with any other notes in either bundle, given the two worths, the
-// number of areas that the viewer gets, and the list that their own bundle was drawn from.
-pub proof fn terms_hide_the_notes(a: Trade, b: Trade, name: Name) {
-  require a.involves(name), b.involves(name)
-  require differ_only_in_secrets(a.first, b.first, name)
-  require differ_only_in_secrets(a.second, b.second, name)
+// The two differ only in what the viewer mustn't learn. Of an offer they may know who it's with,
+// who has accepted, the two worths, the number of areas that they'd get, and the list that their
+// own bundle was drawn from. Its release adds the notes that they get.
+pub spec fn Trade.looks_like(self, other: Trade, viewer: Name) -> Bool {
+  if viewer != @first.skipper and viewer != @second.skipper {
+    return viewer != other.first.skipper and viewer != other.second.skipper
+  }
 
-  claim a.terms_for(name) == b.terms_for(name)
+  is_released = @first.has_accepted and @second.has_accepted
+  @date == other.date
+    and side_looks_like(@first, other.first, viewer, is_released)
+    and side_looks_like(@second, other.second, viewer, is_released)
 }
 
-spec fn differ_only_in_secrets(a: Side, b: Side, viewer: Name) -> Bool {
+spec fn side_looks_like(a: Side, b: Side, viewer: Name, is_released: Bool) -> Bool {
   a.skipper == b.skipper
     and a.has_accepted == b.has_accepted
     and a.gives.worth == b.gives.worth
@@ -165,5 +169,12 @@ spec fn differ_only_in_secrets(a: Side, b: Side, viewer: Name) -> Bool {
       a.gives.drawn_from == b.gives.drawn_from
     } else {
       a.gives.area_count == b.gives.area_count
+        and (not is_released or a.gives.notes == b.gives.notes)
     }
+}
+
+pub proof fn terms_hide_the_notes(a: Trade, b: Trade, name: Name) {
+  require a.involves(name), a.looks_like(b, name)
+
+  claim a.terms_for(name) == b.terms_for(name)
 }
