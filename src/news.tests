@@ -13,11 +13,22 @@ data Boat {
   column: Int = 1,          // The plan is this one area, at 80 to 120 metres.
   next_line: Text? = none,  // The natural answer to the latest news.
   own: List<Slip> = [],
+  last_id: Int = 0,
   private_ids: Set<Int> = Set(),
   received: List<Slip> = [],
   accepted: Set<Int> = Set(),
-  offered_ids: Map<Int, List<Int>> = Map(),  // The notes that each offer said this boat would give.
+  quotes: Map<Int, Quote> = Map(),
+  partners: Set<Text> = Set(),  // those that it has traded with
 }
+
+// What an offer told a boat when it was made.
+data Quote { day: Int, partner: Text, gives: Int, ids: List<Int>, gets: Int, areas: Int }
+
+fn Quote.text(self) -> Text {
+  "WITH {@partner} GIVE {@gives} NOTES {@ids.map(id => "{id}").join(",")} GET {@gets} AREAS {@areas}"
+}
+
+fn Slip.text(self) -> Text { "41F{@column} {@depth} {date_of(@day)} {@cod}" }
 
 type Referee { boats: Map<Text, Boat>, day: Int = 10, last_cod: Int = 900_000, last_offer: Int = 0 }
 
@@ -45,6 +56,16 @@ fn Referee.worth(self, boat: Boat, bundle: [Slip]) -> Int {
   best.values().sum()
 }
 
+// The notes that an offer may list, which have nothing to do with what the receiver holds.
+fn Referee.shortlist(self, giver: Boat, receiver: Boat) -> List<Int> {
+  secrets = giver.own.filter(slip => giver.private_ids.has(slip.id))
+  giver.own
+    .filter(
+      slip => @relevance(receiver, slip) > 0 and not secrets.any(it => is_same_haul(it, slip))
+    )
+    .map(slip => slip.id)
+}
+
 // Sends one random request, and returns all that the relay said in reply.
 fn Referee.act(edit self, edit bench: Bench, edit rng: random.Rng, name: Text) -> Text {
   edit boat = @boats.get(name) else panic("{name} isn't in the fleet")
@@ -53,12 +74,14 @@ fn Referee.act(edit self, edit bench: Bench, edit rng: random.Rng, name: Text) -
     return boat.send(edit bench, name, line)
   }
 
-  match rng.below(16) {
+  match rng.below(17) {
     0..=4 => {
       @last_cod += 1
       (column, depth, day) = (rng.below(5), 100 + 30 * rng.below(2), @day - rng.below(3))
       reply = bench.send(name, "NOTE 41F{column} {depth} {date_of(day)} {@last_cod}")
       new_id = reply.trim_prefix("OK ").to_int() else panic("{reply}")
+      boat.last_id += 1
+      expect new_id == boat.last_id
       boat.own.push(Slip { author: name, id: new_id, column, depth, day, cod: @last_cod })
       reply
     }
@@ -76,6 +99,12 @@ fn Referee.act(edit self, edit bench: Bench, edit rng: random.Rng, name: Text) -
     }
     8 => bench.send(name, "CANCEL")
     9..=13 => bench.send(name, "TRADE {fleet[rng.below(3)]}")
+    14 => {
+      partner = fleet[rng.below(3)]
+      reply = bench.send(name, "SAY {partner} hello")
+      expect (reply == "OK") == boat.partners.has(partner)
+      reply
+    }
     else => boat.send(edit bench, name, "ACCEPT {max(@last_offer - rng.below(2), 1)}")
   }
 }
@@ -95,9 +124,33 @@ fn Referee.hear(edit self, name: Text, pushed: Str) -> List<Slip> {
   var delivered = List<Slip>()
   for line in pushed.lines() {
     match line.words().list() {
-      ["*", "OFFER", offer, "WITH", _, "GIVE", _, "NOTES", ids, ..] => {
+      [
+        "*",
+        "OFFER",
+        offer,
+        "WITH",
+        partner,
+        "GIVE",
+        gives,
+        _,
+        _,
+        "GET",
+        gets,
+        "AREAS",
+        areas,
+        ..,
+      ] => {
         @last_offer = max(@last_offer, number(offer))
-        @boats[name].offered_ids[number(offer)] = ids.split(',').map(id => number(id))
+        ids = @shortlist(@boats[name], @boats[partner])
+        _ = @boats[name].quotes.get_or_insert(number(offer), Quote {
+          day: @day,
+          partner,
+          gives: number(gives),
+          ids,
+          gets: number(gets),
+          areas: number(areas),
+        })
+
         if not line.ends_with(" you") { @boats[name].next_line = "ACCEPT {offer}" }
       }
       ["*", "ASKED", asker] => @boats[name].next_line = "TRADE {asker}"
@@ -105,7 +158,7 @@ fn Referee.hear(edit self, name: Text, pushed: Str) -> List<Slip> {
         (giver, receiver) = (@boats[author], @boats[name])
         slip = giver.own.first_where(own => own.cod == number(cod)) else panic("it was dropped")
         expect giver.accepted.has(number(offer)) and receiver.accepted.has(number(offer))
-        expect giver.offered_ids[number(offer)].has(slip.id)
+        expect giver.quotes[number(offer)].ids.has(slip.id)
         expect not giver.private_ids.has(slip.id)
         expect not (receiver.own + receiver.received).any(held => is_same_haul(held, slip))
         delivered.push(slip)
@@ -117,19 +170,61 @@ fn Referee.hear(edit self, name: Text, pushed: Str) -> List<Slip> {
   delivered
 }
 
-// Checks that deliveries come in an even pair, and records them.
+// Checks that deliveries come in an even pair, just as they were quoted, and records them.
 fn Referee.settle(edit self, deliveries: [(Text, List<Slip>)]) {
   [(first, to_first), (second, to_second)] = deliveries else panic("only one bundle was released")
   (a, b) = (@worth(@boats[first], to_first), @worth(@boats[second], to_second))
   expect a > 0 and 10 * a >= 9 * b and 10 * b >= 9 * a
-  for (name, slips) in deliveries { @boats[name].received += slips }
+  for (name, partner, slips, gets, gives) in [
+    (first, second, to_first, a, b),
+    (second, first, to_second, b, a),
+  ] {
+    edit boat = @boats[name]
+    quote = boat.quotes[boat.quotes.keys().max() else panic("{name} had no offer")]
+    expect (quote.partner, quote.gives, quote.gets) == (partner, gives, gets)
+    expect quote.areas == Set.of(slips.map(slip => slip.column)).size
+    boat.received += slips
+    boat.partners.add(partner)
+  }
 }
 
+// Accounts for every word that a skipper is sent, so that nothing can be slipped into a line.
 fn Referee.check_secrecy(self, name: Text, heard: Str) {
-  for word in heard.words() {
-    cod = word.to_int() else continue
-    if cod > 900_000 { expect @boats[name].received.any(slip => slip.cod == cod) }
+  lines = heard.lines()
+  for at, line in lines {
+    is_heading = at == 0 and line == "OK {lines.size - 1}"
+    expect is_heading or may_be_told(@boats[name], line.trim_prefix("* "))
   }
+}
+
+fn may_be_told(boat: Boat, line: Str) -> Bool {
+  match line.words().list() {
+    ["OK"] | ["IDLE"] => true
+    ["OK", id] => id == "{boat.last_id}"
+    ["OK", "80", "120", area] => area == "41F{boat.column}"
+    ["ERR", why] => why.bytes.all(c => c is 'a'..='z' | '_')
+    ["ASKING" | "ASKED", who] => fleet.has(who)
+    ["ENDED", who, "uneven" | "declined" | "changed" | "lapsed"] => fleet.has(who)
+    ["SAID", who, "hello"] => boat.partners.has(who)
+    ["TRADED", offer, "WITH", who] => boat.quotes[number(offer)].partner == who
+    ["OFFER", offer, ..] => ["nobody", "you", "them"].any(who => {
+      line == "OFFER {offer} {boat.quotes[number(offer)].text()} ACCEPTED {who}"
+    })
+    [offer, _, "WITH", ..] => {
+      quote = boat.quotes[number(offer)]
+      line == "{offer} {date_of(quote.day)} {quote.text()}"
+    }
+    ["NOTE", offer, ..] =>
+      boat.accepted.has(number(offer)) and boat.has_received(line.trim_prefix("NOTE {offer} "))
+    [id, _, _, _, _, "shared" | "private"] =>
+      boat.own.any(slip => slip.id == number(id) and line.cut_last(' ').0 == "{id} {slip.text()}")
+    else => boat.has_received(line)
+  }
+}
+
+fn Boat.has_received(self, line: Str) -> Bool {
+  cod = line.cut_last(' ').1?.to_int()
+  @received.any(slip => slip.cod == cod and line == "{slip.author} {slip.text()}")
 }
 
 // Returns the number of trades that were released.
@@ -148,7 +243,8 @@ fn play(seed: u64) -> Int {
     }
 
     actor = fleet[rng.below(3)]
-    referee.check_secrecy(actor, referee.act(edit bench, edit rng, actor))
+    reply = referee.act(edit bench, edit rng, actor)
+    referee.check_secrecy(actor, reply)
     pushed = List.filled_by(3, i => catch_up(bench.state, fleet[i], edit bookmarks[i]))
     deliveries = List
       .filled_by(3, i => (fleet[i], referee.hear(fleet[i], pushed[i])))
@@ -156,6 +252,10 @@ fn play(seed: u64) -> Int {
     if not deliveries.is_empty() {
       referee.settle(deliveries)
       releases += 1
+    }
+
+    if step % 10 == 0 {
+      for query in ["NOTES", "PLAN"] { referee.check_secrecy(actor, bench.send(actor, query)) }
     }
 
     for i, name in fleet {
@@ -177,4 +277,20 @@ test "whatever skippers do, the rules hold" (seed: u64) {
 test "random skippers do reach trades" {
   set_time_limit(120s)
   expect List.filled_by(10, seed => play(u64(seed))).sum() >= 50
+}
+
+test "the referee notices an area, a depth or a date in any line" {
+  slip = Slip { author: "ann", id: 1, column: 2, depth: 100, day: 10, cod: 900_001 }
+  quote = Quote { day: 10, partner: "ann", gives: 224, ids: [1], gets: 208, areas: 1 }
+  boat = Boat { last_id: 1, received: [slip], quotes: Map.of_pairs([(1, quote)]) }
+  line = each(
+    "OK",
+    "ERR busy",
+    "ASKED ann",
+    "ENDED ann uneven",
+    "OFFER 1 {quote.text()} ACCEPTED you",
+    "ann {slip.text()}",
+  )
+  expect may_be_told(boat, line)
+  expect not may_be_told(boat, "{line} {each("41F3", "130", "2027-03-09")}")
 }

@@ -149,3 +149,22 @@ test "the notes that an offer lists don't show which of them the partner holds" 
   expect bench.send("bo", "TRADES") == "OK 1\n1 2027-03-01 {terms}"
   expect not bench.send("ann", "READ 1").contains(" 41F2 {depth} ")
 }
+
+// NOTES.md puts this to the owner. Both follow from valuing a note by what its receiver holds.
+test "the price does show that the partner has news of an area, and confirms one guess at a haul" {
+  var bench = Bench {}
+  bench.send_all("ann", [
+    "PLAN 80 120 41F2",
+    "NOTE 50F0 100 2027-02-22 350",
+    "NOTE 41F2 103 2027-03-01 900 private",
+  ])
+  guess = each(102, 103)
+  bench.send_all("bo", ["PLAN 80 120 50F0", "NOTE 41F2 {guess} 2027-03-01 1"])
+  bench.ask_each_other("ann", "bo")
+  expect bench.status("bo")
+    == if guess == 103 {
+      "ENDED ann uneven"
+    } else {
+      "OFFER 1 WITH ann GIVE 112 NOTES 1 GET 112 AREAS 1 ACCEPTED nobody"
+    }
+}
