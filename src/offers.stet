@@ -1,7 +1,7 @@
 // How two skippers get from asking each other to a released trade. A skipper is in one offer at a
 // time, so no other trade can change what its notes are worth.
 import time
-import ./bundles { Trader }
+import ./bundles { Bundle, Trader }
 import ./notes { Name }
 import ./promises
 import ./refusal { Refusal }
@@ -14,6 +14,19 @@ const max_received_notes = 5_000
 // Makes an offer if the partner has asked too. That uses up both requests, so that nobody can probe
 // another's notes by trying one plan after another.
 pub fn ask(edit state: State, name: Name, partner: Name, today: time.Date) {
+  // When both have asked, the offer is the one that `propose` makes, so all its claims apply.
+  claim if succeeds
+      and (old state).is_asking(partner, name)
+      and not (old state).is_asking(name, partner) {
+    promises.saves_proposal(
+      old state,
+      state,
+      partner,
+      name,
+      proposal(old state, partner, name, today),
+    )
+  }
+
   claim promises.only_asks_for(old state, state, name) and promises.has_same_plans(old state, state)
   claim promises.adds_no_acceptance(old state, state)
   claim promises.trades_follow_the_steps(old state, state, today)
@@ -36,6 +49,13 @@ pub fn ask(edit state: State, name: Name, partner: Name, today: time.Date) {
 }
 
 fn make_offer(edit state: State, first: Name, second: Name, today: time.Date) {
+  claim promises.saves_proposal(
+    old state,
+    state,
+    first,
+    second,
+    proposal(old state, first, second, today),
+  )
   claim if (old state).is_asking(first, second) { promises.only_asks_for(old state, state, second) }
   claim promises.has_same_plans(old state, state) and promises.adds_no_acceptance(old state, state)
   claim promises.trades_follow_the_steps(old state, state, today)
@@ -45,14 +65,16 @@ fn make_offer(edit state: State, first: Name, second: Name, today: time.Date) {
     promises.is_orderly(old state, state, today)
   }
 
-  (one, other) = (trader(state, first, today), trader(state, second, today))
   (from_first, from_second) =
-    bundles.propose(one, other) else return end(edit state, first, second, :uneven)
-
+    proposal(state, first, second, today) else return end(edit state, first, second, :uneven)
   trade = Trade(today, first, from_first, second, from_second)
   prove state.could_offer(trade)
   id = state.add_trade(trade)
   for name in [first, second] { state.set_standing(name, :offered(id)) }
+}
+
+fn proposal(state: State, first: Name, second: Name, today: time.Date) -> (Bundle, Bundle)? {
+  bundles.propose(trader(state, first, today), trader(state, second, today))
 }
 
 fn trader(state: State, name: Name, today: time.Date) -> Trader {

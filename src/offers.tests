@@ -1,5 +1,4 @@
 import ./bench { Bench }
-import ./bundles { Bundle }
 import ./samples
 
 const anns_offer = "OFFER 1 WITH bo GIVE 224 NOTES 1 GET 208 AREAS 1"
@@ -167,4 +166,27 @@ test "the price does show that the partner has news of an area, and confirms one
     } else {
       "OFFER 1 WITH ann GIVE 112 NOTES 1 GET 112 AREAS 1 ACCEPTED nobody"
     }
+}
+
+// Returns Bo's terms, and what Ann gets, when she has lodged these notes.
+fn anns_trade(notes: [Str]) -> (Text, Text) {
+  var bench = Bench {}
+  bench.send_all("ann", ["PLAN 80 120 41F2"])
+  bench.send_all("ann", notes)
+  bench.send_all("bo", [
+    "PLAN 80 120 50F0",
+    "NOTE 41F2 90 2027-03-01 5",
+    "NOTE 41F3 90 2027-03-01 6",
+  ])
+  bench.ask_each_other("ann", "bo")
+  for name in ["ann", "bo"] { bench.send_all(name, ["ACCEPT 1"]) }
+  (bench.send("bo", "TRADES"), bench.send("ann", "READ 1"))
+}
+
+test "lodging a note in pieces gets a skipper the same bundle, and the partner the same terms" {
+  pieces = each(
+    ["NOTE 50F0 100 2027-03-01 175", "NOTE 50F0 100 2027-03-01 175"],
+    ["NOTE 50F0 100 2027-03-01 1", "NOTE 50F0 101 2027-03-01 349"],
+  )
+  expect anns_trade(pieces) == anns_trade(["NOTE 50F0 100 2027-03-01 350"])
 }

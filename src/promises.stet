@@ -3,6 +3,7 @@
 part proofs/promises
 
 import time
+import ./bundles { Bundle }
 import ./messages { MessageId }
 import ./notes { Haul, Name, NoteId }
 import ./state { is_forgotten, State }
@@ -20,6 +21,25 @@ pub spec fn trades_follow_the_steps(before: State, after: State, today: time.Dat
       (some(was), some(trade)) =>
         trade == was or (trade.date == today and trade.only_adds_acceptances_to(was))
     }
+  }
+}
+
+// The change adds a trade with just the proposed bundles, or none if there's no proposal.
+pub spec fn saves_proposal(
+  before: State,
+  after: State,
+  first: Name,
+  second: Name,
+  proposal: (Bundle, Bundle)?,
+) -> Bool {
+  (from_first, from_second) = proposal else return identical(after.trades, before.trades)
+  any id: TradeId {
+    before.trades.row(id) is none
+      and after.trades.differs_only_at(before.trades, id)
+      and after.trades.row(id) is some(trade)
+      and trade.pair() == (first, second)
+      and trade.bundle_from(first) == from_first
+      and trade.bundle_from(second) == from_second
   }
 }
 
