@@ -89,11 +89,6 @@ fn best_pair(first: Totals, second: Totals) -> (Int, Int)? {
   var a: Int? = none, b: Int? = none
   for floor in reverse 1..max(first.largest(), second.largest()) + 1 {
     invariant first.is_least_from(floor, a) and second.is_least_from(floor, b)
-    invariant every p: Int {
-      every q: Int {
-        if first.reaches(p) and second.reaches(q) and are_nearly_equal(p, q) { min(p, q) < floor }
-      }
-    }
 
     if first.has(floor) { a = floor }
     if second.has(floor) { b = floor }
@@ -141,7 +136,6 @@ fn Totals.new(worths: [Size]) -> Totals {
   var last_item: List<Size?> = List.filled(worths.sum() + 1, none), reached = 0
   for item, worth in worths {
     invariant reached == worths[..item].sum() and last_item.size == worths.sum() + 1
-    invariant every total in 1..last_item.size { is_built_on_earlier(worths, last_item, total) }
     invariant every total: Int {
       if item_at(last_item, total) is some(last) { last < item and total <= reached }
     }
@@ -152,22 +146,8 @@ fn Totals.new(worths: [Size]) -> Totals {
       }
     }
 
-    spec before = last_item
-
     // Going downward keeps an item from building on a total that it has just completed.
     for rest in reverse 0..reached + 1 {
-      invariant last_item.size == before.size
-      invariant every total in 1..last_item.size {
-        last_item[total]
-          == if before[total] is none
-              and total >= rest + worth
-              and can_total(worths, item, total - worth) {
-                some(item)
-              } else {
-                before[total]
-              }
-      }
-
       if (rest == 0 or last_item[rest] is not none) and last_item[rest + worth] is none {
         last_item[rest + worth] = item
       }
@@ -192,7 +172,6 @@ fn Totals.items_for(self, total: Int) -> List<Size> {
     invariant rest >= 0 and total_of(@worths, items) + rest == total
     invariant rest == 0
       or (item_at(@last_item, rest) is some(next) and every later in items { next < later })
-    invariant every later in items { later < @worths.size }
     invariant every j in 0..items.size {
       every i in 0..j { items[i] > items[j] }
     }

@@ -133,6 +133,8 @@ pub fn propose(first: Trader, second: Trader) -> (Bundle, Bundle)? {
   }
 
   (first_stall, second_stall) = (Stall(first, second.outlook), Stall(second, first.outlook))
+
+  // The first skipper's best notes of any areas are worth a total that the search tries.
   prove every notes: List<Note> {
     if are_best_of_their_areas(notes, first, second.outlook) {
       can_total(
@@ -145,6 +147,7 @@ pub fn propose(first: Trader, second: Trader) -> (Bundle, Bundle)? {
     best_notes_can_be_picked(first_stall, first, second.outlook, notes)
   }
 
+  // So are the second's.
   prove every notes: List<Note> {
     if are_best_of_their_areas(notes, second, first.outlook) {
       can_total(

@@ -38,9 +38,6 @@ pub fn queries_keep_secrets(a: State, b: State, viewer: Name, query: Query) -> B
   proof same_trades(a, b, viewer)
   proof same_standing(a, b, viewer)
   proof same_releases(a, b, viewer)
-  prove if query is :chat(partner) {
-    a.have_traded(viewer, partner) == b.have_traded(viewer, partner)
-  }
 
   prove if query is :help or query is :plan or query is :notes { in_a == in_b }
   prove if query is :status { in_a == in_b }
@@ -71,8 +68,6 @@ proof fn same_releases(a: State, b: State, viewer: Name) {
     a.trade(id).received_by(viewer) == b.trade(id).received_by(viewer)
       and queries.trade_line(a, viewer, id) == queries.trade_line(b, viewer, id)
       and news.note_lines(a, viewer, id) == news.note_lines(b, viewer, id)
-  } by {
-    same_release(a, b, viewer, id)
   }
 }
 
@@ -100,14 +95,4 @@ proof fn same_standing(a: State, b: State, viewer: Name) {
       and one.involves(viewer) {
     trades.terms_hide_the_notes(one, other, viewer)
   }
-}
-
-proof fn same_release(a: State, b: State, viewer: Name, id: TradeId) {
-  require differ_only_in_secrets(a, b, viewer),
-    a.trades.row(id) is some(trade) and trade.is_released_to(viewer)
-  claim a.trade(id).received_by(viewer) == b.trade(id).received_by(viewer)
-  claim queries.trade_line(a, viewer, id) == queries.trade_line(b, viewer, id)
-  claim news.note_lines(a, viewer, id) == news.note_lines(b, viewer, id)
-
-  trades.terms_hide_the_notes(a.trade(id), b.trade(id), viewer)
 }

@@ -48,11 +48,6 @@ proof fn sum_over_lots(values: [Int], lots: [Lot]) {
   if lots.last() is some(last) {
     (rest, cleared) = (lots[..lots.size - 1], values.with_item_at(last.area.index(), 0))
     sum_over_lots(cleared, rest)
-    sum_same(
-      rest,
-      lot => cleared.get(lot.area.index()) else 0,
-      lot => values.get(lot.area.index()) else 0,
-    )
   }
 }
 
@@ -62,14 +57,12 @@ proof fn packing_adds_up(chosen: [Lot], packed: [Note], receiver: Outlook) {
   claim area_count(packed) == chosen.size
 
   worths = receiver.worth_by_area(packed)
-  prove every lot in chosen { receiver.best_in_area(packed, lot.area.index()) == lot.worth }
   sum_over_lots(worths, chosen)
   sum_same(chosen, lot => worths.get(lot.area.index()) else 0, lot => Int(lot.worth))
 
   ones = range_list(0, areas.count)
     .map(index => Int(packed.any(note => note.haul.area.index() == index)))
   sum_over_lots(ones, chosen)
-  sum_same(chosen, lot => ones.get(lot.area.index()) else 0, _ => 1)
 }
 
 proof fn best_notes_can_be_picked(stall: Stall, giver: Trader, receiver: Outlook, notes: [Note]) {

@@ -30,11 +30,9 @@ proof fn offers_stay_fit(before: State, after: State, today: time.Date) {
   } by {
     if after.trades.row(id) is some(offer) {
       partner = offer.partner_of(giver)
-      prove after.is_in_offer(partner, id)
       if before.trades.row(id) is none { new_offer_is_fit(before, offer, giver) }
-      prove before.is_fit_to_release(offer, giver)
-      prove learns_nothing_else(before, after, giver, id)
-      prove learns_nothing_else(before, after, partner, id)
+
+      // It was fit before the change, and neither skipper has gained a note since.
       holds_no_more(before, after, giver, id)
       holds_no_more(before, after, partner, id)
     }

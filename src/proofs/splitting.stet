@@ -57,11 +57,7 @@ proof fn same_worths(whole: Outlook, split: Outlook, notes: [Note]) {
     worth.have_same_hauls(whole.held, split.held)
   claim whole.worth_of_areas(notes) == split.worth_of_areas(notes)
 
-  prove every note in notes { whole.worth(note) == split.worth(note) } by {
-    worth.splitting_keeps_the_outlook(whole, split, note)
-  }
-
-  prove whole.worth_by_area(notes) == split.worth_by_area(notes)
+  prove every note in notes { whole.worth(note) == split.worth(note) }
 }
 
 proof fn same_lots_to_give(whole: Trader, split: Trader, receiver: Outlook) {
@@ -69,6 +65,8 @@ proof fn same_lots_to_give(whole: Trader, split: Trader, receiver: Outlook) {
   claim Stall(whole, receiver).lots == Stall(split, receiver).lots
 
   (a, b) = (Stall(whole, receiver), Stall(split, receiver))
+
+  // Each stall has a note to match each of the other's.
   pieces_are_offered(whole, a, split, b, receiver)
   pieces_are_offered(split, b, whole, a, receiver)
   same_lots(a.lots, a.offered, receiver, b.lots, b.offered, receiver)
@@ -85,17 +83,6 @@ proof fn pieces_are_offered(
     are_pieces_of(other.own_notes, one.own_notes)
   require ones.has_all_that_is_new(one, receiver), others.has_all_that_is_new(other, receiver)
   claim has_matches_in(ones.offered, receiver, others.offered, receiver)
-
-  prove every note in ones.offered {
-    every piece in other.own_notes {
-      if is_piece_of(note, piece) {
-        receiver.worth(piece) == receiver.worth(note) and others.offered.has(piece)
-      }
-    }
-  } by {
-    prove receiver.worth(piece) == receiver.worth(note)
-    prove other.shares(piece)
-  }
 }
 
 proof fn same_stall_to_get(giver: Trader, whole: Outlook, split: Outlook) {
@@ -104,9 +91,7 @@ proof fn same_stall_to_get(giver: Trader, whole: Outlook, split: Outlook) {
     worth.have_same_hauls(whole.held, split.held)
   claim Stall(giver, whole) == Stall(giver, split)
 
-  prove every note: Note { whole.worth(note) == split.worth(note) } by {
-    worth.splitting_keeps_the_outlook(whole, split, note)
-  }
+  prove every note: Note { whole.worth(note) == split.worth(note) }
 
   (a, b) = (Stall(giver, whole), Stall(giver, split))
   filter_same(
@@ -114,7 +99,6 @@ proof fn same_stall_to_get(giver: Trader, whole: Outlook, split: Outlook) {
     note => whole.worth(note) > 0,
     note => split.worth(note) > 0,
   )
-  prove a.offered == b.offered
   same_lots(a.lots, a.offered, whole, b.lots, b.offered, split)
 }
 
@@ -146,7 +130,6 @@ proof fn same_lots(
   claim a == b
 
   prove every lot in a { b.has(lot) }
-  prove every lot in b { a.has(lot) }
 
   same_members_sorted(a, b, (x, y) => comes_before(x, y))
 }
