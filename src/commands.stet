@@ -98,9 +98,9 @@ fn lodge(
   if haul.date > today { fail Refusal.future }
   if is_forgotten(haul.date, today) { fail Refusal.too_old }
 
-  lodged = state.notes_by(name)
+  lodged = state.hauls_by(name)
   if lodged.size >= max_notes { fail Refusal.notes_full }
-  same_day = lodged.count(note => note.haul.area == haul.area and note.haul.date == haul.date)
+  same_day = lodged.count(other => other.area == haul.area and other.date == haul.date)
   if same_day >= max_notes_per_area_and_day { fail Refusal.day_full }
 
   id = state.skipper(name).last_note_id + 1

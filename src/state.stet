@@ -162,6 +162,11 @@ pub fn State.note_rows(self, name: Name) -> List<((Name, NoteId), Note)> {
   @notes.all().under(name).to_list()
 }
 
+// One for each of the skipper's own notes. This is quicker than copying the notes.
+pub fn State.hauls_by(self, name: Name) -> List<Haul> {
+  @notes.all().under(name).map(row => row.read(note => note.haul))
+}
+
 pub fn State.notes_received_by(self, name: Name) -> List<Note> {
   claim every note: Note { result.has(note) == @has_received(name, note) }
 
