@@ -3,7 +3,8 @@
 ## Open questions about the spec
 - **What is "a sea area", and whose catch?** An area is an ICES statistical rectangle, such as 41F2, so the relay only covers the north-east Atlantic. A catch is kilograms of cod, and 0 is good news.
 - **How near is "nearly equal"?** The smaller bundle is worth at least nine tenths of the larger.
-- **Does an offer count as reading a note?** It has to say something to be worth accepting. It gives both bundles' worth, the number of areas that you'd get, and the notes of your own that your bundle is drawn from. With a narrow plan, that hints at where the other boat has fished or means to, though never at a catch. So every offer takes a fresh request from both skippers.
+- **Does a price count as reading a note?** An offer has to say something to be worth accepting, so it gives both bundles' worth and the number of areas that you'd get. From those, a skipper who sets out to can work out the area, date and rough depth of a partner's note, even a private one, and confirm one guess for each area at its exact depth. They never learn a catch, and every offer takes a fresh request from both. That falls short of the strictest reading of rule 1. Hiding the numbers would leave only whether there's an offer, but skippers would accept blind. Leaving private notes out of the price would protect those, but their authors would pay for what they know already, against rule 4. For now it does neither.
+- **Is a plan a secret?** The spec protects only notes. An offer lists those of your own notes that are relevant to the other's plan, so with enough notes you can outline it.
 - **When does a receiver "already hold" a note?** When they have any note of the same area, depth and date, even a private one or one with another catch. Otherwise splitting a catch would make it new again.
 - **May a skipper sell on what they were given?** No. Only a skipper's own notes are offered. Nothing stops them from typing one in as their own.
 - **What about lies?** The relay can't tell a false note or plan from a true one. Pieces of a note that are given false depths or dates count only as the best of them, but that one may pass for another haul, and pieces with false areas count apart. So it relies on a closed fleet, whose tokens the operator hands out, and on naming who each note came from.

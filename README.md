@@ -90,21 +90,40 @@ Its *worth* is how far that exceeds the most relevant note that the receiver hol
 
 A bundle is worth the sum of its best note in each area, and brings the author's other useful notes of that area and day along. The relay offers the largest two bundles of which the smaller is worth at least nine tenths of the larger.
 
+## What you can learn before a trade is released
+A skipper is told whether an even trade was found, and if so the two worths, the number of areas that they'd get, and who has accepted. They're also told which of their own notes the bundle is drawn from, which depends on the partner's plan but on none of the partner's notes.
+
+Those numbers, and whether there's an offer at all, come from the partner's notes, private ones included. So someone who arranges their plan and notes for it can work out an area where the partner has a note, its date and roughly its depth. They can confirm a guess at the exact depth, with one guess for an area in each offer. Catches make no difference to the numbers. Every offer takes a fresh request from both skippers, so don't keep asking for someone who never accepts.
+
 ## How sure it is
-**Proved**
-- A trade gives up no note until both of its skippers have accepted it, and never to anyone else. From then on, it gives each the whole of the other's bundle. Accepting counts for one skipper alone, and changes neither bundle.
-- An offer's terms say nothing of the other bundle's notes beyond their worth and the number of areas.
-- A proposed bundle has only the giver's own notes, none that is private or of a private note's haul, and none of a haul that the receiver holds.
-- A note of a haul that the receiver holds is worth nothing, and one from the same author on the same area is worth no more than its gain in relevance.
-- Pieces that keep a note's area, depth and date are together worth no more than the note, whatever their catches. Each proposed bundle is priced by that same rule.
+`stet prove --list-claims` lists the claims. The proofs take the store's tables and the check of a token on trust, and say nothing of panics or timing.
+
+**Proved of every change that the relay saves,** starting from an empty one (src/promises.stet)
+- A trade begins with nobody's acceptance. After that it only gains acceptances, on the day that it was made. Once released, it stays as it is until it expires.
+- A new offer is priced by all that each skipper holds: their own notes, private or not, and those that they've received. Its worths are within nine tenths of each other, and its counts of areas are true.
+- Its bundles have only their givers' own notes. None is private, of a private note's haul, or of a haul that its receiver holds, either then or at the release.
+- While an offer stands, neither skipper's plan changes, and neither gains or edits a note, or loses one that hasn't expired.
+- A message is saved only between two skippers with a released trade, and only in those two's chats.
+
+**Proved of the commands**
+- A connection's commands, queries and news are for the owner of the token that it signed in with. Only those commands and the daily sweep can save anything.
+- No command edits another skipper's notes or plan, or asks or speaks for them. Only a skipper's own ACCEPT of that offer accepts it for them, and on the offer's day it always does.
+- READ gives each skipper of a released trade the whole of the other's bundle, and refuses everyone else.
+- Two skippers who have traded can send each other a message, unless it's refused because their chat is full.
+- No query's reply or refusal, and no news, depends on another skipper's notes or on the notes in a bundle that hasn't been released to the reader, except through the terms above (src/privacy.stet). This compares two stores that have the same plans, standings and messages, so it wouldn't see a command that copied a note into one of those.
+
+**Proved of the offer that two skippers get**
+- If each has areas whose best shared notes would make an even trade, they're offered one, and its smaller bundle is worth at least as much.
+- A skipper who splits their notes is offered the very same bundle, and their own has the same worth and number of areas. The pieces may have any catches, but keep the note's area, depth, date and privacy.
+- A note is worth what it adds to the held note that it overlaps most. That's nothing if the receiver holds its haul, and no more than its gain in relevance if they hold one from the same author on the same area.
 
 **Checked as it runs,** with nothing saved if the check fails
-- The two worths in an offer are within nine tenths of each other.
 - No note is offered or released after its author has dropped it or made it private.
-- A released trade stays as it is until it expires.
+- The two worths in an offer are within nine tenths of each other, and a released trade stays as it is. These are proved too.
 
 **Only tested**
-- That the commands act for the skipper who signed in, gather all that they hold, and send each bundle to the right connection. A referee checks this, and the prices, while three skippers act at random.
-- The three scores, and that the largest even trade is found.
+- The three scores, and that another boat's note counts for half. The claims about worth use these as the code has them, and only say that a fresh note from a planned area and depth is fully relevant.
+- Parsing a line, the wording of replies and news, and that a release or a message is pushed. A referee accounts for every word that three skippers are sent while they act at random, and checks the prices.
+- That a command's own reply or refusal gives no note away, and that a valid NOTE, PLAN, TRADE or CANCEL is accepted.
 - That both get their bundles or neither does, through races, crashes, power loss and a full disk.
-- Sign-in, chat, expiry and the quotas. test/run.py runs the largest trades through the built relay, where an offer takes about a tenth of a second.
+- Which token signs in whom, expiry and the quotas. test/run.py runs the largest trades through the built relay, where an offer takes a tenth or two of a second.
