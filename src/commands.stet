@@ -39,6 +39,17 @@ pub fn run(edit state: State, fleet: [Name], name: Name, command: Command, now: 
     succeeds and state.trades.row(id) is some(trade) and trade.is_accepted_by(name)
   }
 
+  // **Private notes.** A note is saved as it was marked, and only its author's SHARE or DROP undoes
+  // PRIVATE.
+  claim if succeeds and command is :logbook(change) { is_marked_as_asked(state, name, change) }
+  claim every key: (Name, NoteId) {
+    if (old state).notes.row(key) is some(note)
+        and note.is_private
+        and state.notes.row(key) != some(note) {
+      key.0 == name and command is :logbook(change) and gives_up_privacy(change, key.1)
+    }
+  }
+
   claim promises.messages_follow_trades(old state, state)
   claim if succeeds and (old state).standings_match_offers() {
     promises.is_orderly(old state, state, time.date(now))
@@ -63,10 +74,35 @@ pub fn run(edit state: State, fleet: [Name], name: Name, command: Command, now: 
   "OK"
 }
 
+pub spec fn is_marked_as_asked(state: State, name: Name, change: LogbookEdit) -> Bool {
+  change is :set_plan(_) or any key: (Name, NoteId) {
+    key.0 == name and match change {
+      :lodge(haul, _, is_private) =>
+        state.notes.row(key) is some(note) and note.haul == haul and note.is_private == is_private
+      :mark(id, is_private) =>
+        key.1 == id and state.notes.row(key) is some(note) and note.is_private == is_private
+      :drop(id) => key.1 == id and state.notes.row(key) is none
+      :set_plan(_) => false
+    }
+  }
+}
+
+pub spec fn gives_up_privacy(change: LogbookEdit, id: NoteId) -> Bool {
+  (change is :mark(marked, false) and marked == id) or (change is :drop(dropped) and dropped == id)
+}
+
 fn edit_logbook(edit state: State, name: Name, change: LogbookEdit, today: time.Date) -> Text {
   claim promises.has_same_offers(old state, state)
     and promises.only_edits_logbook(old state, state, name)
   claim promises.adds_no_request(old state, state)
+  claim if succeeds { is_marked_as_asked(state, name, change) }
+  claim every key: (Name, NoteId) {
+    if (old state).notes.row(key) is some(note)
+        and note.is_private
+        and state.notes.row(key) != some(note) {
+      key.0 == name and gives_up_privacy(change, key.1)
+    }
+  }
 
   match change {
     :lodge(haul, cod, is_private) => "OK {lodge(edit state, name, haul, cod, is_private, today)}"
