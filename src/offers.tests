@@ -190,3 +190,19 @@ test "lodging a note in pieces gets a skipper the same bundle, and the partner t
   )
   expect anns_trade(pieces) == anns_trade(["NOTE 50F0 100 2027-03-01 350"])
 }
+
+test "a fresher note doesn't stand in the way of an even trade for an earlier day's" {
+  var bench = Bench {}
+  bench.send_all("ann", [
+    "PLAN 80 120 41F2",
+    "NOTE 50F0 100 2027-02-25 350",
+    "NOTE 50F0 100 2027-03-01 900",
+  ])
+
+  bench.send_all("bo", ["PLAN 80 120 50F0", "NOTE 41F2 90 2027-02-25 1200"])
+  bench.ask_each_other("ann", "bo")
+  expect bench.status("bo") == "OFFER 1 WITH ann GIVE 160 NOTES 1 GET 160 AREAS 1 ACCEPTED nobody"
+
+  for name in ["ann", "bo"] { bench.send_all(name, ["ACCEPT 1"]) }
+  expect bench.send("bo", "READ 1") == "OK 1\nann 50F0 100 2027-02-25 350"
+}
