@@ -59,12 +59,15 @@ pub spec fn Trader.shares(self, note: Note) -> Bool {
   @own_notes.has(note) and not @own_notes.any(own => own.is_private and own.haul == note.haul)
 }
 
-// The giver shares each of the notes, and none on its area that is worth more.
-pub spec fn are_best_of_their_areas(notes: [Note], giver: Trader, receiver: Outlook) -> Bool {
+// The giver shares each of the notes, and keeps back no better one of the same area and day.
+pub spec fn could_be_given(notes: [Note], giver: Trader, receiver: Outlook) -> Bool {
   every note in notes {
     giver.shares(note) and every other in giver.own_notes {
-      if giver.shares(other) and other.haul.area == note.haul.area {
-        receiver.worth(other) <= receiver.worth(note)
+      if giver.shares(other)
+          and other.haul.area == note.haul.area
+          and other.haul.date == note.haul.date
+          and receiver.worth(other) > receiver.worth(note) {
+        notes.has(other)
       }
     }
   }
@@ -109,12 +112,12 @@ pub fn propose(first: Trader, second: Trader) -> (Bundle, Bundle)? {
       and from_second.area_count == area_count(from_second.notes)
   }
 
-  // If each has some areas whose best notes would make an even trade, then one is found, and it's
-  // at least as large.
+  // If any notes that they could give would make an even trade, then one is found, and it's at
+  // least as large.
   claim every firsts: List<Note> {
     every seconds: List<Note> {
-      if are_best_of_their_areas(firsts, first, second.outlook)
-          and are_best_of_their_areas(seconds, second, first.outlook)
+      if could_be_given(firsts, first, second.outlook)
+          and could_be_given(seconds, second, first.outlook)
           and are_nearly_equal(
             second.outlook.worth_of_areas(firsts),
             first.outlook.worth_of_areas(seconds),
@@ -136,7 +139,7 @@ pub fn propose(first: Trader, second: Trader) -> (Bundle, Bundle)? {
 
   // The first skipper's best notes of any areas are worth a total that the search tries.
   prove every notes: List<Note> {
-    if are_best_of_their_areas(notes, first, second.outlook) {
+    if could_be_given(notes, first, second.outlook) {
       can_total(
         prices_of(first_stall.lots),
         first_stall.lots.size,
@@ -149,7 +152,7 @@ pub fn propose(first: Trader, second: Trader) -> (Bundle, Bundle)? {
 
   // So are the second's.
   prove every notes: List<Note> {
-    if are_best_of_their_areas(notes, second, first.outlook) {
+    if could_be_given(notes, second, first.outlook) {
       can_total(
         prices_of(second_stall.lots),
         second_stall.lots.size,

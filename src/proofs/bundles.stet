@@ -68,7 +68,7 @@ proof fn packing_adds_up(chosen: [Lot], packed: [Note], receiver: Outlook) {
 proof fn best_notes_can_be_picked(stall: Stall, giver: Trader, receiver: Outlook, notes: [Note]) {
   require stall.has_all_that_is_new(giver, receiver),
     are_best_lots(stall.lots, stall.offered, receiver)
-  require are_best_of_their_areas(notes, giver, receiver)
+  require could_be_given(notes, giver, receiver)
   claim can_total(prices_of(stall.lots), stall.lots.size, receiver.worth_of_areas(notes))
 
   worths = receiver.worth_by_area(notes)
