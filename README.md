@@ -88,7 +88,7 @@ A note's *relevance* to its receiver is the product of three scores, none of whi
 
 Its *worth* is how far that exceeds the most relevant note that the receiver holds on the same area. A held note counts in full if it's by the same author or of the same *haul* (area, depth and date). Otherwise it counts for half, so a second opinion still has a price. The catch plays no part.
 
-A bundle is worth the sum of its best note in each area, and brings the author's other useful notes of that area and day along. The relay offers the largest two bundles of which the smaller is worth at least nine tenths of the larger.
+A bundle has one day's notes from each of its areas: all those of that day that are worth anything. It's worth the sum of its best note in each area. The relay offers the largest two bundles of which the smaller is worth at least nine tenths of the larger, and of those the closest pair. So it may give an earlier day's notes and keep the latest back.
 
 ## What you can learn before a trade is released
 A skipper is told whether an even trade was found, and if so the two worths, the number of areas that they'd get, and who has accepted. They're also told which of their own notes the bundle is drawn from, which depends on the partner's plan but on none of the partner's notes.
@@ -114,7 +114,7 @@ Those numbers, and whether there's an offer at all, come from the partner's note
 - No query's reply or refusal, and no news, depends on another skipper's notes or on the notes in a bundle that hasn't been released to the reader, except through the terms above (src/privacy.stet). This compares two stores that have the same plans, standings and messages, so it wouldn't see a command that copied a note into one of those.
 
 **Proved of the offer that two skippers get**
-- If each has areas whose best shared notes would make an even trade, they're offered one, and its smaller bundle is worth at least as much.
+- If any of their shared notes would make an even trade, without keeping back a better note of the same area and day, they're offered one, and its smaller bundle is worth at least as much.
 - A skipper who splits their notes is offered the very same bundle, and their own has the same worth and number of areas. The pieces may have any catches, but keep the note's area, depth, date and privacy.
 - A note is worth what it adds to the held note that it overlaps most. That's nothing if the receiver holds its haul, and no more than its gain in relevance if they hold one from the same author on the same area.
 

@@ -4,7 +4,7 @@ part proofs/bundles, proofs/splitting
 import time
 import server/store
 import ./areas { Area }
-import ./balance { are_nearly_equal, can_total, is_selection, total_of }
+import ./balance { are_nearly_equal, can_total, Group, is_selection, Pick, total_of }
 import ./notes { Note, NoteId }
 import ./plans { Plan }
 import ./worth { Outlook, Points }
@@ -136,34 +136,27 @@ pub fn propose(first: Trader, second: Trader) -> (Bundle, Bundle)? {
   }
 
   (first_stall, second_stall) = (Stall(first, second.outlook), Stall(second, first.outlook))
+  (first_prices, second_prices) = (first_stall.prices(), second_stall.prices())
 
-  // The first skipper's best notes of any areas are worth a total that the search tries.
+  // Any bundle that the first skipper could give is worth a total that the search tries.
   prove every notes: List<Note> {
     if could_be_given(notes, first, second.outlook) {
-      can_total(
-        prices_of(first_stall.lots),
-        first_stall.lots.size,
-        second.outlook.worth_of_areas(notes),
-      )
+      can_total(first_prices, first_prices.size, second.outlook.worth_of_areas(notes))
     }
   } by {
-    best_notes_can_be_picked(first_stall, first, second.outlook, notes)
+    any_bundle_can_be_picked(first_stall, first, second.outlook, notes)
   }
 
-  // So are the second's.
+  // So is any of the second's.
   prove every notes: List<Note> {
     if could_be_given(notes, second, first.outlook) {
-      can_total(
-        prices_of(second_stall.lots),
-        second_stall.lots.size,
-        first.outlook.worth_of_areas(notes),
-      )
+      can_total(second_prices, second_prices.size, first.outlook.worth_of_areas(notes))
     }
   } by {
-    best_notes_can_be_picked(second_stall, second, first.outlook, notes)
+    any_bundle_can_be_picked(second_stall, second, first.outlook, notes)
   }
 
-  picks = try balance.pick(first_stall.prices(), second_stall.prices())
+  picks = try balance.pick(first_prices, second_prices)
   (first_stall.pack(picks.first, second.outlook), second_stall.pack(picks.second, first.outlook))
 }
 
@@ -190,7 +183,7 @@ data Stall { shortlisted: List<NoteId>, offered: List<Note>, lots: List<Lot> }
 
 fn Stall.new(giver: Trader, receiver: Outlook) -> Stall {
   claim result.has_all_that_is_new(giver, receiver)
-    and are_best_lots(result.lots, result.offered, receiver)
+    and are_daily_lots(result.lots, result.offered, receiver)
   claim result.shortlisted
     == shortlist(giver.own_notes, receiver.plan, receiver.today).map(note => note.id)
   claim is_in_order(result.lots)
@@ -203,24 +196,30 @@ fn Stall.new(giver: Trader, receiver: Outlook) -> Stall {
   Stall { shortlisted: shortlisted.map(note => note.id), offered, lots: lots(offered, receiver) }
 }
 
-fn Stall.prices(self) -> List<Size> {
-  claim result == prices_of(@lots)
-
-  @lots.map(lot => Size(lot.worth))
+// The search may pick one lot from each shelf.
+fn Stall.prices(self) -> List<Group> {
+  shelves(@lots).map(shelf => shelf.lots.map(lot => Size(lot.worth)))
 }
 
-fn Stall.pack(self, picked: [Size], receiver: Outlook) -> Bundle {
-  proved require are_best_lots(@lots, @offered, receiver) and is_selection(picked, @lots.size)
-  claim result.worth == total_of(prices_of(@lots), picked)
+fn Stall.pack(self, picks: [Pick], receiver: Outlook) -> Bundle {
+  proved require are_daily_lots(@lots, @offered, receiver) and is_selection(picks, @prices())
+  claim result.worth == total_of(@prices(), picks)
   claim result.worth == receiver.bundle_worth(result.notes)
   claim result.area_count == area_count(result.notes)
   claim every note in result.notes { @offered.has(note) }
   claim result.drawn_from == @shortlisted
 
-  chosen = picked.map(at => @lots[at])
+  shelved = shelves(@lots)
+  chosen = picks.map(picked => shelved[picked.group].lots[picked.item])
   packed = @offered.filter(
     note => chosen.any(lot => lot.area == note.haul.area and lot.date == note.haul.date)
   )
+  prove every note in packed {
+    any lot in chosen { is_in_lot(note, lot, receiver) }
+  } by {
+    prove every lot in chosen { @lots.has(lot) }
+  }
+
   proof packing_adds_up(chosen, packed, receiver)
   Bundle {
     notes: packed,
@@ -230,24 +229,38 @@ fn Stall.pack(self, picked: [Size], receiver: Outlook) -> Bundle {
   }
 }
 
-// Each area's best lot, with the most valuable first.
+// A lot for each area and day, with the most valuable first.
 fn lots(offered: [Note], receiver: Outlook) -> List<Lot> {
-  claim are_best_lots(result, offered, receiver) and is_in_order(result)
+  claim are_daily_lots(result, offered, receiver) and is_in_order(result)
 
-  var best = Map<Area, Lot>()
+  var best = Map<(Area, time.Date), Lot>()
   for at, note in offered {
-    invariant every area, kept in best {
-      kept.area == area and any source in offered { is_lot_of(kept, source, receiver) }
+    invariant every key, kept in best {
+      key == (kept.area, kept.date) and any source in offered { is_lot_of(kept, source, receiver) }
     }
 
     invariant every earlier in offered[..at] {
-      best.get(earlier.haul.area) is some(kept) and is_no_worse(kept, earlier, receiver)
+      best.get((earlier.haul.area, earlier.haul.date)) is some(kept)
+        and is_in_lot(earlier, kept, receiver)
     }
 
     lot = Lot { area: note.haul.area, date: note.haul.date, worth: receiver.worth(note) }
-    edit leader = best.get_or_insert(lot.area, lot)
-    if (lot.worth, lot.date) > (leader.worth, leader.date) { leader = lot }
+    edit leader = best.get_or_insert((lot.area, lot.date), lot)
+    if lot.worth > leader.worth { leader = lot }
   }
 
-  best.values().sorted_by(lot => (-lot.worth, lot.area.index()))
+  rising = best.values().sorted_by(lot => (lot.worth, -lot.area.index(), lot.date))
+  prove rising.all_distinct(lot => (lot.area, lot.date))
+  rising.reversed()
+}
+
+// One area's lots. A bundle has at most one of them, since a second would add nothing to its worth.
+data Shelf { area: Area, lots: List<Lot> }
+
+fn shelves(lots: [Lot]) -> List<Shelf> {
+  claim are_shelves_of(result, lots)
+
+  Set.of(lots.map(lot => lot.area))
+    .keys()
+    .map(area => Shelf { area, lots: lots.filter(lot => lot.area == area) })
 }

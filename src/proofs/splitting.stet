@@ -123,8 +123,8 @@ proof fn same_lots(
   b_notes: [Note],
   b_valuer: Outlook,
 ) {
-  require are_best_lots(a, a_notes, a_valuer), is_in_order(a)
-  require are_best_lots(b, b_notes, b_valuer), is_in_order(b)
+  require are_daily_lots(a, a_notes, a_valuer), is_in_order(a)
+  require are_daily_lots(b, b_notes, b_valuer), is_in_order(b)
   require has_matches_in(a_notes, a_valuer, b_notes, b_valuer),
     has_matches_in(b_notes, b_valuer, a_notes, a_valuer)
   claim a == b
