@@ -1,7 +1,9 @@
 #!/usr/bin/env python3
-"""Runs the built relay on real sockets: many skippers at once, the largest trades, and a kill."""
+"""Runs the built relay on real sockets: many skippers at once, the largest trades, a kill, and a
+skipper who wants every connection."""
 import datetime
 import os
+import resource
 import secrets
 import socket
 import subprocess
@@ -12,12 +14,13 @@ PORT = int(os.environ["PORT"])
 TOKENS = {f"boat{n}": secrets.token_hex(16) for n in range(120)}
 
 
-def start_relay():
+def start_relay(before_start=None):
     tokens = ",".join(f"{name}:{token}" for name, token in TOKENS.items())
     relay = subprocess.Popen(
         [os.environ["PROGRAM"], "--listen", f"127.0.0.1:{PORT}"],
         env={**os.environ, "TOKENS": tokens},
         stdout=subprocess.PIPE,
+        preexec_fn=before_start,
     )
     assert relay.stdout.readline().startswith(b"listening on")
     return relay
@@ -115,6 +118,17 @@ def fullest_logbook():
     assert hub.send("TRADE boat0").startswith("ERR trades_full ")
 
 
+def greedy_skipper():
+    """One skipper signs in again and again, at a relay that has room for under 256 connections."""
+    held = []
+    for _ in range(256):
+        held.append(socket.create_connection(("127.0.0.1", PORT), timeout=60))
+        held[-1].sendall(f"LOGIN {TOKENS['boat0']}\n".encode())
+        if not held[-1].recv(512).startswith(b"OK"):
+            held.pop().close()
+    Skipper(1).do("STATUS")
+
+
 def main():
     # Offers lapse at midnight in UTC, so don't run across it.
     while utc_now().strftime("%H:%M") >= "23:59":
@@ -129,8 +143,9 @@ def main():
 
         relay.kill()
         relay.wait()
-        relay = start_relay()
+        relay = start_relay(lambda: resource.setrlimit(resource.RLIMIT_NOFILE, (256, 256)))
         assert len(Skipper(0).listing(f"READ {number}")) == 1000
+        greedy_skipper()
         relay.terminate()
         assert relay.wait(10) == 0
     finally:
