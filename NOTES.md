@@ -31,4 +31,4 @@
 - A skipper may have 1,000 notes, and 24 for one area and day. One who holds 5,000 received notes can't ask for a trade until some expire.
 - A chat holds 1,000 messages, which can't have control characters. A line of over 512 bytes closes the connection.
 - Commands and areas may be in either case. Names are exact, and each is one word of printable ASCII.
-- A skipper may have several connections, and each gets the news. Tokens are read at startup, so removing one takes a restart.
+- A skipper may have 16 connections, and each gets the news. One more is refused at LOGIN, and a dead link keeps its place for up to 200 seconds. Tokens are read at startup, so removing one takes a restart.

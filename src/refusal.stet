@@ -1,6 +1,7 @@
 // Why a request was refused. The client gets "ERR", the case's name and its advice.
 pub table Refusal | advice: Str {
   login           | "begin with LOGIN and your token"
+  connections     | "you have too many connections open, so close one"
   unknown         | "there is no such command, and HELP lists them"
   usage           | "those are the wrong arguments, and HELP lists the right ones"
   area            | "an area is an ICES rectangle, such as 41F2"

@@ -9,6 +9,7 @@ import server/rules
 import ./commands
 import ./news
 import ./notes { Name }
+import ./places { Places }
 import ./protocol { Command }
 import ./queries
 import ./refusal { Refusal }
@@ -30,6 +31,7 @@ pub fn handle_connection(edit connection: listener.Connection, fleet: config.Tok
   claim before news.catch_up(_, who, _) { has_signed_in(who) }
 
   name = sign_in(edit connection, fleet) else return connection.send("{refused(:login)}\n")
+  _place = Places.reserve(name) else return connection.send("{refused(:connections)}\n")
   connection.send("OK {name}\n")
   names = fleet.names()
   connection.idle_timeout = forever  // A skipper may only listen. TCP keepalive drops a dead link.
