@@ -36,3 +36,11 @@ test "a chat holds 1,000 messages" {
   for _ in 0..1_000 { bench.send_all("ann", ["SAY bo hello"]) }
   expect bench.send("ann", "SAY bo hello") == "ERR chat_full"
 }
+
+test "a partner who fills their side of a chat can still be answered" {
+  var bench = bench_before_release()
+  bench.send_all("ann", ["ACCEPT 1"])
+  for _ in 0..1_000 { bench.send_all("ann", ["SAY bo hello"]) }
+  expect bench.send("bo", "SAY ann Your radio is stuck") == "OK"
+  expect bench.send("ann", "CHAT bo").ends_with(" bo Your radio is stuck")
+}
