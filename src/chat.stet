@@ -12,6 +12,9 @@ pub fn say(edit state: State, name: Name, partner: Name, line: Line, now: Moment
 
   // Once two have traded, only a full chat refuses a message, and otherwise the partner gets it.
   claim if (old state).have_traded(name, partner) { succeeds or fails Refusal.chat_full }
+
+  // Only a skipper's own messages can fill it for them.
+  claim if fails Refusal.chat_full { (old state).has_said(name, partner, 1_000) }
   claim if succeeds {
     any key: (Name, MessageId) {
       key.0 == partner

@@ -96,6 +96,18 @@ pub spec fn State.have_traded(self, name: Name, partner: Name) -> Bool {
   }
 }
 
+// The skipper's chats have at least that many messages from them to the partner.
+pub spec fn State.has_said(self, name: Name, partner: Name, count: Int) -> Bool {
+  any keys: List<(Name, MessageId)> {
+    keys.size >= count and keys.all_distinct(key => key) and every key in keys {
+      key.0 == name
+        and @messages.row(key) is some(message)
+        and message.sender == name
+        and message.receiver == partner
+    }
+  }
+}
+
 pub spec fn State.is_asking(self, name: Name, partner: Name) -> Bool {
   @row_of(name)?.standing is some(:asking(asked)) and asked == partner
 }
