@@ -29,6 +29,6 @@
 - On signing in, a skipper is told where they stand and who is asking. What was released or said while they were away is in TRADES, READ and CHAT.
 - News of where a skipper stands gives the latest standing, so a slow connection may skip one. It never skips a released note or a message.
 - A skipper may have 1,000 notes, and 24 for one area and day. One who holds 5,000 received notes can't ask for a trade until some expire.
-- A chat holds 1,000 messages, which can't have control characters. A line of over 512 bytes closes the connection.
+- A chat holds 1,000 messages from each skipper, which can't have control characters. A line of over 512 bytes closes the connection.
 - Commands and areas may be in either case. Names are exact, and each is one word of printable ASCII.
 - A skipper may have 16 connections, and each gets the news. One more is refused at LOGIN, and a dead link keeps its place for up to 200 seconds. Tokens are read at startup, so removing one takes a restart.

@@ -110,7 +110,7 @@ Those numbers, and whether there's an offer at all, come from the partner's note
 - No command edits another skipper's notes or plan, or asks or speaks for them. Only a skipper's own ACCEPT of that offer accepts it for them, and on the offer's day it always does.
 - A note is saved as private when its author says so, and no command undoes that but their own SHARE or DROP.
 - READ gives each skipper of a released trade the whole of the other's bundle, and refuses everyone else.
-- Two skippers who have traded can send each other a message, unless it's refused with `chat_full`.
+- Two skippers who have traded can send each other a message, unless the sender already has 1,000 in that chat.
 - No query's reply or refusal, and no news, depends on another skipper's notes or on the notes in a bundle that hasn't been released to the reader, except through the terms above (src/privacy.stet). This compares two stores that have the same plans, standings and messages, so it wouldn't see a command that copied a note into one of those.
 
 **Proved of the offer that two skippers get**

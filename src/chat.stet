@@ -5,6 +5,7 @@ import ./promises
 import ./refusal { Refusal }
 import ./state { State }
 
+// This is for each of a chat's two skippers, so that neither can use up the other's share.
 const max_messages = 1_000
 
 pub fn say(edit state: State, name: Name, partner: Name, line: Line, now: Moment) {
@@ -29,12 +30,20 @@ pub fn say(edit state: State, name: Name, partner: Name, line: Line, now: Moment
   claim promises.has_same_offers(old state, state) and promises.has_same_plans(old state, state)
 
   check_open(state, name, partner)
-  if state.messages.count_by(it => it.chat, (name, partner)) >= max_messages {
-    fail Refusal.chat_full
-  }
+  if keys_of_sent(state, name, partner).size >= max_messages { fail Refusal.chat_full }
 
   message = Message { sender: name, receiver: partner, sent_at: now, line }
   for owner in [name, partner] { state.add_message(owner, message) }
+}
+
+// Returns the keys of what the skipper has said to the partner, in the skipper's copy of the chat.
+fn keys_of_sent(state: State, name: Name, partner: Name) -> List<(Name, MessageId)> {
+  claim state.has_said(name, partner, result.size)
+
+  state.messages
+    .all_with_key(it => it.chat, (name, partner))
+    .keys()
+    .filter(key => state.messages.get(key)?.sender == name)
 }
 
 // Returns both skippers' messages, oldest first.

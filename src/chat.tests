@@ -30,7 +30,7 @@ test "a message is one printable line" {
   expect bench.send("ann", "SAY bo \u{1b}[2J") == "ERR message"
 }
 
-test "a chat holds 1,000 messages" {
+test "a chat holds 1,000 messages from a skipper" {
   var bench = bench_before_release()
   bench.send_all("ann", ["ACCEPT 1"])
   for _ in 0..1_000 { bench.send_all("ann", ["SAY bo hello"]) }

@@ -24,7 +24,7 @@ pub table Refusal | advice: Str {
   trades_full     | "you have received too many notes to trade again yet"
   no_chat         | "a chat opens when a trade with that skipper is released"
   message         | "a message can't have control characters"
-  chat_full       | "that chat has too many messages to take more yet"
+  chat_full       | "you have sent that skipper too many messages to send more yet"
   unsaved         | "the relay could not save that, so try again later"
   unsure          | "that may or may not have been saved, so check before you repeat it"
 }

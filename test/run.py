@@ -97,9 +97,9 @@ def widest_trade():
     print(f"the widest offer took {seconds:.3f} s")
     assert len(first.listing(f"READ {number}")) == len(second.listing(f"READ {number}")) == 1000
 
-    for _ in range(1000):
-        first.do(f"SAY {second.name} ".ljust(512, "x"))
-    assert len(second.listing(f"CHAT {first.name}")) == 1000
+    for sender, receiver in [(first, second), (second, first)] * 1000:
+        sender.do(f"SAY {receiver.name} ".ljust(512, "x"))
+    assert len(second.listing(f"CHAT {first.name}")) == 2000
     return number
 
 
