@@ -116,6 +116,7 @@ Those numbers, and whether there's an offer at all, come from the partner's note
 **Proved of the offer that two skippers get**
 - If any of their shared notes would make an even trade, without keeping back a better note of the same area and day, they're offered one, and its smaller bundle is worth at least as much.
 - A skipper who splits their notes is offered the very same bundle, and their own has the same worth and number of areas. The pieces may have any catches, but keep the note's area, depth, date and privacy.
+- A bundle that has a note has all of its author's others of that area and day, unless they're kept back as private or worth nothing. So no piece of a catch stays behind.
 - A note is worth what it adds to the held note that it overlaps most. That's nothing if the receiver holds its haul, and no more than its gain in relevance if they hold one from the same author on the same area.
 
 **Checked as it runs,** with nothing saved if the check fails

@@ -73,7 +73,21 @@ pub spec fn could_be_given(notes: [Note], giver: Trader, receiver: Outlook) -> B
   }
 }
 
-// All that `propose` claims of the bundles that it returns, for claims about a saved trade.
+// With each note come all the others of its area and day that are shared and worth anything.
+pub spec fn has_whole_days(notes: [Note], giver: Trader, receiver: Outlook) -> Bool {
+  every note in notes {
+    every other in giver.own_notes {
+      if giver.shares(other)
+          and other.haul.area == note.haul.area
+          and other.haul.date == note.haul.date
+          and receiver.worth(other) > 0 {
+        notes.has(other)
+      }
+    }
+  }
+}
+
+// What `propose` claims of the bundles that it returns, for claims about a saved trade.
 pub spec fn is_fair(
   from_first: Bundle,
   first: Trader,
@@ -97,6 +111,12 @@ pub fn propose(first: Trader, second: Trader) -> (Bundle, Bundle)? {
   // **Private and held notes** are never in a bundle.
   claim if result is some((from_first, from_second)) {
     is_fit_to_give(from_first, first, second) and is_fit_to_give(from_second, second, first)
+  }
+
+  // **Splitting.** Nobody is paid for a note while some of its pieces stay behind.
+  claim if result is some((from_first, from_second)) {
+    has_whole_days(from_first.notes, first, second.outlook)
+      and has_whole_days(from_second.notes, second, first.outlook)
   }
 
   // Each bundle is priced for its receiver.
@@ -207,6 +227,14 @@ fn Stall.pack(self, picks: [Pick], receiver: Outlook) -> Bundle {
   claim result.worth == receiver.bundle_worth(result.notes)
   claim result.area_count == area_count(result.notes)
   claim every note in result.notes { @offered.has(note) }
+  claim every note in result.notes {
+    every other in @offered {
+      if other.haul.area == note.haul.area and other.haul.date == note.haul.date {
+        result.notes.has(other)
+      }
+    }
+  }
+
   claim result.drawn_from == @shortlisted
 
   shelved = shelves(@lots)
