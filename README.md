@@ -107,7 +107,7 @@ Those numbers, and whether there's an offer at all, come from the partner's note
 
 **Proved of the commands**
 - A connection's commands, queries and news are for the owner of the token that it signed in with. Only the function that runs those commands, and the daily sweep, can start a change.
-- No command edits another skipper's notes or plan, or asks or speaks for them. Only a skipper's own ACCEPT of that offer accepts it for them, and on the offer's day it always does.
+- No command edits another skipper's notes or plan, or asks or speaks for them. Only a skipper's own ACCEPT of that offer accepts it for them, and on the offer's day it always does. A CANCEL that gets `OK` leaves them in no offer.
 - A note is saved as private when its author says so, and no command undoes that but their own SHARE or DROP.
 - READ gives each skipper of a released trade the whole of the other's bundle, and refuses everyone else.
 - Two skippers who have traded can send each other a message, unless the sender already has 1,000 in that chat.

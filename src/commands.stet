@@ -39,6 +39,11 @@ pub fn run(edit state: State, fleet: [Name], name: Name, command: Command, now: 
     succeeds and state.trades.row(id) is some(trade) and trade.is_accepted_by(name)
   }
 
+  // A CANCEL that gets OK leaves them in no offer, so an earlier ACCEPT can release nothing.
+  claim if succeeds and command is :cancel and (old state).standings_match_offers() {
+    every id: TradeId { not state.is_in_offer(name, id) }
+  }
+
   // **Private notes.** A note is saved as it was marked, and only its author's SHARE or DROP undoes
   // PRIVATE.
   claim if succeeds and command is :logbook(change) { is_marked_as_asked(state, name, change) }
