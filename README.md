@@ -113,6 +113,10 @@ Those numbers, and whether there's an offer at all, come from the partner's note
 - Two skippers who have traded can send each other a message, unless the sender already has 1,000 in that chat.
 - No query's reply or refusal, and no news, depends on another skipper's notes or on the notes in a bundle that hasn't been released to the reader, except through the terms above (src/privacy.stet). This compares two stores that have the same plans, standings and messages, so it wouldn't see a command that copied a note into one of those.
 
+**Proved of the daily sweep**
+- It edits no note, removes none of the last 30 days, and accepts nothing for anyone.
+- A note that was relevant on the day of a trade is relevant to nobody once that trade expires, so it can't be sold to its receiver again.
+
 **Proved of the offer that two skippers get**
 - If any of their shared notes would make an even trade, without keeping back a better note of the same area and day, they're offered one, and its smaller bundle is worth at least as much.
 - A skipper who splits their notes is offered the very same bundle, and their own has the same worth and number of areas. The pieces may have any catches, but keep the note's area, depth, date and privacy.

@@ -2,11 +2,13 @@
 import tasks
 import time
 import server/rules
-import ./notes { Name, NoteId }
+import ./notes { Haul, Name, NoteId }
 import ./offers
+import ./plans { Plan }
 import ./promises
 import ./state { database, is_forgotten, State }
 import ./trades { TradeId }
+import ./worth
 
 // Sweeps at startup, and within a minute of each midnight in UTC. A failed sweep is tried again.
 pub fn run() {
@@ -39,6 +41,9 @@ fn sweep_everyone() {
 }
 
 pub fn sweep(edit state: State, name: Name, today: time.Date) {
+  // It edits no note, so none stops being private, and removes none of the last 30 days.
+  claim only_forgets_old_notes(old state, state, today)
+
   // It accepts nothing for anyone.
   claim promises.only_removes_trades(old state, state)
   claim promises.messages_follow_trades(old state, state)
@@ -55,13 +60,17 @@ pub fn sweep(edit state: State, name: Name, today: time.Date) {
   }
 }
 
-fn forget_notes(edit state: State, name: Name, today: time.Date) {
-  claim every key: (Name, NoteId) {
-    state.notes.row(key) == (old state).notes.row(key)
-      or (state.notes.row(key) is none
-        and (old state).notes.row(key) is some(note)
-        and is_forgotten(note.haul.date, today))
+pub spec fn only_forgets_old_notes(before: State, after: State, today: time.Date) -> Bool {
+  every key: (Name, NoteId) {
+    after.notes.row(key) == before.notes.row(key)
+      or (after.notes.row(key) is none
+        and before.notes.row(key) is some(note)
+        and time.days_between(note.haul.date, today) > 30)
   }
+}
+
+fn forget_notes(edit state: State, name: Name, today: time.Date) {
+  claim only_forgets_old_notes(old state, state, today)
 
   for (key, note) in state.note_rows(name) {
     if is_forgotten(note.haul.date, today) { state.notes.remove(key) }
@@ -80,4 +89,12 @@ fn forget_trades(edit state: State, name: Name, today: time.Date) {
   for id in state.trades_released_to(name) {
     if is_forgotten(state.trade(id).date, today) { state.trades.remove(id) }
   }
+}
+
+// **Held notes.** By the time that a trade is forgotten, its notes are of no use with any plan, so
+// their receiver can't be sold them again.
+pub proof fn forgotten_notes_are_stale(haul: Haul, traded_on: time.Date, today: time.Date) {
+  require is_forgotten(traded_on, today)
+  require any plan: Plan { worth.relevance(haul, plan, traded_on) > 0 }
+  claim every plan: Plan { worth.relevance(haul, plan, today) == 0 }
 }
