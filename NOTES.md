@@ -3,7 +3,7 @@
 ## Open questions about the spec
 - **What is "a sea area", and whose catch?** An area is an ICES statistical rectangle, such as 41F2, so the relay only covers the north-east Atlantic. A catch is kilograms of cod, and 0 is good news.
 - **How near is "nearly equal"?** The smaller bundle is worth at least nine tenths of the larger.
-- **Does a price count as reading a note?** An offer has to say something to be worth accepting, so it gives both bundles' worth and the number of areas that you'd get. From those, a skipper who sets out to can work out the area, date and rough depth of a partner's note, even a private one, and confirm one guess for each area at its exact depth. They never learn a catch, and every offer takes a fresh request from both. That falls short of the strictest reading of rule 1. Hiding the numbers would leave only whether there's an offer, but skippers would accept blind. Leaving private notes out of the price would protect those, but their authors would pay for what they know already, against rule 4. For now it does neither.
+- **Does a price count as reading a note?** An offer has to say something to be worth accepting, so it gives both bundles' worth and the number of areas that you'd get. A skipper who sets out to can use offers to read all of a partner's note but its catch, without accepting any. For a shared note, about six offers give the exact depth. For a private one, they get the area, date and rough depth, and one guess at the exact depth in each offer. Every offer takes a fresh request from both. That falls short of rule 1 as the spec words it. Hiding the numbers wouldn't close it, since whether there's an offer is enough. A limit on a pair's unaccepted offers, such as three a day, would slow it, but would also stop two honest skippers who keep adjusting. Leaving private notes out of the price would protect those, but their authors would pay for what they know already, against rule 4. For now it does none of these.
 - **Is a plan a secret?** The spec protects only notes. An offer lists those of your own notes that are relevant to the other's plan, so with enough notes you can outline it.
 - **When does a receiver "already hold" a note?** When they have any note of the same area, depth and date, even a private one or one with another catch. Otherwise splitting a catch would make it new again.
 - **May a skipper sell on what they were given?** No. Only a skipper's own notes are offered. Nothing stops them from typing one in as their own.

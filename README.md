@@ -93,7 +93,7 @@ A bundle has one day's notes from each of its areas: all those of that day that 
 ## What you can learn before a trade is released
 A skipper is told whether an even trade was found, and if so the two worths, the number of areas that they'd get, and who has accepted. They're also told which of their own notes the bundle is drawn from, which depends on the partner's plan but on none of the partner's notes.
 
-Those numbers, and whether there's an offer at all, come from the partner's notes, private ones included. So someone who arranges their plan and notes for it can work out an area where the partner has a note, its date and roughly its depth. They can confirm a guess at the exact depth, with one guess for an area in each offer. Catches make no difference to the numbers. Every offer takes a fresh request from both skippers, so don't keep asking for someone who never accepts.
+Those numbers, and whether there's an offer at all, come from the partner's notes, private ones included. So someone who arranges their plan and notes for it can work out an area where the partner has a note, its date and roughly its depth. If the note is shared, about six offers give its exact depth. If it's private, each offer can confirm one guess at the depth for each area and day. Catches make no difference to the numbers. Every offer takes a fresh request from both skippers, so don't keep asking for someone who never accepts.
 
 ## How sure it is
 `stet prove --list-claims` lists the claims. The proofs take the store's tables and the check of a token on trust, and say nothing of panics or timing.

@@ -168,6 +168,39 @@ test "the price does show that the partner has news of an area, and confirms one
     }
 }
 
+// Ann has a shared note at that depth, and Bo has one to pay with.
+fn bench_with_shared_note(depth: Int, payment_date: Str) -> Bench {
+  var bench = Bench {}
+  bench.send_all("ann", ["PLAN 80 120 41F2", "NOTE 50F0 {depth} 2027-03-01 900"])
+  bench.send_all("bo", ["PLAN 80 120 50F0", "NOTE 41F2 90 {payment_date} 1"])
+  bench
+}
+
+// NOTES.md puts these two to the owner as well. Neither needs the offer's numbers.
+test "moving a plan's depths finds a shared note's exact depth in six requests" {
+  depth = each(80..=120)
+  var bench = bench_with_shared_note(depth, "2027-03-01"), low = 80, high = 120
+  for _ in 0..6 {
+    middle = (low + high) / 2
+    bench.send_all("bo", ["PLAN 1 {middle} 50F0"])
+    bench.ask_each_other("ann", "bo")
+    if bench.send("bo", "CANCEL") == "OK" { high = middle } else { low = middle + 1 }
+  }
+
+  expect (low, high) == (depth, depth)
+}
+
+test "one request shows whether a shared note is at any of 24 depths" {
+  depth = each(80..=120)
+  var bench = bench_with_shared_note(depth, "2027-02-22")
+  for guess in 90..=113 {
+    bench.send_all("bo", ["NOTE 50F0 {guess} 2027-03-01 1 private"])
+  }
+
+  bench.ask_each_other("ann", "bo")
+  expect (bench.status("bo") == "ENDED ann uneven") == (90 <= depth <= 113)
+}
+
 // Returns Bo's terms, and what Ann gets, when she has lodged these notes.
 fn anns_trade(notes: [Str]) -> (Text, Text) {
   var bench = Bench {}
