@@ -44,3 +44,19 @@ test "a partner who fills their side of a chat can still be answered" {
   expect bench.send("bo", "SAY ann Your radio is stuck") == "OK"
   expect bench.send("ann", "CHAT bo").ends_with(" bo Your radio is stuck")
 }
+
+test "a skipper's chats with two partners are kept apart" {
+  var bench = bench_before_release()
+  bench.send_all("cy", ["PLAN 80 120 50F0", "NOTE 41F3 90 2027-03-01 20", "TRADE ann"])
+  bench.send_all("ann", ["ACCEPT 1", "PLAN 80 120 41F3", "TRADE cy", "ACCEPT 2", "SAY bo one"])
+  bench.send_all("cy", ["ACCEPT 2", "SAY ann two"])
+
+  for (name, partner, last_words) in [
+    ("ann", "bo", "ann one"),
+    ("bo", "ann", "ann one"),
+    ("ann", "cy", "cy two"),
+    ("cy", "ann", "cy two"),
+  ] {
+    expect bench.send(name, "CHAT {partner}") == "OK 1\n2027-03-01T00:00:00.000Z {last_words}"
+  }
+}

@@ -83,3 +83,32 @@ test "a plan of up to 16 areas replaces the last one" {
   expect bench.send("ann", "PLAN") == "OK 60 60 43F1 44F1"
   expect bench.send("bo", "PLAN") == "ERR no_plan"
 }
+
+const sample_lines: List<Text> = [
+  "NOTE 41F2 90 2027-03-01 350 private",
+  "SHARE 1",
+  "DROP 1",
+  "PLAN 80 120 41F2 50F0",
+  "TRADE bo",
+  "ACCEPT 1",
+  "READ 1",
+  "SAY bo Thanks, skipper",
+  "CHAT bo",
+]
+
+test "a line with any text in any place gets a well-formed reply" (
+  place: u8,
+  removed: u8,
+  added: Text,
+) {
+  var bench = Bench {}
+  bench.send_all("ann", ["PLAN 80 120 41F2", "NOTE 50F0 100 2027-03-01 350"])
+  for sample in sample_lines {
+    start = Int(place) % (sample.size + 1)
+    end = min(start + Int(removed) % 8, sample.size)
+    line = "{sample[..start]}{added}{sample[end..]}"
+    reply = bench.send("ann", line).lines()
+    expect reply.size == 1 or reply[0] == "OK {reply.size - 1}"
+    expect reply[0].cut(' ').0 is "OK" | "ERR"
+  }
+}
