@@ -223,9 +223,6 @@ fn Totals.picks_for(self, total: Int) -> List<Pick> {
     invariant rest == 0
       or (pick_at(@last_pick, rest) is some(next)
         and every later in picks { next.group < later.group })
-    invariant every j in 0..picks.size {
-      every i in 0..j { picks[i].group > picks[j].group }
-    }
 
     last = @last_pick[rest] else panic("a total is built on one that was reached before it")
     picks.push(last)

@@ -173,6 +173,7 @@ pub fn propose(first: Trader, second: Trader) -> (Bundle, Bundle)? {
       can_total(second_prices, second_prices.size, first.outlook.worth_of_areas(notes))
     }
   } by {
+    // The reason is the same.
     any_bundle_can_be_picked(second_stall, second, first.outlook, notes)
   }
 

@@ -42,6 +42,8 @@ pub fn queries_keep_secrets(a: State, b: State, viewer: Name, query: Query) -> B
   prove if query is :help or query is :plan or query is :notes { in_a == in_b }
   prove if query is :status { in_a == in_b }
   prove if query is :read(_) { in_a == in_b }
+
+  // TRADES shows only the terms.
   prove if query is :trades { in_a == in_b }
   prove if query is :chat(_) { in_a == in_b }
   in_a == in_b

@@ -80,7 +80,6 @@ proof fn any_bundle_can_be_picked(stall: Stall, giver: Trader, receiver: Outlook
 
   (worths, shelved) = (receiver.worth_by_area(notes), shelves(stall.lots))
 
-  // Where the bundle is worth anything, its best note is the best of one of the area's lots.
   prove every index in 0..areas.count {
     receiver.best_in_area(notes, index) == 0 or any lot in stall.lots {
       lot.area.index() == index and lot.worth == receiver.best_in_area(notes, index)
@@ -97,6 +96,8 @@ proof fn any_bundle_can_be_picked(stall: Stall, giver: Trader, receiver: Outlook
   )
 }
 
+// A bundle's best note on an area has the worth of that day's lot, since a better one of that day
+// would be in the bundle too.
 proof fn best_note_leads_a_lot(
   stall: Stall,
   giver: Trader,
@@ -122,8 +123,6 @@ proof fn best_note_leads_a_lot(
         prove receiver.worth(leader) <= top or notes.has(leader)
         prove receiver.worth(leader) <= top
       }
-
-      prove own_lot.worth == top
     }
   }
 }

@@ -30,11 +30,6 @@ pub proof fn splitting_wins_nothing(whole: Trader, split: Trader, partner: Trade
 
   same_lots_to_give(whole, split, partner.outlook)
   same_stall_to_get(partner, whole.outlook, split.outlook)
-  prove every notes: List<Note> {
-    whole.outlook.worth_of_areas(notes) == split.outlook.worth_of_areas(notes)
-  } by {
-    same_worths(whole.outlook, split.outlook, notes)
-  }
 }
 
 // Each offer has what the skipper would give, and then what they would get.
@@ -49,15 +44,6 @@ spec fn are_alike(a: (Bundle, Bundle)?, b: (Bundle, Bundle)?) -> Bool {
 spec fn swapped(offer: (Bundle, Bundle)?) -> (Bundle, Bundle)? {
   (a, b) = try offer
   (b, a)
-}
-
-proof fn same_worths(whole: Outlook, split: Outlook, notes: [Note]) {
-  require whole.plan == split.plan,
-    whole.today == split.today,
-    worth.have_same_hauls(whole.held, split.held)
-  claim whole.worth_of_areas(notes) == split.worth_of_areas(notes)
-
-  prove every note in notes { whole.worth(note) == split.worth(note) }
 }
 
 proof fn same_lots_to_give(whole: Trader, split: Trader, receiver: Outlook) {
