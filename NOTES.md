@@ -7,7 +7,9 @@
 - **Is a plan a secret?** The spec protects only notes. An offer lists those of your own notes that are relevant to the other's plan, so with enough notes you can outline it.
 - **When does a receiver "already hold" a note?** When they have any note of the same area, depth and date, even a private one or one with another catch. Otherwise splitting a catch would make it new again.
 - **May a skipper sell on what they were given?** No. Only a skipper's own notes are offered. Nothing stops them from typing one in as their own.
-- **What about lies?** The relay can't tell a false note or plan from a true one. Pieces of a note that are given false depths or dates count only as the best of them, but that one may pass for another haul, and pieces with false areas count apart. So it relies on a closed fleet, whose tokens the operator hands out, and on naming who each note came from.
+- **What about lies?** The relay can't tell a false note or plan from a true one. Pieces of a note that are given false depths or dates count only as one of them, but that one may pass for another haul. Pieces with false areas count apart, against rule 5, and a plan with false depths makes the partner's notes cheap. So it relies on a closed fleet, whose tokens the operator hands out, and on naming who each note came from.
+- **Should one partner be able to use up a skipper's 5,000 received notes?** An offer gives its areas and not its number of notes, so six padded trades can stop a skipper from trading with anyone for 30 days. They have to accept each one. The offer could show the number, but that would tell more about sealed notes, and a quota for each partner would let offers get slower as the fleet grows.
+- **What should removing a token undo?** For now, nothing. That skipper's request still shows as ASKED, though it can't be answered, and an offer that they had accepted can be released until midnight. Whoever is given their name next gets their notes. The relay could end their requests and offers at startup.
 
 ## Rules that must always hold
 1. Nobody reads a note of mine until we have both accepted the same trade.

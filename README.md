@@ -120,7 +120,7 @@ Those numbers, and whether there's an offer at all, come from the partner's note
 **Proved of the offer that two skippers get**
 - If any of their shared notes would make an even trade, without keeping back a better note of the same area and day, they're offered one, and its smaller bundle is worth at least as much.
 - A skipper who splits their notes is offered the very same bundle, and their own has the same worth and number of areas. The pieces may have any catches, but keep the note's area, depth, date and privacy.
-- A bundle that has a note has all of its author's others of that area and day, unless they're kept back as private or worth nothing. So no piece of a catch stays behind.
+- A bundle that has a note has all of its author's others of that area and day, unless they're kept back as private or worth nothing.
 - A note is worth what it adds to the held note that it overlaps most. That's nothing if the receiver holds its haul, and no more than its gain in relevance if they hold one from the same author on the same area.
 
 **Checked as it runs,** with nothing saved if the check fails
@@ -132,4 +132,5 @@ Those numbers, and whether there's an offer at all, come from the partner's note
 - Parsing a line, the wording of replies and news, and that a release or a message is pushed. A referee accounts for every word that three skippers are sent while they act at random, and checks the prices.
 - That a command's own reply or refusal gives no note away, and that a valid NOTE, PLAN, TRADE or CANCEL is accepted.
 - That both get their bundles or neither does, through races, crashes, power loss and a full disk.
-- Which token signs in whom, expiry and the quotas. test/run.py runs the largest trades through the built relay, where an offer takes a tenth or two of a second.
+- That CHAT lists only those two skippers' messages.
+- Which token signs in whom, that what has expired is removed, and the quotas, including each skipper's connections. test/run.py runs the largest trades through the built relay, where an offer takes a tenth or two of a second. It can take half a second if both skippers hold thousands of notes on the same few areas, and other changes wait for it.
