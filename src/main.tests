@@ -183,8 +183,25 @@ test "whatever fails, both get their bundles or neither does" {
   with_server(() => {
     reach_last_acceptance()
     reply = simulate(() => send("bo", "ACCEPT 1"))
+
+    // An ACCEPT with no answer may still be on its way to disk, and could land between the reads.
+    if reply.is_empty() { wait(10s) }
     is_released = is_released_to_both()
     expect is_released or not (reply.starts_with("OK") or reply.contains(anns_note))
+  })
+}
+
+test "if a link drops while the release is being saved, neither reads early, and then both do" {
+  with_server(() => {
+    reach_last_acceptance()
+    set_disk_fault(:slow(2s))
+    expect write_bytes("bo", "ACCEPT 1\n", 100ms).bytes().is_empty()
+    close("bo")
+    expect not is_released_to_both()
+
+    wait(10s)
+    expect receive("ann") == "* NOTE 1 {bos_note}\n* TRADED 1 WITH bo"
+    expect is_released_to_both()
   })
 }
 
