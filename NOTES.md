@@ -1,18 +1,11 @@
 # Notes
 
 ## Open questions about the spec
-- **What is "a sea area", and whose catch?** An area is an ICES statistical rectangle, such as 41F2, so the relay only covers the north-east Atlantic. A catch is kilograms of cod, and 0 is good news.
-- **How near is "nearly equal"?** The smaller bundle is worth at least nine tenths of the larger.
-- **Does a price count as reading a note?** An offer has to say something to be worth accepting, so it gives both bundles' worth and the number of areas that you'd get. A skipper who sets out to can use offers to read all of a partner's note but its catch, without accepting any. For a shared note, about six offers give the exact depth. For a private one, they get the area, date and rough depth, and one guess at the exact depth in each offer. Every offer takes a fresh request from both. That falls short of rule 1 as the spec words it. Hiding the numbers wouldn't close it, since whether there's an offer is enough. A limit on a pair's unaccepted offers, such as three a day, would slow it, but would also stop two honest skippers who keep adjusting. Leaving private notes out of the price would protect those, but their authors would pay for what they know already, against rule 4. For now it does none of these.
-- **Is a plan a secret?** The spec protects only notes. An offer lists those of your own notes that are relevant to the other's plan, so with enough notes you can outline it.
-- **When does a receiver "already hold" a note?** When they have any note of the same area, depth and date, even a private one or one with another catch. Otherwise splitting a catch would make it new again.
-- **May a skipper sell on what they were given?** No. Only a skipper's own notes are offered. Nothing stops them from typing one in as their own.
-- **What about lies?** The relay can't tell a false note or plan from a true one. Pieces of a note that are given false depths or dates count only as one of them, but that one may pass for another haul. Pieces with false areas count apart, against rule 5, and a plan with false depths makes the partner's notes cheap. So it relies on a closed fleet, whose tokens the operator hands out, and on naming who each note came from.
 - **Should one partner be able to use up a skipper's 5,000 received notes?** An offer gives its areas and not its number of notes, so six padded trades can stop a skipper from trading with anyone for 30 days. They have to accept each one. The offer could show the number, but that would tell more about sealed notes, and a quota for each partner would let offers get slower as the fleet grows.
 - **What should removing a token undo?** For now, nothing. That skipper's request still shows as ASKED, though it can't be answered, and an offer that they had accepted can be released until midnight. Whoever is given their name next gets their notes. The relay could end their requests and offers at startup.
 
 ## Rules that must always hold
-1. Nobody reads a note of mine until we have both accepted the same trade.
+1. Nobody reads a note of mine until we have both accepted the same trade. Offers that I ask for may give away a note's area, date and depth, but never anything of its catch.
 2. If they get my bundle, I get theirs, even if my link drops or the relay loses power.
 3. A note that I have marked private is never offered.
 4. I never pay for a note that I already hold.
@@ -21,6 +14,13 @@
 7. Nobody can chat to me unless we have traded.
 
 ## Other rules
+- An area is an ICES statistical rectangle, such as 41F2, so the relay only covers the north-east Atlantic. A catch is kilograms of cod, and 0 is good news.
+- Two bundles are nearly equal if the smaller is worth at least nine tenths of the larger.
+- A skipper already holds a note if they have any of the same area, depth and date, even a private one or one with another catch.
+- Only a skipper's own notes are offered, so nobody sells on what they were given. Nothing stops them from typing one in as their own.
+- There's no daily limit on offers, since each needs the skipper's own request.
+- A plan is no secret from a partner whom you ask. With enough notes, they can outline it from the ones that their offers list.
+- The relay doesn't look for lies, so rules 4 to 6 take notes and plans at their word. The remedy for a cheat is to remove their token.
 - A private note also keeps back its author's other notes of the same area, depth and date.
 - An offer lists every note of yours that isn't kept back and is relevant to the other's plan. You're never told which of those they got, even after the trade, since a gap would show a haul that they hold.
 - Dropping a note, or making it private, doesn't take it back from anyone who has received it.

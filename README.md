@@ -95,6 +95,9 @@ A skipper is told whether an even trade was found, and if so the two worths, the
 
 Those numbers, and whether there's an offer at all, come from the partner's notes, private ones included. So someone who arranges their plan and notes for it can work out an area where the partner has a note, its date and roughly its depth. If the note is shared, about six offers give its exact depth. If it's private, each offer can confirm one guess at the depth for each area and day. Catches make no difference to the numbers. Every offer takes a fresh request from both skippers, so don't keep asking for someone who never accepts.
 
+## Lies
+The relay doesn't look for lies, and false areas or plans can cheat a partner. Pieces of one note that are given false areas are each paid for, and a false plan makes the partner's notes cheap. Every note names its author, and the remedy is for the operator to remove that skipper's token.
+
 ## How sure it is
 `stet prove --list-claims` lists the claims. The proofs take the store's tables and the check of a token on trust, and say nothing of panics or timing.
 

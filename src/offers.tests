@@ -149,7 +149,7 @@ test "the notes that an offer lists don't show which of them the partner holds" 
   expect not bench.send("ann", "READ 1").contains(" 41F2 {depth} ")
 }
 
-// NOTES.md puts this to the owner. Both follow from valuing a note by what its receiver holds.
+// Rule 1 in NOTES.md allows this. Both follow from valuing a note by what its receiver holds.
 test "the price does show that the partner has news of an area, and confirms one guess at a haul" {
   var bench = Bench {}
   bench.send_all("ann", [
@@ -176,7 +176,7 @@ fn bench_with_shared_note(depth: Int, payment_date: Str) -> Bench {
   bench
 }
 
-// NOTES.md puts these two to the owner as well. Neither needs the offer's numbers.
+// Rule 1 allows these two as well. Neither needs the offer's numbers.
 test "moving a plan's depths finds a shared note's exact depth in six requests" {
   depth = each(80..=120)
   var bench = bench_with_shared_note(depth, "2027-03-01"), low = 80, high = 120
