@@ -118,6 +118,28 @@ def fullest_logbook():
     assert hub.send("TRADE boat0").startswith("ERR trades_full ")
 
 
+def padded_trade(skipper, partner, row):
+    """The partner gives 24 pieces on each of 40 areas, for one note on each of 40 others."""
+    for note in partner.listing("NOTES"):
+        partner.do(f"DROP {note.split()[0]}")
+    for boat, wants, has, count in (skipper, "F", "G", 40), (partner, "G", "F", 960):
+        boat.do(f"PLAN 80 130 {row}{wants}4")
+        boat.lodge(around(row, has)[:40], count)
+    number, _ = trade(skipper, partner)
+    assert len(skipper.listing(f"READ {number}")) == 960
+    assert len(partner.listing(f"READ {number}")) == 40
+
+
+def padding_partner():
+    """Ann takes up to six padded offers from Bo, and can still ask for Cy."""
+    ann, bo, cy = Skipper(8), Skipper(9), Skipper(10)
+    ann.do("PLAN 80 120 41F2")
+    for row in range(10, 70, 10):
+        if ann.send(f"TRADE {bo.name}") == "OK":
+            padded_trade(ann, bo, row)
+    ann.do(f"TRADE {cy.name}")
+
+
 def greedy_skipper():
     """One skipper signs in again and again, at a relay that has room for under 256 connections."""
     held = []
@@ -140,6 +162,7 @@ def main():
             list(pool.map(trade_in_pair, range(50)))
         number = widest_trade()
         fullest_logbook()
+        padding_partner()
 
         relay.kill()
         relay.wait()
