@@ -1,4 +1,5 @@
 import ./bench { Bench }
+import ./expiry
 import ./samples
 
 const anns_offer = "OFFER 1 WITH bo GIVE 224 NOTES 1 GET 208 AREAS 1"
@@ -109,17 +110,66 @@ test "a received note isn't offered to anyone else" {
   expect bench.status("cy") == "ENDED ann uneven"
 }
 
+// Adds a released trade in which each gives that many notes. Lodging them would take seconds.
+fn Bench.add_release(edit self, first: Str, from_first: Int, second: Str, from_second: Int) {
+  var trade = Trade(@today, first, pieces(first, from_first), second, pieces(second, from_second))
+  for name in [first, second] { trade.accept(name) }
+  _ = @state.add_trade(trade)
+}
+
+fn pieces(author: Str, count: Int) -> Bundle {
+  notes = List.filled(count, samples.note(author, "10B0"))
+  Bundle { notes, worth: 224, area_count: 1, drawn_from: [] }
+}
+
 test "a skipper who has received 5,000 notes can't ask for more" {
   var bench = Bench {}
   bench.send_all("ann", ["PLAN 80 120 41F2"])
   count = each(4_999, 5_000)
-  one = Bundle { notes: [samples.note("ann", "50F0")], worth: 224, area_count: 1, drawn_from: [1] }
-  many = Bundle { ..one, notes: List.filled(count, samples.note("bo", "41F2")) }
-  var trade = Trade(bench.today, "ann", one, "bo", many)
-  for name in ["ann", "bo"] { trade.accept(name) }
-  _ = bench.state.add_trade(trade)
+  bench.add_release("ann", 1, "bo", count)
 
   expect bench.send("ann", "TRADE bo") == if count == 5_000 { "ERR trades_full" } else { "OK" }
+}
+
+// After some days, two skippers ask each other, and trade if both requests are taken. A bundle can
+// be as large as a logbook.
+type Boat = ann | bo | cy
+type BundleSize = Int where 1 <= it <= 1_000
+type Days = Int where 0 <= it <= 31
+data Meeting { after: Days, first: Boat, gives: BundleSize, second: Boat, gets: BundleSize }
+type Meetings = List<Meeting> where it.size <= 12
+
+data Receipt { day: Int, giver: Boat, receiver: Boat, count: Int }
+
+test "each partner has their own share of a skipper's room, whatever the others send" (
+  meetings: Meetings,
+) {
+  var bench = Bench {}, day = 0, receipts = List<Receipt>()
+  for boat in Boat.all { bench.send_all(boat.name, ["PLAN 80 120 41F2"]) }
+
+  for Meeting { after, first, gives, second, gets } in meetings {
+    day += after
+    bench.today = samples.today.plus_days(day) else panic("no such date")
+    for boat in Boat.all { expiry.sweep(edit bench.state, boat.name, bench.today) }
+    receipts.retain(receipt => day - receipt.day <= 30)
+
+    if bench.send(first.name, "TRADE {second.name}") == "OK"
+        and bench.send(second.name, "TRADE {first.name}") == "OK" {
+      bench.add_release(first.name, gives, second.name, gets)
+      receipts.push(Receipt { day, giver: first, receiver: second, count: gives })
+      receipts.push(Receipt { day, giver: second, receiver: first, count: gets })
+    }
+
+    for boat in Boat.all {
+      for partner in Boat.all.filter(other => other != boat) {
+        held =
+          receipts.filter(it => it.giver == partner and it.receiver == boat).sum(it => it.count)
+        expect held < 2_000
+        expect bench.send(boat.name, "TRADE {partner.name}")
+          == if held < 1_000 { "OK" } else { "ERR partner_full" }
+      }
+    }
+  }
 }
 
 // Bo lodges a note at each of 24 depths, to see which of them Ann holds already.
