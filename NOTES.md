@@ -1,7 +1,7 @@
 # Notes
 
 ## Open questions about the spec
-- **Should one partner be able to use up a skipper's 5,000 received notes?** An offer gives its areas and not its number of notes, so six padded trades can stop a skipper from trading with anyone for 30 days. They have to accept each one. The offer could show the number, but that would tell more about sealed notes, and a quota for each partner would let offers get slower as the fleet grows.
+- **Should rule 8 reach back to what was saved before each partner had a limit?** It doesn't. A skipper who already holds 5,000 notes from one partner gets `trades_full` until those expire, since the limit in all stays. A request or an offer that was already standing can still become one more trade, if they accept it.
 - **What should removing a token undo?** For now, nothing. That skipper's request still shows as ASKED, though it can't be answered, and an offer that they had accepted can be released until midnight. Whoever is given their name next gets their notes. The relay could end their requests and offers at startup.
 
 ## Rules that must always hold
@@ -12,6 +12,7 @@
 5. Nobody gets more from me by splitting a note into pieces.
 6. What I get is worth nearly as much to me as what I give is worth to them.
 7. Nobody can chat to me unless we have traded.
+8. No one partner can use up all my room for received notes.
 
 ## Other rules
 - An area is an ICES statistical rectangle, such as 41F2, so the relay only covers the north-east Atlantic. A catch is kilograms of cod, and 0 is good news.
@@ -30,7 +31,8 @@
 - Requests and offers outlast a dropped link and a restart. A request never lapses.
 - On signing in, a skipper is told where they stand and who is asking. What was released or said while they were away is in TRADES, READ and CHAT.
 - News of where a skipper stands gives the latest standing, so a slow connection may skip one. It never skips a released note or a message.
-- A skipper may have 1,000 notes, and 24 for one area and day. One who holds 5,000 received notes can't ask for a trade until some expire.
+- A skipper may have 1,000 notes, and 24 for one area and day.
+- `partner_full` comes after TRADE's other refusals, and leaves any request as it was. Only notes in released trades that haven't been deleted count toward it.
 - A chat holds 1,000 messages from each skipper, which can't have control characters. A line of over 512 bytes closes the connection.
 - Commands and areas may be in either case. Names are exact, and each is one word of printable ASCII.
 - A skipper may have 16 connections, and each gets the news. One more is refused at LOGIN, and a dead link keeps its place for up to 200 seconds. Tokens are read at startup, so removing one takes a restart.

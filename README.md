@@ -80,6 +80,11 @@ News comes between replies, on lines that begin with `* `:
 | `SAID skipper message` | A chat message |
 | `BYE why` | The relay is closing the connection |
 
+## Room for received notes
+Received notes count until their trade is deleted, once it's over 30 days old. A skipper who holds 1,000 or more from one partner gets `ERR partner_full` when they send TRADE for that partner, and can still ask anyone else. The partner isn't told, and their own request waits as usual. A trade that crosses the limit is released whole.
+
+A skipper who holds 5,000 or more in all gets `ERR trades_full`, whoever they ask. No one partner can bring them to that, but several together still could.
+
 ## What a note is worth
 A note's *relevance* to its receiver is the product of three scores, none of which goes below 0:
 - **Freshness:** 14, less its age in days.
@@ -136,4 +141,4 @@ The relay doesn't look for lies, and false areas or plans can cheat a partner. P
 - That a command's own reply or refusal gives no note away, and that a valid NOTE, PLAN, TRADE or CANCEL is accepted.
 - That both get their bundles or neither does, through races, crashes, power loss and a full disk.
 - That CHAT lists only those two skippers' messages.
-- Which token signs in whom, that what has expired is removed, and the quotas, including each skipper's connections. test/run.py runs the largest trades through the built relay, where an offer takes a tenth or two of a second. It can take half a second if both skippers hold thousands of notes on the same few areas, and other changes wait for it.
+- Which token signs in whom, that what has expired is removed, and the quotas, including each skipper's connections and each partner's share of their room. test/run.py runs the largest trades through the built relay, where an offer takes a tenth or two of a second. It can take half a second if both skippers hold thousands of notes on the same few areas, and other changes wait for it.

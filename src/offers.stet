@@ -11,6 +11,10 @@ import ./worth { Outlook }
 
 const max_received_notes = 5_000
 
+// The trade that crosses this adds at most a logbook's 1,000 notes, so one partner can't fill the
+// skipper's room.
+const max_received_per_partner = 1_000
+
 // Makes an offer if the partner has asked too. That uses up both requests, so that nobody can probe
 // another's notes by trying one plan after another.
 pub fn ask(edit state: State, name: Name, partner: Name, today: time.Date) {
@@ -38,14 +42,21 @@ pub fn ask(edit state: State, name: Name, partner: Name, today: time.Date) {
   if partner == name { fail Refusal.yourself }
   if skipper.plan is none { fail Refusal.no_plan }
   if skipper.standing is :offered(_) { fail Refusal.busy }
+  check_room(state, name, partner)
   if skipper.standing == :asking(partner) { return }
-  if state.notes_received_by(name).size >= max_received_notes { fail Refusal.trades_full }
 
   if state.skipper(partner).standing == :asking(name) {
     make_offer(edit state, partner, name, today)
   } else {
     state.set_standing(name, :asking(partner))
   }
+}
+
+fn check_room(state: State, name: Name, partner: Name) {
+  received = state.notes_received_by(name)
+  if received.size >= max_received_notes { fail Refusal.trades_full }
+  from_partner = received.count(note => note.author == partner)
+  if from_partner >= max_received_per_partner { fail Refusal.partner_full }
 }
 
 fn make_offer(edit state: State, first: Name, second: Name, today: time.Date) {

@@ -122,13 +122,66 @@ fn pieces(author: Str, count: Int) -> Bundle {
   Bundle { notes, worth: 224, area_count: 1, drawn_from: [] }
 }
 
+fn Bench.sweep_on_day(edit self, day: Int) {
+  @today = samples.today.plus_days(day) else panic("no such date")
+  for name in ["ann", "bo", "cy"] { expiry.sweep(edit @state, name, @today) }
+}
+
 test "a skipper who has received 5,000 notes can't ask for more" {
   var bench = Bench {}
   bench.send_all("ann", ["PLAN 80 120 41F2"])
   count = each(4_999, 5_000)
   bench.add_release("ann", 1, "bo", count)
 
-  expect bench.send("ann", "TRADE bo") == if count == 5_000 { "ERR trades_full" } else { "OK" }
+  expect (bench.send("ann", "TRADE cy"), bench.send("ann", "TRADE bo"))
+    == if count == 5_000 {
+      ("ERR trades_full", "ERR trades_full")
+    } else {
+      ("OK", "ERR partner_full")
+    }
+}
+
+test "the thousandth note from a partner stops requests for them, and for nobody else" {
+  var bench = bench_with_offer()
+  bench.send_all("ann", ["CANCEL"])
+  bench.add_release("ann", 1, "bo", 999)
+  bench.add_release("ann", 1, "cy", 960)
+  bench.ask_each_other("ann", "bo")
+  for name in ["ann", "bo"] { bench.send_all(name, ["ACCEPT 4"]) }
+  expect bench.send("ann", "READ 4") == "OK 1\nbo 41F2 90 2027-02-28 1200"
+
+  expect bench.send("ann", "TRADE bo") == "ERR partner_full"
+  expect bench.send("ann", "TRADE cy") == "OK"
+}
+
+test "a partner's notes count until their trades are deleted" {
+  var bench = Bench {}
+  bench.send_all("ann", ["PLAN 80 120 41F2"])
+  for count in [960, 40] { bench.add_release("ann", 1, "bo", count) }
+
+  bench.sweep_on_day(30)
+  expect bench.send("ann", "TRADE bo") == "ERR partner_full"
+  bench.sweep_on_day(31)
+  expect bench.send("ann", "TRADE bo") == "OK"
+}
+
+test "partner_full comes after TRADE's other refusals" {
+  var bench = Bench {}
+  bench.add_release("ann", 1, "cy", 1_000)
+  expect bench.send("ann", "TRADE cy") == "ERR no_plan"
+
+  bench = bench_with_offer()
+  bench.add_release("ann", 1, "cy", 1_000)
+  expect bench.send("ann", "TRADE cy") == "ERR busy"
+}
+
+// Only a relay from before the limit can have saved such a request.
+test "a request that is already over a partner's share stays, but is refused if it's repeated" {
+  var bench = Bench {}
+  bench.send_all("ann", ["PLAN 80 120 41F2", "TRADE bo"])
+  bench.add_release("ann", 1, "bo", 1_000)
+  expect bench.send("ann", "TRADE bo") == "ERR partner_full"
+  expect bench.status("ann") == "ASKING bo"
 }
 
 // After some days, two skippers ask each other, and trade if both requests are taken. A bundle can
@@ -149,8 +202,7 @@ test "each partner has their own share of a skipper's room, whatever the others 
 
   for Meeting { after, first, gives, second, gets } in meetings {
     day += after
-    bench.today = samples.today.plus_days(day) else panic("no such date")
-    for boat in Boat.all { expiry.sweep(edit bench.state, boat.name, bench.today) }
+    bench.sweep_on_day(day)
     receipts.retain(receipt => day - receipt.day <= 30)
 
     if bench.send(first.name, "TRADE {second.name}") == "OK"

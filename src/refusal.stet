@@ -22,6 +22,7 @@ pub table Refusal | advice: Str {
   lapsed          | "that offer lapsed at midnight UTC"
   no_trade        | "no trade with that number has been released to you"
   trades_full     | "you have received too many notes to trade again yet"
+  partner_full    | "you hold too many notes from that skipper, so ask others until some expire"
   no_chat         | "a chat opens when a trade with that skipper is released"
   message         | "a message can't have control characters"
   chat_full       | "you have sent that skipper too many messages to send more yet"

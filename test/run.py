@@ -131,13 +131,20 @@ def padded_trade(skipper, partner, row):
 
 
 def padding_partner():
-    """Ann takes up to six padded offers from Bo, and can still ask for Cy."""
+    """Ann would take six padded offers from Bo, but is stopped after two, and can still ask for Cy."""
     ann, bo, cy = Skipper(8), Skipper(9), Skipper(10)
     ann.do("PLAN 80 120 41F2")
     for row in range(10, 70, 10):
         if ann.send(f"TRADE {bo.name}") == "OK":
             padded_trade(ann, bo, row)
+    assert len(ann.listing("TRADES")) == 2
     ann.do(f"TRADE {cy.name}")
+
+    # A refusal leaves her request alone, and Bo can't tell that she's full.
+    assert ann.send(f"TRADE {bo.name}").startswith("ERR partner_full ")
+    bo.do(f"TRADE {ann.name}")
+    assert bo.listing("STATUS") == [f"ASKING {ann.name}"]
+    assert ann.listing("STATUS") == [f"ASKING {cy.name}", f"ASKED {bo.name}"]
 
 
 def greedy_skipper():
@@ -168,6 +175,7 @@ def main():
         relay.wait()
         relay = start_relay(lambda: resource.setrlimit(resource.RLIMIT_NOFILE, (256, 256)))
         assert len(Skipper(0).listing(f"READ {number}")) == 1000
+        assert Skipper(8).send("TRADE boat9").startswith("ERR partner_full ")
         greedy_skipper()
         relay.terminate()
         assert relay.wait(10) == 0
