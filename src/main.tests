@@ -8,9 +8,14 @@ with scenarios
 
 fn token(name: Str) -> Text { "{name}-0123456789abcdef" }
 
+const everyone: List<Text> = ["ann", "bo", "cy"]
+
+fn tokens_for(fleet: [Text]) -> Text {
+  "TOKENS={fleet.map(name => "{name}:{token(name)}").join(",")}"
+}
+
 fn with_server(scene: fn()) {
-  tokens = ["ann", "bo", "cy"].map(name => "{name}:{token(name)}").join(",")
-  scenarios.run(main, settings: ["--listen", "127.0.0.1:8090", "TOKENS={tokens}"], scene)
+  scenarios.run(main, settings: ["--listen", "127.0.0.1:8090", tokens_for(everyone)], scene)
 }
 
 // Sends a line on the named connection, which stays open, and returns all that comes back.
@@ -368,5 +373,67 @@ test "each skipper has room for 16 connections, whatever others open and however
     for _, links in open {
       for link in links { expect send(link, "NOTES") == "OK 0" }
     }
+  })
+}
+
+// ## Skippers who have left
+
+fn restart_with(fleet: [Text]) {
+  send_sigterm()
+  start([tokens_for(fleet)])
+}
+
+// Sends lines that all have to be accepted.
+fn send_all(name: Str, lines: [Str]) {
+  for line in lines { expect ask_afresh(name, line).starts_with("OK") }
+}
+
+// Ann has a note that Bo and Cy want, and each of them has one that she wants.
+fn lodge_three_notes() {
+  send_all("ann", ["PLAN 80 120 41F2", "NOTE 50F0 100 2027-03-01 350"])
+  for name in ["bo", "cy"] {
+    send_all(name, ["PLAN 80 120 50F0", "NOTE 41F2 100 2027-03-01 1200"])
+  }
+}
+
+// Goes on until Ann and Bo have offer 1, and those skippers have accepted it.
+fn reach_offer(accepted_by: [Str]) {
+  lodge_three_notes()
+  send_all("ann", ["TRADE bo"])
+  send_all("bo", ["TRADE ann"])
+  for name in accepted_by { send_all(name, ["ACCEPT 1"]) }
+}
+
+test "an offer ends when a skipper's token is removed, and a new token doesn't revive it" {
+  with_server(() => {
+    reach_offer(accepted_by: each<List<Str>>(["bo"], ["ann"], []))
+    restart_with(["ann", "cy"])
+    greeting = send("ann", "LOGIN {token("ann")}")
+    expect send("ann", "ACCEPT 1").starts_with("ERR no_offer ")
+    expect greeting == "OK ann\n* ENDED bo left"
+    expect send("ann", "READ 1").starts_with("ERR no_trade ")
+    expect send("ann", "TRADE cy") == "OK\n* ASKING cy"
+
+    restart_with(everyone)
+    expect ask_afresh("bo", "STATUS") == "OK 1\nIDLE"
+    expect ask_afresh("bo", "ACCEPT 1").starts_with("ERR no_offer ")
+    expect ask_afresh("bo", "READ 1").starts_with("ERR no_trade ")
+    expect ask_afresh("bo", "NOTES") == "OK 1\n1 41F2 100 2027-03-01 1200 shared"
+    expect ask_afresh("bo", "PLAN") == "OK 80 120 50F0"
+  })
+}
+
+test "requests by and for a skipper end when their token is removed, and others stay" {
+  with_server(() => {
+    lodge_three_notes()
+    for (name, partner) in [("bo", "ann"), ("cy", "bo"), ("ann", "cy")] {
+      send_all(name, ["TRADE {partner}"])
+    }
+
+    restart_with(["ann", "cy"])
+    expect ask_afresh("ann", "STATUS") == "OK 1\nASKING cy"
+    expect ask_afresh("cy", "STATUS") == "OK 2\nENDED bo left\nASKED ann"
+    expect ask_afresh("cy", "TRADE ann\nSTATUS")
+      == "OK\nOK 1\nOFFER 1 WITH ann GIVE 224 NOTES 1 GET 224 AREAS 1 ACCEPTED nobody"
   })
 }
