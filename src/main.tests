@@ -1,4 +1,5 @@
 // These tests run the real main on a simulated network, disk and clock. They start on 2027-03-01.
+import random
 import tasks
 import server/scenarios {
   checkpoint, close, move_clock, wait, power_loss, send_sigterm, set_disk_fault, start, write_bytes,
@@ -435,5 +436,79 @@ test "requests by and for a skipper end when their token is removed, and others 
     expect ask_afresh("cy", "STATUS") == "OK 2\nENDED bo left\nASKED ann"
     expect ask_afresh("cy", "TRADE ann\nSTATUS")
       == "OK\nOK 1\nOFFER 1 WITH ann GIVE 224 NOTES 1 GET 224 AREAS 1 ACCEPTED nobody"
+  })
+}
+
+// One skipper asks for another, who may ask back, and then either may accept. A request may be
+// refused. Each meeting needs a row of areas of its own, so that its notes are news.
+fn meet_at_random(edit rng: random.Rng, fleet: [Text], row: Int) {
+  name = fleet[rng.below(fleet.size)]
+  others = everyone.filter(other => other != name)
+  partner = others[rng.below(others.size)]
+  askers = if fleet.has(partner) and rng.chance(0.6) { 2 } else { 1 }
+  sides = [(name, partner, "F", "G"), (partner, name, "G", "F")]
+  for (asker, asked, wants, has) in sides[..askers] {
+    _ = ask_afresh(
+      asker,
+      "PLAN 80 120 {row}{wants}4\nNOTE {row}{has}4 100 2027-03-01 1\nTRADE {asked}",
+    )
+  }
+
+  for skipper in fleet {
+    if standing_of(skipper).words().list() is ["OFFER", id, ..] and rng.chance(0.5) {
+      send_all(skipper, ["ACCEPT {id}"])
+    }
+  }
+}
+
+fn standing_of(name: Str) -> Text { ask_afresh(name, "STATUS").lines()[1] }
+
+fn belongings_of(name: Str) -> Text {
+  ids = ask_afresh(name, "TRADES").lines()[1..].map(line => Text(line.cut(' ').0))
+  ask_afresh(name, "NOTES\nPLAN\nTRADES{ids.map(id => "\nREAD {id}").join("")}")
+}
+
+// Where a skipper should stand once the relay has started with that fleet.
+fn standing_after_restart(name: Text, standing: Text, fleet: [Text]) -> Text {
+  partner = match standing.words().list() {
+    ["ASKING", partner] | ["OFFER", _, "WITH", partner, ..] => Text(partner)
+    else => return standing
+  }
+
+  if not fleet.has(name) { return "IDLE" }
+  if fleet.has(partner) { standing } else { "ENDED {partner} left" }
+}
+
+test "whoever leaves or returns, nobody waits for one who has left, and all else stays" (
+  seed: u64,
+) {
+  set_time_limit(120s)
+  with_server(() => {
+    var rng = random.new(seed), fleet = copy everyone
+    var standings = Map<Text, Text>(), belongings = Map<Text, Text>()
+    for round in 0..10 {
+      for meeting in 0..rng.below(4) { meet_at_random(edit rng, fleet, 10 + 3 * round + meeting) }
+      for name in fleet {
+        standings[name] = standing_of(name)
+        belongings[name] = belongings_of(name)
+      }
+
+      // Up to two are left out. Everyone is back at the end, to show what became of them.
+      absent = if round < 9 { List.filled_by(rng.below(3), _ => rng.below(3)) } else { [] }
+      fleet = everyone.filter(name => not absent.any(at => everyone[at] == name))
+      if rng.chance(0.5) { power_loss() } else { send_sigterm() }
+      start([tokens_for(fleet)])
+
+      for name in everyone {
+        standings[name] = standing_after_restart(name, standings[name], fleet)
+      }
+
+      for name in fleet {
+        askers = everyone.filter(other => standings[other] == "ASKING {name}")
+        expect ask_afresh(name, "STATUS").lines()[1..].join("; ")
+          == ([standings[name]] + askers.map(asker => "ASKED {asker}")).join("; ")
+        expect belongings_of(name) == belongings[name]
+      }
+    }
   })
 }
