@@ -2,7 +2,6 @@
 
 ## Open questions about the spec
 - **Should rule 8 reach back to what was saved before each partner had a limit?** It doesn't. A skipper who already holds 5,000 notes from one partner gets `trades_full` until those expire, since the limit in all stays. A request or an offer that was already standing can still become one more trade, if they accept it.
-- **What should removing a token undo?** For now, nothing. That skipper's request still shows as ASKED, though it can't be answered, and an offer that they had accepted can be released until midnight. Whoever is given their name next gets their notes. The relay could end their requests and offers at startup.
 
 ## Rules that must always hold
 1. Nobody reads a note of mine until we have both accepted the same trade. Offers that I ask for may give away a note's area, date and depth, but never anything of its catch.
@@ -13,6 +12,8 @@
 6. What I get is worth nearly as much to me as what I give is worth to them.
 7. Nobody can chat to me unless we have traded.
 8. No one partner can use up all my room for received notes.
+9. While a skipper has no token, no trade with them is released, and nobody is left waiting for them.
+10. Removing a token never takes back either half of a released trade.
 
 ## Other rules
 - An area is an ICES statistical rectangle, such as 41F2, so the relay only covers the north-east Atlantic. A catch is kilograms of cod, and 0 is good news.
@@ -28,11 +29,13 @@
 - A note can't be dated after today in UTC, or more than 30 days ago. Its depth is 1 to 11,000 metres, and its catch 0 to 1,000,000 kilograms.
 - Notes, trades and messages are deleted once they're over 30 days old. A chat closes when the pair's last trade is deleted.
 - A skipper has one request or one offer at a time. A new request replaces the last, and an offer has to be accepted or canceled first.
-- Requests and offers outlast a dropped link and a restart. A request never lapses.
+- Requests and offers outlast a dropped link, and a restart at which both skippers still have a token. A request never lapses.
+- A removed skipper who had a request or an offer stands at `IDLE`, and any other keeps their standing. One whom they were only asking keeps theirs too, and no longer sees `ASKED`.
+- A name is a skipper, so whoever is given a token for it next gets its notes, trades and chats.
 - On signing in, a skipper is told where they stand and who is asking. What was released or said while they were away is in TRADES, READ and CHAT.
 - News of where a skipper stands gives the latest standing, so a slow connection may skip one. It never skips a released note or a message.
 - A skipper may have 1,000 notes, and 24 for one area and day.
 - `partner_full` comes after TRADE's other refusals, and leaves any request as it was. Only notes in released trades that haven't been deleted count toward it.
 - A chat holds 1,000 messages from each skipper, which can't have control characters. A line of over 512 bytes closes the connection.
 - Commands and areas may be in either case. Names are exact, and each is one word of printable ASCII.
-- A skipper may have 16 connections, and each gets the news. One more is refused at LOGIN, and a dead link keeps its place for up to 200 seconds. Tokens are read at startup, so removing one takes a restart.
+- A skipper may have 16 connections, and each gets the news. One more is refused at LOGIN, and a dead link keeps its place for up to 200 seconds.

@@ -11,6 +11,8 @@ Build it with `stet build`. Then give each skipper a random token, and start the
 
 It keeps its data in ./data, or in the folder that DATA names. Whoever runs it can read every note. The protocol is plain text, so beyond a trusted network put it behind a TLS tunnel or a VPN.
 
+To remove a skipper, take their token out of TOKENS and restart. Before it serves anyone, the relay ends every request by or for a name that has no token, and every unreleased offer with one, whoever has accepted it. If it can't save that, it exits with 1. Notes, plans, released trades and chats stay, and SAY still works. Giving the name a token again revives no request or offer, and just replacing a token ends nothing.
+
 ## A trade
 Connect with any line client, such as `nc 127.0.0.1 7000`. Use your own tokens, and today's and yesterday's dates in UTC. This was on 2027-01-09:
 
@@ -75,7 +77,7 @@ News comes between replies, on lines that begin with `* `:
 | `ASKED skipper` | They want to trade with you |
 | `ASKING skipper`, `IDLE` | Your request is waiting, or has been withdrawn |
 | `OFFER n WITH skipper GIVE worth NOTES 1,2 GET worth AREAS count ACCEPTED nobody\|you\|them` | You would give some or all of those notes of yours, and get news of that many areas |
-| `ENDED skipper why` | `uneven` if no even trade can be made, `declined` after a CANCEL, `changed` if either skipper changed a note or plan, or `lapsed` at midnight UTC |
+| `ENDED skipper why` | `uneven` if no even trade can be made, `declined` after a CANCEL, `changed` if either skipper changed a note or plan, `lapsed` at midnight UTC, or `left` if their token was removed |
 | `NOTE n skipper area metres date kilograms`, then `TRADED n WITH skipper` | The trade is released |
 | `SAID skipper message` | A chat message |
 | `BYE why` | The relay is closing the connection |
@@ -114,7 +116,7 @@ The relay doesn't look for lies, and false areas or plans can cheat a partner. P
 - A message is saved only between two skippers with a released trade, and only in those two's chats.
 
 **Proved of the commands**
-- A connection's commands, queries and news are for the owner of the token that it signed in with. Only the function that runs those commands, and the daily sweep, can start a change.
+- A connection's commands, queries and news are for the owner of the token that it signed in with. Only the function that runs those commands, the daily sweep and the step that deals with removed skippers can start a change.
 - No command edits another skipper's notes or plan, or asks or speaks for them. Only a skipper's own ACCEPT of that offer accepts it for them, and on the offer's day it always does. A CANCEL that gets `OK` leaves them in no offer.
 - A note is saved as private when its author says so, and no command undoes that but their own SHARE or DROP.
 - READ gives each skipper of a released trade the whole of the other's bundle, and refuses everyone else.
@@ -140,5 +142,6 @@ The relay doesn't look for lies, and false areas or plans can cheat a partner. P
 - Parsing a line, the wording of replies and news, and that a release or a message is pushed. A referee accounts for every word that three skippers are sent while they act at random, and checks the prices.
 - That a command's own reply or refusal gives no note away, and that a valid NOTE, PLAN, TRADE or CANCEL is accepted.
 - That both get their bundles or neither does, through races, crashes, power loss and a full disk.
+- What a restart does to the requests and offers of a skipper who has no token.
 - That CHAT lists only those two skippers' messages.
 - Which token signs in whom, that what has expired is removed, and the quotas, including each skipper's connections and each partner's share of their room. test/run.py runs the largest trades through the built relay, where an offer takes a tenth or two of a second. It can take half a second if both skippers hold thousands of notes on the same few areas, and other changes wait for it.

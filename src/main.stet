@@ -9,14 +9,21 @@ import tasks
 import server/config
 import server/listener
 import server/saved_state
+import ./departures
 import ./expiry
 import ./notes
 import ./privacy
 import ./session
 import ./state { database }
 
-// Only a signed-in connection's commands and the sweep change what is saved.
-claim never uses saved_state.Database.change except [session.save, expiry.sweep_everyone]
+// Only a signed-in connection's commands, the sweep and the departures at startup change what is
+// saved.
+claim never uses saved_state.Database.change except [
+  session.save,
+  expiry.sweep_everyone,
+  departures.run,
+]
+
 claim never uses session.save except [session.handle_connection]
 
 data Options is cli.Cli {
@@ -24,6 +31,7 @@ data Options is cli.Cli {
 }
 
 fn serve(address: net.Address, fleet: config.Tokens) {
+  departures.run(fleet.names())
   has_listened = listener.serve(
     address.host,
     address.port,

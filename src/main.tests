@@ -512,3 +512,79 @@ test "whoever leaves or returns, nobody waits for one who has left, and all else
     }
   })
 }
+
+test "a released trade and its chat outlast a skipper's token" {
+  with_server(() => {
+    reach_offer(accepted_by: ["ann", "bo"])
+    send_all("bo", ["SAY ann hello"])
+    restart_with(["ann", "cy"])
+    expect standing_of("ann") == "TRADED 1 WITH bo"
+    expect ask_afresh("ann", "READ 1") == "OK 1\nbo 41F2 100 2027-03-01 1200"
+    history = ask_afresh("ann", "CHAT bo")
+    expect history.starts_with("OK 1\n") and history.ends_with(" bo hello")
+    send_all("ann", ["SAY bo goodbye"])
+
+    restart_with(everyone)
+    expect standing_of("bo") == "TRADED 1 WITH ann"
+    expect ask_afresh("bo", "READ 1") == "OK 1\n{anns_note}"
+    expect ask_afresh("bo", "CHAT ann").ends_with(" ann goodbye")
+  })
+}
+
+test "a new token for the same name ends nothing, and nor does a third skipper's leaving" {
+  with_server(() => {
+    reach_offer(accepted_by: ["bo"])
+    send_sigterm()
+    start(["{tokens_for(["ann"])},bo:{token("new")}"])
+    expect standing_of("ann") == "OFFER 1 WITH bo GIVE 224 NOTES 1 GET 224 AREAS 1 ACCEPTED them"
+    expect ask_afresh("ann", "ACCEPT 1\nREAD 1") == "OK\nOK 1\nbo 41F2 100 2027-03-01 1200"
+    expect send("bo", "LOGIN {token("new")}") == "OK bo\n* TRADED 1 WITH ann"
+  })
+}
+
+test "two skippers who leave together both come back idle" {
+  with_server(() => {
+    reach_offer(accepted_by: ["bo"])
+    restart_with(["cy"])
+    restart_with(everyone)
+    for name in ["ann", "bo"] { expect standing_of(name) == "IDLE" }
+  })
+}
+
+test "the relay doesn't serve until it has saved the end of a removed skipper's offer" {
+  with_server(() => {
+    reach_offer(accepted_by: ["bo"])
+    send_sigterm()
+    set_disk_fault(each(:full, :error))
+    since = checkpoint()
+    start([tokens_for(["ann", "cy"])])
+    expect since.exit_codes() == [1] and not since.output().contains("listening")
+
+    set_disk_fault(:ok)
+    start([tokens_for(["ann", "cy"])])
+    expect standing_of("ann") == "ENDED bo left"
+  })
+}
+
+test "with nothing to end, the relay starts on a full disk" {
+  with_server(() => {
+    reach_offer(accepted_by: ["bo"])
+    send_sigterm()
+    set_disk_fault(:full)
+    start([tokens_for(["ann", "bo"])])
+    expect standing_of("ann").starts_with("OFFER 1 ")
+  })
+}
+
+test "whatever fails as the relay starts, a removed skipper's offer isn't released" {
+  with_server(() => {
+    reach_offer(accepted_by: ["bo"])
+    send_sigterm()
+    simulate(() => {
+      start([tokens_for(["ann", "cy"])])
+      _ = send("ann", "LOGIN {token("ann")}\nACCEPT 1")
+    })
+
+    expect ask_afresh("ann", "STATUS\nTRADES") == "OK 1\nENDED bo left\nOK 0"
+  })
+}

@@ -19,7 +19,7 @@ pub fn is_forgotten(date: time.Date, today: time.Date) -> Bool {
 }
 
 // Why a request or an offer came to nothing.
-pub type Ending = uneven | declined | changed | lapsed
+pub type Ending = uneven | declined | changed | lapsed | left
 
 pub type Standing =
   | idle
