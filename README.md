@@ -127,6 +127,11 @@ The relay doesn't look for lies, and false areas or plans can cheat a partner. P
 - It edits no note, removes none of the last 30 days, and accepts nothing for anyone.
 - A note that was relevant on the day of a trade is relevant to nobody once that trade expires, so it can't be sold to its receiver again.
 
+**Proved of removing a token** (src/departures.stet)
+- The step at startup leaves no request and no open offer with a name that has no token, and the relay doesn't listen unless it has succeeded.
+- It changes no note, plan, message or released trade, and ends no request or offer between two skippers who both have tokens.
+- From then on, no command from a skipper who has a token makes a request or an offer with such a name, or releases a trade with one. Nor does the sweep.
+
 **Proved of the offer that two skippers get**
 - If any of their shared notes would make an even trade, without keeping back a better note of the same area and day, they're offered one, and its smaller bundle is worth at least as much.
 - A skipper who splits their notes is offered the very same bundle, and their own has the same worth and number of areas. The pieces may have any catches, but keep the note's area, depth, date and privacy.
@@ -142,6 +147,6 @@ The relay doesn't look for lies, and false areas or plans can cheat a partner. P
 - Parsing a line, the wording of replies and news, and that a release or a message is pushed. A referee accounts for every word that three skippers are sent while they act at random, and checks the prices.
 - That a command's own reply or refusal gives no note away, and that a valid NOTE, PLAN, TRADE or CANCEL is accepted.
 - That both get their bundles or neither does, through races, crashes, power loss and a full disk.
-- What a restart does to the requests and offers of a skipper who has no token.
+- That the step at startup is saved, whatever fails, and that it leaves skippers at `ENDED skipper left` or `IDLE`.
 - That CHAT lists only those two skippers' messages.
 - Which token signs in whom, that what has expired is removed, and the quotas, including each skipper's connections and each partner's share of their room. test/run.py runs the largest trades through the built relay, where an offer takes a tenth or two of a second. It can take half a second if both skippers hold thousands of notes on the same few areas, and other changes wait for it.

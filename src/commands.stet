@@ -55,6 +55,12 @@ pub fn run(edit state: State, fleet: [Name], name: Name, command: Command, now: 
     }
   }
 
+  // **Skippers who have left.** Once startup has ended their requests and offers, no command makes
+  // anyone wait for them, or releases a trade with them.
+  claim if succeeds and fleet.has(name) and (old state).waits_only_within(fleet) {
+    state.waits_only_within(fleet) and promises.releases_only_within(old state, state, fleet)
+  }
+
   claim promises.messages_follow_trades(old state, state)
   claim if succeeds and (old state).standings_match_offers() {
     promises.is_orderly(old state, state, time.date(now))

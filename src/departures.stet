@@ -2,6 +2,7 @@
 // restart, so this runs once, before the relay serves anyone.
 import server/rules
 import ./notes { Name }
+import ./promises
 import ./state { database, State }
 
 // If this fails, the relay mustn't serve, since an offer with such a skipper could be released.
@@ -13,11 +14,39 @@ pub fn run(fleet: [Name]) {
 }
 
 fn settle(edit state: State, fleet: [Name]) {
-  for name in state.skippers.all().keys() { settle_skipper(edit state, fleet, name) }
+  // Nobody is left waiting for a skipper who has no token, and nothing else is lost.
+  claim if (old state).standings_match_offers() {
+    state.waits_only_within(fleet) and promises.only_ends_waits(old state, state, fleet)
+  }
+
+  claim if (old state).standings_match_offers() { state.standings_match_offers() }
+  claim promises.only_removes_trades(old state, state)
+    and identical(state.messages, old state.messages)
+
+  names = state.skippers.all().keys()
+  for at, name in names {
+    invariant promises.only_removes_trades(old state, state)
+    invariant if (old state).standings_match_offers() {
+      state.standings_match_offers() and promises.only_ends_waits(old state, state, fleet)
+    }
+
+    invariant if (old state).standings_match_offers() {
+      every done in names[..at] { state.is_settled(done, fleet) }
+    }
+
+    settle_skipper(edit state, fleet, name)
+  }
 }
 
 // Ends the skipper's request or offer, unless both they and their partner are in the fleet.
 fn settle_skipper(edit state: State, fleet: [Name], name: Name) {
+  claim promises.only_removes_trades(old state, state)
+  claim if (old state).standings_match_offers() {
+    state.standings_match_offers()
+      and promises.only_ends_waits(old state, state, fleet)
+      and state.is_settled(name, fleet)
+  }
+
   match state.skipper(name).standing {
     :asking(partner) => {
       if fleet.has(name) and fleet.has(partner) { return }

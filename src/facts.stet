@@ -115,3 +115,17 @@ pub spec fn State.is_asking(self, name: Name, partner: Name) -> Bool {
 pub spec fn State.is_free(self, name: Name) -> Bool {
   @row_of(name)?.standing is not some(:offered(_))
 }
+
+// Every request and every open offer is between two skippers of the fleet.
+pub spec fn State.waits_only_within(self, fleet: [Name]) -> Bool {
+  every name: Name { @is_settled(name, fleet) }
+}
+
+pub spec fn State.is_settled(self, name: Name, fleet: [Name]) -> Bool {
+  (every partner: Name {
+    if @is_asking(name, partner) { fleet.has(name) and fleet.has(partner) }
+  })
+    and every id: TradeId {
+      if @is_in_offer(name, id) { fleet.has(name) }
+    }
+}

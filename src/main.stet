@@ -31,6 +31,9 @@ data Options is cli.Cli {
 }
 
 fn serve(address: net.Address, fleet: config.Tokens) {
+  // Nobody is served until the requests and offers of those without a token have been ended.
+  claim before listener.serve { departures.run(fleet.names()) returned _ }
+
   departures.run(fleet.names())
   has_listened = listener.serve(
     address.host,

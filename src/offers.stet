@@ -32,6 +32,10 @@ pub fn ask(edit state: State, name: Name, partner: Name, today: time.Date) {
   }
 
   claim promises.only_asks_for(old state, state, name) and promises.has_same_plans(old state, state)
+  claim every asked: Name {
+    if succeeds and state.is_asking(name, asked) { asked == partner }
+  }
+
   claim promises.adds_no_acceptance(old state, state)
   claim promises.trades_follow_the_steps(old state, state, today)
   claim if succeeds and (old state).standings_match_offers() {
@@ -69,6 +73,7 @@ fn make_offer(edit state: State, first: Name, second: Name, today: time.Date) {
   )
   claim if (old state).is_asking(first, second) { promises.only_asks_for(old state, state, second) }
   claim promises.has_same_plans(old state, state) and promises.adds_no_acceptance(old state, state)
+  claim state.row_of(second)?.standing is not some(:asking(_))
   claim promises.trades_follow_the_steps(old state, state, today)
   claim if (old state).standings_match_offers()
       and (old state).is_free(first)
@@ -114,6 +119,7 @@ pub fn accept(edit state: State, name: Name, id: TradeId, today: time.Date) {
   }
 
   claim promises.only_asks_for(old state, state, name) and promises.has_same_plans(old state, state)
+  claim promises.adds_no_request(old state, state)
   claim promises.trades_follow_the_steps(old state, state, today)
   claim if succeeds and (old state).standings_match_offers() {
     promises.is_orderly(old state, state, today)

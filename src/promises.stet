@@ -141,6 +141,40 @@ pub spec fn messages_follow_trades(before: State, after: State) -> Bool {
   }
 }
 
+// ## Skippers who have left
+
+pub spec fn releases_only_within(before: State, after: State, fleet: [Name]) -> Bool {
+  every id: TradeId {
+    every name: Name {
+      if after.trades.row(id) is some(trade) and trade.is_released_to(name) {
+        fleet.has(name) or before.trades.row(id) == some(trade)
+      }
+    }
+  }
+}
+
+// Nothing changes but standings, and the trades that go are offers with someone outside the fleet.
+pub spec fn only_ends_waits(before: State, after: State, fleet: [Name]) -> Bool {
+  identical(after.notes, before.notes)
+    and identical(after.messages, before.messages)
+    and has_same_plans(before, after)
+    and adds_no_request(before, after)
+    and (every name: Name {
+      every partner: Name {
+        if before.is_asking(name, partner) and fleet.has(name) and fleet.has(partner) {
+          after.is_asking(name, partner)
+        }
+      }
+    })
+    and every id: TradeId {
+      after.trades.row(id) == before.trades.row(id)
+        or (after.trades.row(id) is none
+          and before.trades.row(id) is some(trade)
+          and not trade.is_released()
+          and not (fleet.has(trade.pair().0) and fleet.has(trade.pair().1)))
+    }
+}
+
 // ## Who a change is made for
 
 // Everyone else's notes and plan are as they were.
