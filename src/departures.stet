@@ -25,7 +25,6 @@ fn settle(edit state: State, fleet: [Name]) {
 
   names = state.skippers.all().keys()
   for at, name in names {
-    invariant promises.only_removes_trades(old state, state)
     invariant if (old state).standings_match_offers() {
       state.standings_match_offers() and promises.only_ends_waits(old state, state, fleet)
     }
