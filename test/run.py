@@ -1,6 +1,6 @@
 #!/usr/bin/env python3
-"""Runs the built relay on real sockets: many skippers at once, the largest trades, a kill, and a
-skipper who wants every connection."""
+"""Runs the built relay on real sockets: many skippers at once, the largest trades, a kill, a
+skipper who wants every connection, and a restart without half of a large fleet."""
 import datetime
 import os
 import resource
@@ -11,11 +11,12 @@ import time
 from concurrent.futures import ThreadPoolExecutor
 
 PORT = int(os.environ["PORT"])
-TOKENS = {f"boat{n}": secrets.token_hex(16) for n in range(120)}
+# That's about as many as one environment variable can hold.
+TOKENS = {f"boat{n}": secrets.token_hex(16) for n in range(3000)}
 
 
-def start_relay(before_start=None):
-    tokens = ",".join(f"{name}:{token}" for name, token in TOKENS.items())
+def start_relay(before_start=None, fleet=TOKENS):
+    tokens = ",".join(f"{name}:{TOKENS[name]}" for name in fleet)
     relay = subprocess.Popen(
         [os.environ["PROGRAM"], "--listen", f"127.0.0.1:{PORT}"],
         env={**os.environ, "TOKENS": tokens},
@@ -158,6 +159,24 @@ def greedy_skipper():
     Skipper(1).do("STATUS")
 
 
+def half_accept(number):
+    """That skipper and the next get an offer, and only the next accepts it."""
+    first, second = Skipper(number), Skipper(number + 1)
+    for skipper, partner, wants, has in (first, second, "41F2", "50F0"), (second, first, "50F0", "41F2"):
+        skipper.do(f"PLAN 80 120 {wants}")
+        skipper.lodge([has], 1)
+        skipper.do(f"TRADE {partner.name}")
+    offer = second.listing("STATUS")[0].split()[1]
+    second.do(f"ACCEPT {offer}")
+    return offer
+
+
+def check_partner_left(number, offer):
+    skipper = Skipper(number)
+    assert skipper.listing("STATUS") == [f"ENDED boat{number + 1} left"]
+    assert skipper.send(f"ACCEPT {offer}").startswith("ERR no_offer ")
+
+
 def main():
     # Offers lapse at midnight in UTC, so don't run across it.
     while utc_now().strftime("%H:%M") >= "23:59":
@@ -170,6 +189,9 @@ def main():
         number = widest_trade()
         fullest_logbook()
         padding_partner()
+        stayers = range(120, len(TOKENS), 2)
+        with ThreadPoolExecutor(20) as pool:
+            offers = list(pool.map(half_accept, stayers))
 
         relay.kill()
         relay.wait()
@@ -179,6 +201,12 @@ def main():
         greedy_skipper()
         relay.terminate()
         assert relay.wait(10) == 0
+
+        began = time.monotonic()
+        relay = start_relay(fleet=[f"boat{n}" for n in stayers])
+        print(f"the start that ended {len(offers)} offers took {time.monotonic() - began:.3f} s")
+        with ThreadPoolExecutor(20) as pool:
+            list(pool.map(check_partner_left, stayers, offers))
     finally:
         relay.kill()
 
