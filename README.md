@@ -128,7 +128,7 @@ The relay doesn't look for lies, and false areas or plans can cheat a partner. P
 - A note that was relevant on the day of a trade is relevant to nobody once that trade expires, so it can't be sold to its receiver again.
 
 **Proved of removing a token** (src/departures.stet)
-- The step at startup leaves no request and no open offer with a name that has no token, and the relay doesn't listen unless it has succeeded.
+- The step at startup leaves no request and no open offer with a name that has no token.
 - It changes no note, plan, message or released trade, and ends no request or offer between two skippers who both have tokens.
 - From then on, no command from a skipper who has a token makes a request or an offer with such a name, or releases a trade with one. Nor does the sweep.
 
@@ -147,6 +147,6 @@ The relay doesn't look for lies, and false areas or plans can cheat a partner. P
 - Parsing a line, the wording of replies and news, and that a release or a message is pushed. A referee accounts for every word that three skippers are sent while they act at random, and checks the prices.
 - That a command's own reply or refusal gives no note away, and that a valid NOTE, PLAN, TRADE or CANCEL is accepted.
 - That both get their bundles or neither does, through races, crashes, power loss and a full disk.
-- That the step at startup is saved, whatever fails, and that it leaves skippers at `ENDED skipper left` or `IDLE`.
+- That nobody is served until the step at startup is on disk, through crashes and a full disk, and that it leaves skippers at `ENDED skipper left` or `IDLE`.
 - That CHAT lists only those two skippers' messages.
 - Which token signs in whom, that what has expired is removed, and the quotas, including each skipper's connections and each partner's share of their room. test/run.py runs the largest trades through the built relay, where an offer takes a tenth or two of a second. It can take half a second if both skippers hold thousands of notes on the same few areas, and other changes wait for it.
