@@ -1,11 +1,16 @@
 // A relay with no disk or network, for the tests of requests.
 import time
 import server/saved_state
+import ./bundles { Bundle }
 import ./commands
+import ./expiry
 import ./protocol
 import ./queries
 import ./samples
 import ./state { State }
+import ./trades { Trade }
+
+pub const fleet: List<Text> = ["ann", "bo", "cy", "di"]
 
 pub type Bench { pub state: State = State(), pub today: time.Date = samples.today }
 
@@ -26,11 +31,29 @@ pub fn Bench.send_all(edit self, name: Str, lines: [Str]) {
   for line in lines { expect @send(name, line).starts_with("OK") }
 }
 
+pub fn Bench.status(edit self, name: Str) -> Text { @send(name, "STATUS").lines()[1..].join("; ") }
+
+// Adds a released trade in which each gives that many notes. Lodging them would take seconds.
+pub fn Bench.add_release(edit self, first: Str, from_first: Int, second: Str, from_second: Int) {
+  var trade = Trade(@today, first, pieces(first, from_first), second, pieces(second, from_second))
+  for name in [first, second] { trade.accept(name) }
+  _ = @state.add_trade(trade)
+}
+
+fn pieces(author: Str, count: Int) -> Bundle {
+  notes = List.filled(count, samples.note(author, "10B0"))
+  Bundle { notes, worth: 224, area_count: 1, drawn_from: [] }
+}
+
+pub fn Bench.sweep_on_day(edit self, day: Int) {
+  @today = samples.today.plus_days(day) else panic("no such date")
+  for name in fleet { expiry.sweep(edit @state, name, @today) }
+}
+
 fn respond(edit state: State, name: Str, line: Str, today: time.Date) -> Text {
   match protocol.parse(line) {
     :query(query) => queries.run(state, name, query)
-    :command(command) =>
-      commands.run(edit state, ["ann", "bo", "cy"], name, command, today.start_of_day())
+    :command(command) => commands.run(edit state, fleet, name, command, today.start_of_day())
     :quit => "OK"
   }
 }

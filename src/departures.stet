@@ -51,6 +51,7 @@ fn settle_skipper(edit state: State, fleet: [Name], name: Name) {
       if fleet.has(name) and fleet.has(partner) { return }
       stop_waiting(edit state, fleet, name, partner)
     }
+    :seeking => if not fleet.has(name) { state.set_standing(name, :idle) }
     :offered(id) => {
       [first, second] = state.trade(id).skippers()
       if fleet.has(first) and fleet.has(second) { return }

@@ -4,6 +4,7 @@ import tasks
 import server/scenarios {
   checkpoint, close, move_clock, wait, power_loss, send_sigterm, set_disk_fault, start, write_bytes,
 }
+import ./samples
 
 with scenarios
 
@@ -586,5 +587,38 @@ test "whatever fails as the relay starts, a removed skipper's offer isn't releas
     })
 
     expect ask_afresh("ann", "STATUS\nTRADES") == "OK 1\nENDED bo left\nOK 0"
+  })
+}
+
+// ## Seeking
+
+const four: List<Text> = ["ann", "bo", "cy", "di"]
+
+// Each is signed in, with a plan and a note. Ann has an even trade of 208 with Bo and one of 224
+// with Cy, and nobody else has any.
+fn with_four_skippers(scene: fn()) {
+  scenarios.run(main, settings: ["--listen", "127.0.0.1:8090", tokens_for(four)], () => {
+    for (name, plan, note) in samples.four_logbooks {
+      sign_in(name)
+      expect send(name, "{plan}\n{note}") == "OK\nOK 1"
+    }
+
+    scene()
+  })
+}
+
+// Sends a SEEK that brings no offer.
+fn seek_in_vain(name: Str) { expect send(name, "SEEK") == "OK\n* SEEKING" }
+
+test "each SEEK is announced to its sender alone, and lasts until their token is removed" {
+  with_four_skippers(() => {
+    for name in ["bo", "cy", "cy"] { seek_in_vain(name) }
+    for name in four { expect receive(name) == "" }
+
+    close("bo")
+    restart_with(["ann", "bo", "di"])
+    expect send("bo", "LOGIN {token("bo")}") == "OK bo\n* SEEKING"
+    restart_with(four)
+    expect ask_afresh("cy", "STATUS") == "OK 1\nIDLE"
   })
 }

@@ -2,7 +2,7 @@
 // time, so no other trade can change what its notes are worth.
 import time
 import ./bundles { Bundle, Trader }
-import ./notes { Name }
+import ./notes { Name, Note }
 import ./promises
 import ./refusal { Refusal }
 import ./state { Ending, State }
@@ -42,12 +42,12 @@ pub fn ask(edit state: State, name: Name, partner: Name, today: time.Date) {
     promises.is_orderly(old state, state, today)
   }
 
-  skipper = state.skipper(name)
   if partner == name { fail Refusal.yourself }
-  if skipper.plan is none { fail Refusal.no_plan }
-  if skipper.standing is :offered(_) { fail Refusal.busy }
-  check_room(state, name, partner)
-  if skipper.standing == :asking(partner) { return }
+  check_ready(state, name)
+  received = state.notes_received_by(name)
+  check_room(received)
+  if has_had_share(received, partner) { fail Refusal.partner_full }
+  if state.skipper(name).standing == :asking(partner) { return }
 
   if state.skipper(partner).standing == :asking(name) {
     make_offer(edit state, partner, name, today)
@@ -56,11 +56,19 @@ pub fn ask(edit state: State, name: Name, partner: Name, today: time.Date) {
   }
 }
 
-fn check_room(state: State, name: Name, partner: Name) {
-  received = state.notes_received_by(name)
+pub fn check_ready(state: State, name: Name) {
+  skipper = state.skipper(name)
+  if skipper.plan is none { fail Refusal.no_plan }
+  if skipper.standing is :offered(_) { fail Refusal.busy }
+}
+
+pub fn check_room(received: [Note]) {
   if received.size >= max_received_notes { fail Refusal.trades_full }
-  from_partner = received.count(note => note.author == partner)
-  if from_partner >= max_received_per_partner { fail Refusal.partner_full }
+}
+
+// The partner has used up their share of the room of whoever received these notes.
+fn has_had_share(received: [Note], partner: Name) -> Bool {
+  received.count(note => note.author == partner) >= max_received_per_partner
 }
 
 fn make_offer(edit state: State, first: Name, second: Name, today: time.Date) {
@@ -152,7 +160,7 @@ pub fn cancel(edit state: State, name: Name) {
   }
 
   match state.skipper(name).standing {
-    :asking(_) => state.set_standing(name, :idle)
+    :asking(_) | :seeking => state.set_standing(name, :idle)
     :offered(_) => call_off(edit state, name, :declined)
     :idle | :traded(_, _) | :ended(_, _) => fail Refusal.no_offer
   }

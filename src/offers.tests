@@ -1,6 +1,4 @@
 import ./bench { Bench }
-import ./expiry
-import ./samples
 
 const anns_offer = "OFFER 1 WITH bo GIVE 224 NOTES 1 GET 208 AREAS 1"
 
@@ -11,8 +9,6 @@ fn bench_with_offer() -> Bench {
   bench.send_all("bo", ["PLAN 80 120 50F0", "NOTE 41F2 90 2027-02-28 1200", "TRADE ann"])
   bench
 }
-
-fn Bench.status(edit self, name: Str) -> Text { @send(name, "STATUS").lines()[1..].join("; ") }
 
 fn Bench.ask_each_other(edit self, first: Str, second: Str) {
   @send_all(first, ["TRADE {second}"])
@@ -108,23 +104,6 @@ test "a received note isn't offered to anyone else" {
 
   bench.ask_each_other("ann", "cy")
   expect bench.status("cy") == "ENDED ann uneven"
-}
-
-// Adds a released trade in which each gives that many notes. Lodging them would take seconds.
-fn Bench.add_release(edit self, first: Str, from_first: Int, second: Str, from_second: Int) {
-  var trade = Trade(@today, first, pieces(first, from_first), second, pieces(second, from_second))
-  for name in [first, second] { trade.accept(name) }
-  _ = @state.add_trade(trade)
-}
-
-fn pieces(author: Str, count: Int) -> Bundle {
-  notes = List.filled(count, samples.note(author, "10B0"))
-  Bundle { notes, worth: 224, area_count: 1, drawn_from: [] }
-}
-
-fn Bench.sweep_on_day(edit self, day: Int) {
-  @today = samples.today.plus_days(day) else panic("no such date")
-  for name in ["ann", "bo", "cy"] { expiry.sweep(edit @state, name, @today) }
 }
 
 test "a skipper who has received 5,000 notes can't ask for more" {

@@ -11,7 +11,13 @@ pub type Request = query(Query) | command(Command) | quit
 
 pub type Query = help | notes | plan | status | trades | read(TradeId) | chat(Name)
 
-pub type Command = logbook(LogbookEdit) | ask(Name) | accept(TradeId) | cancel | say(Name, Line)
+pub type Command =
+  | logbook(LogbookEdit)
+  | ask(Name)
+  | seek
+  | accept(TradeId)
+  | cancel
+  | say(Name, Line)
 
 // These change what an offer would be based on.
 pub type LogbookEdit =
@@ -28,6 +34,7 @@ pub const usages: List<Text> = [
   "DROP note",
   "PLAN [shallowest deepest area...]",
   "TRADE skipper",
+  "SEEK",
   "ACCEPT offer",
   "CANCEL",
   "STATUS",
@@ -62,6 +69,7 @@ pub fn parse(line: [u8]) -> Request {
     ("PLAN", [shallowest, deepest, _, ..]) =>
       logbook(:set_plan(parse_plan(shallowest, deepest, words[3..])))
     ("TRADE", [partner]) => :command(:ask(partner))
+    ("SEEK", []) => :command(:seek)
     ("ACCEPT", [id]) => :command(:accept(parse_id(id)))
     ("CANCEL", []) => :command(:cancel)
     ("STATUS", []) => :query(:status)

@@ -52,6 +52,7 @@ pub fn standing_line(state: State, name: Name) -> Text {
   match state.skipper(name).standing {
     :idle => "IDLE"
     :asking(partner) => "ASKING {partner}"
+    :seeking => "SEEKING"
     :offered(id) => {
       terms = state.trade(id).terms_for(name)
       accepted = if terms.has_accepted {

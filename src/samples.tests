@@ -24,3 +24,11 @@ pub fn note(
 pub fn outlook(code: Str, held: List<Note> = []) -> Outlook {
   Outlook { plan: Plan { shallowest: 80, deepest: 120, areas: [area(code)] }, held, today }
 }
+
+// The skippers that the tests of SEEK begin with, and the lines that lodge their plans and notes.
+pub const four_logbooks: List<(Text, Text, Text)> = [
+  ("ann", "PLAN 80 120 41F2", "NOTE 50F0 100 2027-03-01 350"),
+  ("bo", "PLAN 80 120 50F0", "NOTE 41F2 100 2027-02-28 1200"),
+  ("cy", "PLAN 80 120 50F0", "NOTE 41F2 100 2027-03-01 900"),
+  ("di", "PLAN 80 120 30E5", "NOTE 30E5 100 2027-03-01 40"),
+]

@@ -27,6 +27,7 @@ pub type Standing =
   | offered(TradeId)
   | traded(TradeId, Name)
   | ended(Name, Ending)
+  | seeking
 
 pub data Skipper {
   last_note_id: NoteId = 0,
