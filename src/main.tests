@@ -618,7 +618,42 @@ test "each SEEK is announced to its sender alone, and lasts until their token is
     close("bo")
     restart_with(["ann", "bo", "di"])
     expect send("bo", "LOGIN {token("bo")}") == "OK bo\n* SEEKING"
+    expect ask_afresh("ann", "SEEK\nSTATUS") == "OK\nOK 1\n{anns_offer} ACCEPTED nobody"
     restart_with(four)
     expect ask_afresh("cy", "STATUS") == "OK 1\nIDLE"
+  })
+}
+
+test "two seekers get an ordinary offer, which uses up both requests" {
+  with_four_skippers(() => {
+    seek_in_vain("bo")
+    expect send("ann", "STATUS") == "OK 1\nIDLE"
+    expect send("ann", "SEEK") == "OK\n* {anns_offer} ACCEPTED nobody"
+    expect send("ann", "SEEK").starts_with("ERR busy ")
+    expect receive("bo") == "* {bos_offer} ACCEPTED nobody"
+
+    expect send("ann", "ACCEPT 1") == "OK\n* {anns_offer} ACCEPTED you"
+    expect send("bo", "ACCEPT 1").ends_with("OK\n* NOTE 1 {anns_note}\n* TRADED 1 WITH ann")
+    expect receive("ann") == "* NOTE 1 bo 41F2 100 2027-02-28 1200\n* TRADED 1 WITH bo"
+
+    seek_in_vain("cy")
+    expect send("cy", "CANCEL") == "OK\n* IDLE"
+  })
+}
+
+fn level_offer(partner: Str) -> Text {
+  "OFFER 1 WITH {partner} GIVE 224 NOTES 1 GET 224 AREAS 1 ACCEPTED nobody"
+}
+
+test "a SEEK takes the best partner, and the others hear nothing and can be tried again" {
+  with_four_skippers(() => {
+    for name in ["bo", "cy", "di"] { seek_in_vain(name) }
+    expect send("ann", "SEEK") == "OK\n* {level_offer("cy")}"
+    for name in ["bo", "di"] { expect receive(name) == "" }
+
+    expect send("ann", "CANCEL") == "OK\n* ENDED cy declined"
+    expect standing_of("cy") == "ENDED ann declined"
+    expect send("ann", "SEEK")
+      == "OK\n* OFFER 2 WITH bo GIVE 224 NOTES 1 GET 208 AREAS 1 ACCEPTED nobody"
   })
 }

@@ -67,11 +67,11 @@ pub fn check_room(received: [Note]) {
 }
 
 // The partner has used up their share of the room of whoever received these notes.
-fn has_had_share(received: [Note], partner: Name) -> Bool {
+pub fn has_had_share(received: [Note], partner: Name) -> Bool {
   received.count(note => note.author == partner) >= max_received_per_partner
 }
 
-fn make_offer(edit state: State, first: Name, second: Name, today: time.Date) {
+pub fn make_offer(edit state: State, first: Name, second: Name, today: time.Date) {
   claim promises.saves_proposal(
     old state,
     state,
@@ -101,7 +101,7 @@ fn proposal(state: State, first: Name, second: Name, today: time.Date) -> (Bundl
   bundles.propose(trader(state, first, today), trader(state, second, today))
 }
 
-fn trader(state: State, name: Name, today: time.Date) -> Trader {
+pub fn trader(state: State, name: Name, today: time.Date) -> Trader {
   claim state.describes(result, name, today)
 
   plan = state.skipper(name).plan else panic("a skipper needs a plan to ask, and can't remove it")

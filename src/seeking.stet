@@ -1,10 +1,48 @@
-// SEEK, which is a request to trade with anyone.
-import ./notes { Name }
+// SEEK, which is a request to trade with anyone. It tries everyone who is waiting, and makes an
+// offer with the best of them.
+import time
+import ./bundles
+import ./notes { Name, Note }
 import ./offers
 import ./state { State }
 
-pub fn seek(edit state: State, name: Name) {
+// `worth` is that of the smaller bundle, or none if the two have no even trade.
+data Try { partner: Name, worth: Int? }
+
+pub fn seek(edit state: State, name: Name, today: time.Date) {
   offers.check_ready(state, name)
-  offers.check_room(state.notes_received_by(name))
-  state.set_standing(name, :seeking)
+  received = state.notes_received_by(name)
+  offers.check_room(received)
+
+  tries = try_each(state, name, candidates(state, name, received), today)
+  if best_partner(tries) is some(partner) {
+    offers.make_offer(edit state, partner, name, today)
+  } else {
+    state.set_standing(name, :seeking)
+  }
+}
+
+// Returns those who are waiting and aren't passed over. `received` is what the sender has received.
+fn candidates(state: State, name: Name, received: [Note]) -> List<Name> {
+  state.skippers.all().keys().filter(other => {
+    other != name
+      and state.welcomes(other, name)
+      and not offers.has_had_share(received, other)
+      and not offers.has_had_share(state.notes_received_by(other), name)
+  })
+}
+
+// This keeps only the worths, since each pair's bundles may hold two whole logbooks.
+fn try_each(state: State, name: Name, partners: [Name], today: time.Date) -> List<Try> {
+  sender = offers.trader(state, name, today)
+  partners.map(partner => {
+    proposal = bundles.propose(offers.trader(state, partner, today), sender)
+    Try { partner, worth: proposal.map(((gets, gives)) => min(gets.worth, gives.worth)) }
+  })
+}
+
+// A tie goes to the name that is first in ASCII order.
+fn best_partner(tries: [Try]) -> Name? {
+  ranks = tries.filter_map(tried => (-(try tried.worth), tried.partner))
+  (try ranks.min()).1
 }

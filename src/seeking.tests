@@ -42,3 +42,53 @@ test "a SEEK needs a plan, no open offer and room, in that order" {
   expect (bench.send("ann", "SEEK"), bench.status("ann"))
     == if count == 5_000 { ("ERR trades_full", "ENDED bo declined") } else { ("OK", "SEEKING") }
 }
+
+fn offer(id: Int, partner: Str, gives: Int = 224, gets: Int = 224) -> Text {
+  "OFFER {id} WITH {partner} GIVE {gives} NOTES 1 GET {gets} AREAS 1 ACCEPTED nobody"
+}
+
+test "a tie goes to the first name, whoever was seeking first" {
+  var bench = four_skippers()
+  bench.send_all("bo", ["NOTE 41F2 100 2027-03-01 1200"])
+  for name in each(["bo", "cy", "di", "ann"], ["di", "cy", "bo", "ann"]) {
+    bench.send_all(name, ["SEEK"])
+  }
+
+  expect bench.status("ann") == offer(1, "bo")
+}
+
+test "a capital letter comes first in a tie" {
+  tries = ["bo", "Cy", "al"].map(partner => Try { partner, worth: 224 })
+  expect best_partner(tries) == "Cy"
+}
+
+test "the smaller bundle decides, whichever of the two it is" {
+  var bench = four_skippers()
+  bench.send_all("ann", ["NOTE 60F0 100 2027-02-28 1"])
+
+  // With Bo she would give 208 for 208, and with Cy either 208 for 224 or 224 for 208.
+  bench.send_all("bo", ["PLAN 80 120 60F0", "SEEK"])
+  bench.send_all(
+    "cy",
+    each<List<Str>>(["PLAN 80 120 60F0"], ["DROP 1", "NOTE 41F2 100 2027-02-28 1"]),
+  )
+  for name in ["cy", "ann"] { bench.send_all(name, ["SEEK"]) }
+  expect bench.status("bo") == offer(1, "ann", 208, 208)
+}
+
+test "a SEEK tries those who are asking for its sender, and not those who ask for others" {
+  var bench = four_skippers()
+  bench.send_all("bo", ["TRADE ann"])
+  bench.send_all("cy", ["TRADE di"])
+  bench.send_all("ann", ["SEEK"])
+  expect (bench.status("ann"), bench.status("cy")) == (offer(1, "bo", gets: 208), "ASKING di")
+}
+
+test "a pair is passed over once either holds 1,000 notes from the other" {
+  var bench = four_skippers()
+  count = each(999, 1_000)
+  bench.add_release("ann", 50, "bo", count)
+  [first, second] = each(["ann", "bo"], ["bo", "ann"])
+  for name in [first, second] { bench.send_all(name, ["SEEK"]) }
+  expect bench.status("ann") == if count == 1_000 { "SEEKING" } else { offer(2, "bo", gets: 208) }
+}

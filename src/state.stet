@@ -142,6 +142,15 @@ pub fn State.askers_of(self, name: Name) -> List<Name> {
   @skippers.all_with_key(it => it.asking, name).keys()
 }
 
+// The skipper has a request that the partner can take up.
+pub fn State.welcomes(self, name: Name, partner: Name) -> Bool {
+  match @skipper(name).standing {
+    :asking(asked) => asked == partner
+    :seeking => true
+    :idle | :offered(_) | :traded(_, _) | :ended(_, _) => false
+  }
+}
+
 // ## Notes and trades
 
 pub fn State.notes_by(self, name: Name) -> List<Note> {
