@@ -1,4 +1,5 @@
-// The daily sweep, which ends yesterday's offers and forgets old notes, trades and messages.
+// The daily sweep, which ends yesterday's offers and forgets old notes, trades and messages,
+// and whom a SEEK that has ended passed over.
 import tasks
 import time
 import server/rules
@@ -54,6 +55,7 @@ pub fn sweep(edit state: State, name: Name, today: time.Date) {
     offers.call_off(edit state, name, :lapsed)
   }
 
+  if state.skipper(name).standing is not :seeking { state.clear_bars(name) }
   forget_notes(edit state, name, today)
   forget_trades(edit state, name, today)
   for (key, message) in state.messages.all().under(name).to_list() {

@@ -657,3 +657,19 @@ test "a SEEK takes the best partner, and the others hear nothing and can be trie
       == "OK\n* OFFER 2 WITH bo GIVE 224 NOTES 1 GET 208 AREAS 1 ACCEPTED nobody"
   })
 }
+
+test "a miss outlasts a restart, and only the seeker's own new SEEK clears it" {
+  with_four_skippers(() => {
+    for name in ["di", "ann"] { seek_in_vain(name) }
+    expect send("di", "NOTE 41F2 100 2027-03-01 7\nPLAN 80 120 50F0") == "OK 2\nOK"
+    seek_in_vain("di")
+    expect standing_of("ann") == "SEEKING"
+
+    if each(true, false) { power_loss() } else { send_sigterm() }
+    start([])
+    expect ask_afresh("di", "TRADE ann\nSTATUS") == "OK\nOK 1\nASKING ann"
+    expect ask_afresh("ann", "STATUS") == "OK 2\nSEEKING\nASKED di"
+    send_all("ann", ["SEEK"])
+    expect standing_of("di") == "OFFER 1 WITH ann GIVE 224 NOTES 2 GET 224 AREAS 1 ACCEPTED nobody"
+  })
+}

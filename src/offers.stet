@@ -97,6 +97,15 @@ pub fn make_offer(edit state: State, first: Name, second: Name, today: time.Date
   for name in [first, second] { state.set_standing(name, :offered(id)) }
 }
 
+// Records on one side that two skippers have no even trade. A seeker gets no news of it.
+pub fn record_miss(edit state: State, name: Name, partner: Name) {
+  if state.skipper(name).standing is :seeking {
+    state.bars.put((name, partner), :missed)
+  } else {
+    state.set_standing(name, :ended(partner, :uneven))
+  }
+}
+
 fn proposal(state: State, first: Name, second: Name, today: time.Date) -> (Bundle, Bundle)? {
   bundles.propose(trader(state, first, today), trader(state, second, today))
 }

@@ -15,11 +15,20 @@ pub fn seek(edit state: State, name: Name, today: time.Date) {
   offers.check_room(received)
 
   tries = try_each(state, name, candidates(state, name, received), today)
+  missed = tries.filter(tried => tried.worth is none).map(tried => tried.partner)
   if best_partner(tries) is some(partner) {
     offers.make_offer(edit state, partner, name, today)
   } else {
-    state.set_standing(name, :seeking)
+    start_seeking(edit state, name, missed)
   }
+
+  for other in missed { offers.record_miss(edit state, other, name) }
+}
+
+fn start_seeking(edit state: State, name: Name, missed: [Name]) {
+  state.set_standing(name, :seeking)
+  state.clear_bars(name)
+  for other in missed { state.bars.put((name, other), :missed) }
 }
 
 // Returns those who are waiting and aren't passed over. `received` is what the sender has received.

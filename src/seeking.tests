@@ -92,3 +92,43 @@ test "a pair is passed over once either holds 1,000 notes from the other" {
   for name in [first, second] { bench.send_all(name, ["SEEK"]) }
   expect bench.status("ann") == if count == 1_000 { "SEEKING" } else { offer(2, "bo", gets: 208) }
 }
+
+// After this, Di has an even trade of 224 with Ann.
+const dis_second_attempt: List<Str> = ["DROP 1", "NOTE 41F2 100 2027-03-01 7", "PLAN 80 120 50F0"]
+
+test "a miss ends a request by name, and an even trade that isn't the best leaves it" {
+  var bench = four_skippers()
+  for name in ["di", "bo"] { bench.send_all(name, ["TRADE ann"]) }
+  for name in ["cy", "ann"] { bench.send_all(name, ["SEEK"]) }
+  expect bench.status("ann") == "{offer(1, "cy")}; ASKED bo"
+  expect (bench.status("di"), bench.status("bo")) == ("ENDED ann uneven", "ASKING ann")
+}
+
+test "a miss counts against both SEEKs, until each has been replaced" {
+  var bench = four_skippers()
+  for name in each(["di", "ann"], ["ann", "di"]) { bench.send_all(name, ["SEEK"]) }
+  bench.send_all("di", dis_second_attempt)
+  bench.sweep_on_day(0)
+
+  [first, second] = each(["di", "ann"], ["ann", "di"])
+  bench.send_all(first, ["SEEK", "SEEK", "CANCEL", "SEEK"])
+  expect (bench.status("ann"), bench.status("di")) == ("SEEKING", "SEEKING")
+  bench.send_all(second, ["SEEK"])
+  expect bench.status("ann") == offer(1, "di")
+}
+
+test "a miss counts against a seeker even if the sender gets an offer with someone else" {
+  var bench = four_skippers()
+  for name in ["di", "cy", "ann"] { bench.send_all(name, ["SEEK"]) }
+  bench.send_all("di", dis_second_attempt)
+  bench.send_all("ann", ["CANCEL", "SEEK"])
+  expect (bench.status("ann"), bench.status("di")) == ("SEEKING", "SEEKING")
+}
+
+test "the sweep forgets the misses of a SEEK that has ended, and no others" {
+  var bench = four_skippers()
+  for name in ["di", "ann"] { bench.send_all(name, ["SEEK"]) }
+  bench.send_all("di", ["CANCEL"])
+  bench.sweep_on_day(400)
+  expect bench.state.bars.all().keys() == [("ann", "di")]
+}

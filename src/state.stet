@@ -45,6 +45,9 @@ pub SkipperIndexes is store.Indexes<Name, Skipper> {
   }
 }
 
+// Why a SEEK passes over another skipper.
+pub type Bar = missed
+
 pub data TradeIndexes { released_to: store.Index<Name> }
 
 pub TradeIndexes is store.Indexes<TradeId, Trade> {
@@ -75,6 +78,9 @@ pub type State {
   // The sender and the receiver each have a copy, so that all of a skipper's are in one order.
   pub messages: store.Table<(Name, MessageId), Message, store.InMemory, MessageIndexes> =
     store.Table(),
+  // Whom each skipper's latest SEEK passes over, by the seeker's name and then the other's. These
+  // count only while that SEEK stands. One SEEK can miss the whole fleet, so each is a small row.
+  pub bars: store.Table<(Name, Name), Bar> = store.Table(),
 }
 
 pub State is store.Tables
@@ -146,9 +152,13 @@ pub fn State.askers_of(self, name: Name) -> List<Name> {
 pub fn State.welcomes(self, name: Name, partner: Name) -> Bool {
   match @skipper(name).standing {
     :asking(asked) => asked == partner
-    :seeking => true
+    :seeking => not @bars.has((name, partner))
     :idle | :offered(_) | :traded(_, _) | :ended(_, _) => false
   }
+}
+
+pub fn State.clear_bars(edit self, name: Name) {
+  for key in @bars.all().under(name).keys() { @bars.remove(key) }
 }
 
 // ## Notes and trades
