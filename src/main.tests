@@ -673,3 +673,45 @@ test "a miss outlasts a restart, and only the seeker's own new SEEK clears it" {
     expect standing_of("di") == "OFFER 1 WITH ann GIVE 224 NOTES 2 GET 224 AREAS 1 ACCEPTED nobody"
   })
 }
+
+test "a TRADE for a seeker tries the two at once, and a miss is no news to the seeker" {
+  with_four_skippers(() => {
+    seek_in_vain("ann")
+    expect send("di", "TRADE ann") == "OK\n* ENDED ann uneven"
+    expect receive("ann") == ""
+    expect send("di", "TRADE ann") == "OK\n* ASKING ann"
+    expect receive("ann") == "* ASKED di"
+    expect send("di", "TRADE ann") == "OK"
+
+    expect send("bo", "TRADE ann") == "OK\n* {bos_offer} ACCEPTED nobody"
+    expect receive("ann") == "* {anns_offer} ACCEPTED nobody"
+    expect standing_of("di") == "ASKING ann"
+  })
+}
+
+test "when two skippers go for one seeker at once, just one of them gets an offer" {
+  with_four_skippers(() => {
+    seek_in_vain("ann")
+    (line, waiting) = each(("SEEK", "SEEKING"), ("TRADE ann", "ASKING ann"))
+    simulate(only: [], () => { _ = tasks.map(["bo", "cy"], name => send(name, line)) })
+
+    standings = ["ann", "bo", "cy"].map(name => standing_of(name))
+    expect standings == ["{anns_offer} ACCEPTED nobody", "{bos_offer} ACCEPTED nobody", waiting]
+      or standings == [level_offer("cy"), waiting, level_offer("ann")]
+  })
+}
+
+test "whatever fails, a skipper who learns of a miss can't try that SEEK again" {
+  with_four_skippers(() => {
+    seek_in_vain("ann")
+    reply = simulate(() => send("di", "TRADE ann"))
+
+    // A TRADE with no answer may still be on its way to disk.
+    if reply.is_empty() { wait(10s) }
+    has_missed = standing_of("di") == "ENDED ann uneven"
+    expect has_missed or not reply.starts_with("OK")
+
+    send_all("di", ["NOTE 41F2 100 2027-03-01 7", "PLAN 80 120 50F0", "TRADE ann"])
+    expect standing_of("ann") == if has_missed { "SEEKING" } else { level_offer("di") }
+  })
+}

@@ -15,8 +15,9 @@ const max_received_notes = 5_000
 // skipper's room.
 const max_received_per_partner = 1_000
 
-// Makes an offer if the partner has asked too. That uses up both requests, so that nobody can probe
-// another's notes by trying one plan after another.
+// Tries the two if the partner has asked too, or is seeking. That uses up both requests, or else
+// counts against the SEEK, so that nobody can probe another's notes by trying one plan after
+// another.
 pub fn ask(edit state: State, name: Name, partner: Name, today: time.Date) {
   // When both have asked, the offer is the one that `propose` makes, so all its claims apply.
   claim if succeeds
@@ -49,7 +50,7 @@ pub fn ask(edit state: State, name: Name, partner: Name, today: time.Date) {
   if has_had_share(received, partner) { fail Refusal.partner_full }
   if state.skipper(name).standing == :asking(partner) { return }
 
-  if state.skipper(partner).standing == :asking(name) {
+  if state.skipper(partner).standing == :asking(name) or can_be_tried(state, partner, name) {
     make_offer(edit state, partner, name, today)
   } else {
     state.set_standing(name, :asking(partner))
@@ -71,6 +72,12 @@ pub fn has_had_share(received: [Note], partner: Name) -> Bool {
   received.count(note => note.author == partner) >= max_received_per_partner
 }
 
+// The skipper's request is open to the partner, and they have room for more of the partner's notes.
+pub fn can_be_tried(state: State, name: Name, partner: Name) -> Bool {
+  state.welcomes(name, partner) and not has_had_share(state.notes_received_by(name), partner)
+}
+
+// `first` was waiting, and `second` has just asked.
 pub fn make_offer(edit state: State, first: Name, second: Name, today: time.Date) {
   claim promises.saves_proposal(
     old state,
@@ -89,15 +96,18 @@ pub fn make_offer(edit state: State, first: Name, second: Name, today: time.Date
     promises.is_orderly(old state, state, today)
   }
 
-  (from_first, from_second) =
-    proposal(state, first, second, today) else return end(edit state, first, second, :uneven)
+  (from_first, from_second) = proposal(state, first, second, today) else {
+    record_miss(edit state, first, second)
+    return state.set_standing(second, :ended(first, :uneven))
+  }
+
   trade = Trade(today, first, from_first, second, from_second)
   prove state.could_offer(trade)
   id = state.add_trade(trade)
   for name in [first, second] { state.set_standing(name, :offered(id)) }
 }
 
-// Records on one side that two skippers have no even trade. A seeker gets no news of it.
+// Records that a skipper who was waiting has no even trade with the partner. A seeker gets no news.
 pub fn record_miss(edit state: State, name: Name, partner: Name) {
   if state.skipper(name).standing is :seeking {
     state.bars.put((name, partner), :missed)

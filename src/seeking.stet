@@ -35,9 +35,8 @@ fn start_seeking(edit state: State, name: Name, missed: [Name]) {
 fn candidates(state: State, name: Name, received: [Note]) -> List<Name> {
   state.skippers.all().keys().filter(other => {
     other != name
-      and state.welcomes(other, name)
+      and offers.can_be_tried(state, other, name)
       and not offers.has_had_share(received, other)
-      and not offers.has_had_share(state.notes_received_by(other), name)
   })
 }
 

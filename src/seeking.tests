@@ -132,3 +132,53 @@ test "the sweep forgets the misses of a SEEK that has ended, and no others" {
   bench.sweep_on_day(400)
   expect bench.state.bars.all().keys() == [("ann", "di")]
 }
+
+test "a TRADE that misses a seeker can't be tried again with other notes" {
+  var bench = four_skippers()
+  bench.send_all("ann", ["SEEK"])
+  bench.send_all("di", ["TRADE ann"])
+  bench.send_all("di", dis_second_attempt)
+  bench.send_all("di", ["SEEK", "TRADE ann", "TRADE ann"])
+  expect (bench.status("ann"), bench.status("di")) == ("SEEKING; ASKED di", "ASKING ann")
+
+  // Once she asks for Di by name, they trade as any two do.
+  bench.send_all("ann", ["TRADE di"])
+  expect bench.status("ann") == offer(1, "di")
+}
+
+test "a TRADE replaces its sender's SEEK, and that SEEK's misses with it" {
+  var bench = four_skippers()
+  for name in ["di", "ann", "ann"] { bench.send_all(name, ["SEEK"]) }
+  bench.send_all("di", ["TRADE ann"])
+  expect (bench.status("ann"), bench.status("di")) == ("SEEKING", "ENDED ann uneven")
+}
+
+test "a seeker who holds 1,000 notes from a partner is never tried with them" {
+  var bench = four_skippers()
+  bench.add_release("ann", 50, "bo", 1_000)
+  for name in ["ann", "bo"] { bench.send_all(name, ["SEEK"]) }
+  expect (bench.status("ann"), bench.status("bo")) == ("SEEKING", "SEEKING")
+  expect bench.send("ann", "TRADE bo") == "ERR partner_full"
+
+  for (name, line) in [("bo", "TRADE ann"), ("ann", "SEEK")] {
+    bench.send_all(name, [line])
+    expect (bench.status("ann"), bench.status("bo")) == ("SEEKING; ASKED bo", "ASKING ann")
+  }
+
+  bench.send_all("cy", ["SEEK"])
+  expect bench.status("cy") == offer(2, "ann")
+}
+
+test "being passed over is no miss, and repeating the TRADE tries nobody" {
+  var bench = four_skippers()
+  bench.add_release("ann", 50, "bo", 1_000)
+  bench.send_all("ann", ["SEEK"])
+  bench.send_all("bo", ["TRADE ann"])
+  bench.sweep_on_day(31)
+  bench.send_all("ann", ["NOTE 50F0 100 2027-04-01 1"])
+  bench.send_all("bo", ["NOTE 41F2 100 2027-04-01 1", "TRADE ann"])
+  expect bench.status("bo") == "ASKING ann"
+
+  bench.send_all("bo", ["CANCEL", "TRADE ann"])
+  expect bench.status("bo").starts_with("OFFER 2 WITH ann ")
+}
