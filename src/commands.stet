@@ -78,7 +78,10 @@ pub fn run(edit state: State, fleet: [Name], name: Name, command: Command, now: 
       if not fleet.has(partner) { fail Refusal.no_skipper }
       offers.ask(edit state, name, partner, today)
     }
-    :seek => seeking.seek(edit state, name, today)
+    :seek(excepted) => {
+      if not excepted.all(other => fleet.has(other)) { fail Refusal.no_skipper }
+      seeking.seek(edit state, name, excepted, today)
+    }
     :accept(id) => offers.accept(edit state, name, id, today)
     :cancel => offers.cancel(edit state, name)
     :say(partner, line) => chat.say(edit state, name, partner, line, now)

@@ -73,7 +73,8 @@ test "only its author can mark or drop a note, and its number isn't used again" 
 
 test "HELP lists the commands" {
   var bench = Bench {}
-  expect bench.send("ann", "help").lines().has("DROP note")
+  usage = each("DROP note", "SEEK [EXCEPT skipper...]")
+  expect bench.send("ann", "help").lines().has(usage)
 }
 
 test "a plan of up to 16 areas replaces the last one" {
@@ -90,6 +91,7 @@ const sample_lines: List<Text> = [
   "DROP 1",
   "PLAN 80 120 41F2 50F0",
   "TRADE bo",
+  "SEEK EXCEPT bo cy",
   "ACCEPT 1",
   "READ 1",
   "SAY bo Thanks, skipper",

@@ -715,3 +715,15 @@ test "whatever fails, a skipper who learns of a miss can't try that SEEK again" 
     expect standing_of("ann") == if has_missed { "SEEKING" } else { level_offer("di") }
   })
 }
+
+test "an exception isn't announced, and outlasts the excepted skipper's token" {
+  with_four_skippers(() => {
+    expect send("ann", "SEEK EXCEPT cy") == "OK\n* SEEKING"
+    expect receive("cy") == ""
+
+    restart_with(["ann", "bo"])
+    expect ask_afresh("ann", "SEEK EXCEPT cy").starts_with("ERR no_skipper ")
+    restart_with(four)
+    expect ask_afresh("cy", "SEEK\nSTATUS") == "OK\nOK 1\nSEEKING"
+  })
+}

@@ -14,7 +14,7 @@ pub type Query = help | notes | plan | status | trades | read(TradeId) | chat(Na
 pub type Command =
   | logbook(LogbookEdit)
   | ask(Name)
-  | seek
+  | seek(excepted: List<Name>)
   | accept(TradeId)
   | cancel
   | say(Name, Line)
@@ -34,7 +34,7 @@ pub const usages: List<Text> = [
   "DROP note",
   "PLAN [shallowest deepest area...]",
   "TRADE skipper",
-  "SEEK",
+  "SEEK [EXCEPT skipper...]",
   "ACCEPT offer",
   "CANCEL",
   "STATUS",
@@ -69,7 +69,9 @@ pub fn parse(line: [u8]) -> Request {
     ("PLAN", [shallowest, deepest, _, ..]) =>
       logbook(:set_plan(parse_plan(shallowest, deepest, words[3..])))
     ("TRADE", [partner]) => :command(:ask(partner))
-    ("SEEK", []) => :command(:seek)
+    ("SEEK", []) => :command(:seek([]))
+    ("SEEK", [keyword, _, ..]) if keyword.equals_no_case_ascii("EXCEPT") =>
+      :command(:seek(words[2..].map(word => Text(word))))
     ("ACCEPT", [id]) => :command(:accept(parse_id(id)))
     ("CANCEL", []) => :command(:cancel)
     ("STATUS", []) => :query(:status)

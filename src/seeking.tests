@@ -25,11 +25,17 @@ test "a SEEK never lapses, and outlasts a change of notes or plan" {
   expect bench.status("ann") == "SEEKING"
 }
 
-test "a SEEK needs a plan, no open offer and room, in that order" {
+test "a SEEK needs good names, a plan, no open offer and room, in that order" {
   var bench = Bench {}
   bench.add_release("ann", 1, "cy", 5_000)
-  expect bench.send("ann", "SEEK bo") == "ERR usage"
-  expect bench.send("ann", "SEEK") == "ERR no_plan"
+  for (line, reason) in [
+    ("SEEK zed bo", "usage"),
+    ("SEEK EXCEPT bo Cy", "no_skipper"),
+    ("SEEK EXCEPT bo ann", "yourself"),
+    ("SEEK EXCEPT bo bo", "no_plan"),
+  ] {
+    expect bench.send("ann", line) == "ERR {reason}"
+  }
 
   bench = four_skippers()
   bench.send_all("ann", ["TRADE bo"])
@@ -181,4 +187,33 @@ test "being passed over is no miss, and repeating the TRADE tries nobody" {
 
   bench.send_all("bo", ["CANCEL", "TRADE ann"])
   expect bench.status("bo").starts_with("OFFER 2 WITH ann ")
+}
+
+test "an exception holds whoever asks, and a refused SEEK leaves it" {
+  var bench = four_skippers()
+  for (name, line) in [("cy", "SEEK"), ("ann", "seek except cy"), ("cy", "SEEK")] {
+    bench.send_all(name, [line])
+  }
+
+  expect (bench.status("ann"), bench.status("cy")) == ("SEEKING", "SEEKING")
+  for (line, reason) in [
+    ("SEEK bo", "usage"),
+    ("SEEK EXCEPT", "usage"),
+    ("SEEK EXCEPT ann zed", "no_skipper"),
+    ("SEEK EXCEPT ann", "yourself"),
+  ] {
+    expect bench.send("ann", line) == "ERR {reason}"
+  }
+
+  bench.send_all("cy", ["TRADE ann"])
+  expect bench.status("cy") == "ASKING ann"
+  bench.send_all("bo", ["SEEK"])
+  expect bench.status("bo") == offer(1, "ann", gives: 208)
+}
+
+test "an exception is no miss, and ends with its SEEK" {
+  var bench = four_skippers()
+  bench.send_all("cy", [each("SEEK", "TRADE ann")])
+  bench.send_all("ann", ["SEEK EXCEPT di cy", each("SEEK", "SEEK EXCEPT bo", "TRADE cy")])
+  expect bench.status("ann") == offer(1, "cy")
 }

@@ -46,7 +46,7 @@ pub SkipperIndexes is store.Indexes<Name, Skipper> {
 }
 
 // Why a SEEK passes over another skipper.
-pub type Bar = missed
+pub type Bar = excepted | missed
 
 pub data TradeIndexes { released_to: store.Index<Name> }
 
