@@ -440,8 +440,8 @@ test "requests by and for a skipper end when their token is removed, and others 
   })
 }
 
-// One skipper asks for another, who may ask back, and then either may accept. A request may be
-// refused. Each meeting needs a row of areas of its own, so that its notes are news.
+// One skipper asks for another or seeks, the other may too, and then either may accept. A request
+// may be refused. Each meeting needs a row of areas of its own, so that its notes are news.
 fn meet_at_random(edit rng: random.Rng, fleet: [Text], row: Int) {
   name = fleet[rng.below(fleet.size)]
   others = everyone.filter(other => other != name)
@@ -449,10 +449,8 @@ fn meet_at_random(edit rng: random.Rng, fleet: [Text], row: Int) {
   askers = if fleet.has(partner) and rng.chance(0.6) { 2 } else { 1 }
   sides = [(name, partner, "F", "G"), (partner, name, "G", "F")]
   for (asker, asked, wants, has) in sides[..askers] {
-    _ = ask_afresh(
-      asker,
-      "PLAN 80 120 {row}{wants}4\nNOTE {row}{has}4 100 2027-03-01 1\nTRADE {asked}",
-    )
+    request = if rng.chance(0.25) { "SEEK" } else { "TRADE {asked}" }
+    _ = ask_afresh(asker, "PLAN 80 120 {row}{wants}4\nNOTE {row}{has}4 100 2027-03-01 1\n{request}")
   }
 
   for skipper in fleet {
@@ -473,6 +471,7 @@ fn belongings_of(name: Str) -> Text {
 fn standing_after_restart(name: Text, standing: Text, fleet: [Text]) -> Text {
   partner = match standing.words().list() {
     ["ASKING", partner] | ["OFFER", _, "WITH", partner, ..] => Text(partner)
+    ["SEEKING"] if not fleet.has(name) => return "IDLE"
     else => return standing
   }
 

@@ -74,7 +74,7 @@ fn Referee.act(edit self, edit bench: Bench, edit rng: random.Rng, name: Text) -
     return boat.send(edit bench, name, line)
   }
 
-  match rng.below(17) {
+  match rng.below(19) {
     0..=4 => {
       @last_cod += 1
       (column, depth, day) = (rng.below(5), 100 + 30 * rng.below(2), @day - rng.below(3))
@@ -105,6 +105,8 @@ fn Referee.act(edit self, edit bench: Bench, edit rng: random.Rng, name: Text) -
       expect (reply == "OK") == boat.partners.has(partner)
       reply
     }
+    15 => bench.send(name, "SEEK")
+    16 => bench.send(name, "SEEK EXCEPT {fleet[rng.below(3)]}")
     else => boat.send(edit bench, name, "ACCEPT {max(@last_offer - rng.below(2), 1)}")
   }
 }
@@ -199,7 +201,7 @@ fn Referee.check_secrecy(self, name: Text, heard: Str) {
 
 fn may_be_told(boat: Boat, line: Str) -> Bool {
   match line.words().list() {
-    ["OK"] | ["IDLE"] => true
+    ["OK"] | ["IDLE"] | ["SEEKING"] => true
     ["OK", id] => id == "{boat.last_id}"
     ["OK", "80", "120", area] => area == "41F{boat.column}"
     ["ERR", why] => why.bytes.all(c => c is 'a'..='z' | '_')
