@@ -1,6 +1,7 @@
 #!/usr/bin/env python3
 """Runs the built relay on real sockets: many skippers at once, the largest trades, a kill, a
-skipper who wants every connection, and a restart without half of a large fleet."""
+skipper who wants every connection, a restart without half of a large fleet, and a SEEK that tries
+200 others."""
 import datetime
 import os
 import resource
@@ -177,6 +178,36 @@ def check_partner_left(number, offer):
     assert skipper.send(f"ACCEPT {offer}").startswith("ERR no_offer ")
 
 
+def wide_logbook(number, wants, has, count):
+    """A skipper with a plan of 16 areas, and that many notes on the 784 in reach of another's."""
+    skipper = Skipper(number)
+    for note in skipper.listing("NOTES"):
+        skipper.do(f"DROP {note.split()[0]}")
+    rows = range(10, 90, 10)
+    skipper.do("PLAN 80 130 " + " ".join(f"{row}{letter}4" for row in rows for letter in wants))
+    skipper.lodge([area for row in rows for letter in has for area in around(row, letter)], count)
+    return skipper
+
+
+def seek_in_crowd(numbers, count):
+    """The first skipper has the same even trade with each of the others, who are all seeking.
+    Returns the seconds that their SEEK took."""
+    sender = wide_logbook(numbers[0], "DE", "BC", count)
+    with ThreadPoolExecutor(20) as pool:
+        crowd = list(pool.map(lambda number: wide_logbook(number, "BC", "DE", count), numbers[1:]))
+    crowd.sort(key=lambda skipper: skipper.name)
+    for skipper in crowd:
+        skipper.do("SEEK")
+
+    began = time.monotonic()
+    sender.do("SEEK")
+    seconds = time.monotonic() - began
+    print(f"a SEEK among {len(crowd)} logbooks of {count} notes took {seconds:.3f} s")
+    assert sender.listing("STATUS")[0].split()[2:4] == ["WITH", crowd[0].name]
+    assert all(skipper.listing("STATUS") == ["SEEKING"] for skipper in crowd[1:])
+    return seconds
+
+
 def main():
     # Offers lapse at midnight in UTC, so don't run across it.
     while utc_now().strftime("%H:%M") >= "23:59":
@@ -207,8 +238,11 @@ def main():
         print(f"the start that ended {len(offers)} offers took {time.monotonic() - began:.3f} s")
         with ThreadPoolExecutor(20) as pool:
             list(pool.map(check_partner_left, stayers, offers))
+
+        assert seek_in_crowd(stayers[:201], 25) < 1
     finally:
         relay.kill()
 
 
-main()
+if __name__ == "__main__":
+    main()
