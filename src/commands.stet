@@ -23,6 +23,22 @@ pub fn run(edit state: State, fleet: [Name], name: Name, command: Command, now: 
   claim promises.only_asks_for(old state, state, name)
   claim promises.only_speaks_for(old state, state, name)
 
+  // **Requests.** Its sender gets an offer, or waits for one, only with someone whom it asks for.
+  // No other command makes a request, so one that has brought an offer can't bring another.
+  claim every partner: Name {
+    if succeeds and promises.adds_offer(old state, state, name, partner) {
+      asks_for(command, partner)
+    }
+  }
+
+  claim every partner: Name {
+    if succeeds and command is :ask(_) | :seek(_) and state.invites(name, partner) {
+      asks_for(command, partner)
+    }
+  }
+
+  claim command is :ask(_) | :seek(_) or promises.adds_no_request(old state, state)
+
   // **Consent.** Only a skipper's own ACCEPT, with that offer's number, accepts it for them.
   claim every id: TradeId {
     every who: Name {
@@ -88,6 +104,11 @@ pub fn run(edit state: State, fleet: [Name], name: Name, command: Command, now: 
   }
 
   "OK"
+}
+
+pub spec fn asks_for(command: Command, partner: Name) -> Bool {
+  (command is :ask(asked) and asked == partner)
+    or (command is :seek(excepted) and not excepted.has(partner))
 }
 
 pub spec fn is_marked_as_asked(state: State, name: Name, change: LogbookEdit) -> Bool {

@@ -112,11 +112,25 @@ pub spec fn State.is_asking(self, name: Name, partner: Name) -> Bool {
   @row_of(name)?.standing is some(:asking(asked)) and asked == partner
 }
 
+pub spec fn State.is_seeking(self, name: Name) -> Bool { @row_of(name)?.standing is some(:seeking) }
+
+pub spec fn State.has_bar(self, name: Name, other: Name) -> Bool {
+  name.size <= Size.max_items()
+    and other.size <= Size.max_items()
+    and @bars.row((name, other)) is not none
+}
+
+// The skipper is asking for the partner, or has a SEEK that hasn't excepted or missed them.
+pub spec fn State.invites(self, name: Name, partner: Name) -> Bool {
+  @is_asking(name, partner) or (@is_seeking(name) and not @has_bar(name, partner))
+}
+
 pub spec fn State.is_free(self, name: Name) -> Bool {
   @row_of(name)?.standing is not some(:offered(_))
 }
 
-// Every request and every open offer is between two skippers of the fleet.
+// Every request and every open offer is between two skippers of the fleet, and every seeker is in
+// it.
 pub spec fn State.waits_only_within(self, fleet: [Name]) -> Bool {
   every name: Name { @is_settled(name, fleet) }
 }
@@ -125,6 +139,7 @@ pub spec fn State.is_settled(self, name: Name, fleet: [Name]) -> Bool {
   (every partner: Name {
     if @is_asking(name, partner) { fleet.has(name) and fleet.has(partner) }
   })
+    and (fleet.has(name) or not @is_seeking(name))
     and every id: TradeId {
       if @is_in_offer(name, id) { fleet.has(name) }
     }

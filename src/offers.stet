@@ -34,7 +34,10 @@ pub fn ask(edit state: State, name: Name, partner: Name, today: time.Date) {
 
   claim promises.only_asks_for(old state, state, name) and promises.has_same_plans(old state, state)
   claim every asked: Name {
-    if succeeds and state.is_asking(name, asked) { asked == partner }
+    if succeeds
+        and (state.invites(name, asked) or promises.adds_offer(old state, state, name, asked)) {
+      asked == partner
+    }
   }
 
   claim promises.adds_no_acceptance(old state, state)
@@ -86,9 +89,17 @@ pub fn make_offer(edit state: State, first: Name, second: Name, today: time.Date
     second,
     proposal(old state, first, second, today),
   )
-  claim if (old state).is_asking(first, second) { promises.only_asks_for(old state, state, second) }
+  claim if (old state).invites(first, second) { promises.only_asks_for(old state, state, second) }
   claim promises.has_same_plans(old state, state) and promises.adds_no_acceptance(old state, state)
-  claim state.row_of(second)?.standing is not some(:asking(_))
+  claim every other: Name {
+    other == first or other == second or state.row_of(other) == (old state).row_of(other)
+  }
+
+  claim every other: Name {
+    if promises.adds_offer(old state, state, second, other) { other == first }
+  }
+
+  claim state.row_of(second)?.standing is not some(:asking(_) | :seeking)
   claim promises.trades_follow_the_steps(old state, state, today)
   claim if (old state).standings_match_offers()
       and (old state).is_free(first)
@@ -109,6 +120,14 @@ pub fn make_offer(edit state: State, first: Name, second: Name, today: time.Date
 
 // Records that a skipper who was waiting has no even trade with the partner. A seeker gets no news.
 pub fn record_miss(edit state: State, name: Name, partner: Name) {
+  claim not state.invites(name, partner)
+  claim promises.adds_no_request(old state, state) and promises.has_same_plans(old state, state)
+  claim every other: Name {
+    other == name or state.row_of(other) == (old state).row_of(other)
+  }
+
+  claim state.is_free(name)
+
   if state.skipper(name).standing is :seeking {
     state.bars.put((name, partner), :missed)
   } else {

@@ -157,8 +157,12 @@ pub spec fn releases_only_within(before: State, after: State, fleet: [Name]) -> 
 pub spec fn only_ends_waits(before: State, after: State, fleet: [Name]) -> Bool {
   identical(after.notes, before.notes)
     and identical(after.messages, before.messages)
+    and identical(after.bars, before.bars)
     and has_same_plans(before, after)
     and adds_no_request(before, after)
+    and (every name: Name {
+      if before.is_seeking(name) and fleet.has(name) { after.is_seeking(name) }
+    })
     and (every name: Name {
       every partner: Name {
         if before.is_asking(name, partner) and fleet.has(name) and fleet.has(partner) {
@@ -194,19 +198,32 @@ pub spec fn adds_acceptance(before: State, after: State, id: TradeId, who: Name)
     and not (before.trades.row(id) is some(was) and was.is_accepted_by(who))
 }
 
-// Nobody else is made to ask for a trade, and an offer is made only to someone who was asking for
-// it.
+// The skipper has no new request, and any SEEK of theirs has lost no exception or miss.
+pub spec fn asks_no_more(before: State, after: State, name: Name) -> Bool {
+  (before.is_seeking(name) or not after.is_seeking(name)) and every partner: Name {
+    (before.is_asking(name, partner) or not after.is_asking(name, partner))
+      and (before.invites(name, partner) or not after.invites(name, partner))
+  }
+}
+
+// Nobody else is made to ask for a trade, and an offer is made only to someone who was inviting it.
 pub spec fn only_asks_for(before: State, after: State, name: Name) -> Bool {
-  (every other: Name {
-    every partner: Name {
-      other == name or not after.is_asking(other, partner) or before.is_asking(other, partner)
-    }
-  })
+  (every other: Name { other == name or asks_no_more(before, after, other) })
     and every id: TradeId {
       if before.trades.row(id) is none and after.trades.row(id) is some(trade) {
-        trade.is_open_to(name) and before.is_asking(trade.partner_of(name), name)
+        trade.is_open_to(name) and before.invites(trade.partner_of(name), name)
       }
     }
+}
+
+// The change adds a trade between the two.
+pub spec fn adds_offer(before: State, after: State, name: Name, partner: Name) -> Bool {
+  any id: TradeId {
+    before.trades.row(id) is none
+      and after.trades.row(id) is some(trade)
+      and trade.is_open_to(name)
+      and trade.partner_of(name) == partner
+  }
 }
 
 pub spec fn only_speaks_for(before: State, after: State, name: Name) -> Bool {

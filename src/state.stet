@@ -150,6 +150,8 @@ pub fn State.askers_of(self, name: Name) -> List<Name> {
 
 // The skipper has a request that the partner can take up.
 pub fn State.welcomes(self, name: Name, partner: Name) -> Bool {
+  claim result == @invites(name, partner)
+
   match @skipper(name).standing {
     :asking(asked) => asked == partner
     :seeking => not @bars.has((name, partner))
@@ -158,7 +160,18 @@ pub fn State.welcomes(self, name: Name, partner: Name) -> Bool {
 }
 
 pub fn State.clear_bars(edit self, name: Name) {
-  for key in @bars.all().under(name).keys() { @bars.remove(key) }
+  claim every key: (Name, Name) {
+    @bars.row(key) == if key.0 == name { none } else { (old self).bars.row(key) }
+  }
+
+  keys = @bars.all().under(name).keys()
+  for at, removed in keys {
+    invariant every key: (Name, Name) {
+      @bars.row(key) == if keys[..at].has(key) { none } else { (old self).bars.row(key) }
+    }
+
+    @bars.remove(removed)
+  }
 }
 
 // ## Notes and trades

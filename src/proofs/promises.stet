@@ -56,11 +56,7 @@ proof fn holds_no_more(before: State, after: State, name: Name, id: TradeId) {
 }
 
 pub spec fn adds_no_request(before: State, after: State) -> Bool {
-  every name: Name {
-    every partner: Name {
-      before.is_asking(name, partner) or not after.is_asking(name, partner)
-    }
-  }
+  every name: Name { asks_no_more(before, after, name) }
 }
 
 pub spec fn only_removes_trades(before: State, after: State) -> Bool {
