@@ -32,6 +32,27 @@ pub fn ask(edit state: State, name: Name, partner: Name, today: time.Date) {
     )
   }
 
+  // The same goes for a seeker who isn't passed over.
+  claim if succeeds
+      and (old state).invites(partner, name)
+      and has_room_for(old state, partner, name)
+      and not (old state).is_asking(name, partner) {
+    promises.saves_proposal(
+      old state,
+      state,
+      partner,
+      name,
+      proposal(old state, partner, name, today),
+    )
+  }
+
+  // **No second try.** A TRADE either just waits, whatever anyone's notes are, or it leaves the
+  // partner no longer inviting its sender.
+  claim if succeeds and not (old state).invites(partner, name) { state.is_asking(name, partner) }
+  claim if succeeds {
+    state.is_asking(name, partner) or not state.invites(partner, name)
+  }
+
   claim promises.only_asks_for(old state, state, name) and promises.has_same_plans(old state, state)
   claim every asked: Name {
     if succeeds
@@ -75,8 +96,14 @@ pub fn has_had_share(received: [Note], partner: Name) -> Bool {
   received.count(note => note.author == partner) >= max_received_per_partner
 }
 
+pub spec fn has_room_for(state: State, name: Name, partner: Name) -> Bool {
+  state.notes_received_by(name).count(note => note.author == partner) < 1_000
+}
+
 // The skipper's request is open to the partner, and they have room for more of the partner's notes.
 pub fn can_be_tried(state: State, name: Name, partner: Name) -> Bool {
+  claim result == (state.invites(name, partner) and has_room_for(state, name, partner))
+
   state.welcomes(name, partner) and not has_had_share(state.notes_received_by(name), partner)
 }
 
@@ -99,6 +126,7 @@ pub fn make_offer(edit state: State, first: Name, second: Name, today: time.Date
     if promises.adds_offer(old state, state, second, other) { other == first }
   }
 
+  claim not state.invites(first, second)
   claim state.row_of(second)?.standing is not some(:asking(_) | :seeking)
   claim promises.trades_follow_the_steps(old state, state, today)
   claim if (old state).standings_match_offers()
@@ -135,7 +163,7 @@ pub fn record_miss(edit state: State, name: Name, partner: Name) {
   }
 }
 
-fn proposal(state: State, first: Name, second: Name, today: time.Date) -> (Bundle, Bundle)? {
+pub fn proposal(state: State, first: Name, second: Name, today: time.Date) -> (Bundle, Bundle)? {
   bundles.propose(trader(state, first, today), trader(state, second, today))
 }
 

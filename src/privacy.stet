@@ -8,7 +8,8 @@ import ./state { State }
 import ./trades { TradeId }
 
 // The two States may differ in any way in everyone else's notes, in the trades that the viewer
-// isn't in, and in the notes of every bundle that hasn't been released to the viewer.
+// isn't in, in the notes of every bundle that hasn't been released to the viewer, and in whom any
+// SEEK has excepted or missed.
 pub spec fn differ_only_in_secrets(a: State, b: State, viewer: Name) -> Bool {
   identical(a.skippers, b.skippers)
     and identical(a.messages, b.messages)

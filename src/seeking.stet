@@ -1,7 +1,7 @@
 // SEEK, which is a request to trade with anyone. It tries everyone who is waiting, and makes an
 // offer with the best of them.
 import time
-import ./bundles
+import ./bundles { Bundle }
 import ./notes { Name, Note }
 import ./offers
 import ./promises
@@ -12,6 +12,59 @@ import ./state { State }
 data Try { partner: Name, worth: Int? }
 
 pub fn seek(edit state: State, name: Name, excepted: [Name], today: time.Date) {
+  // **No second try.** After a miss, neither of the two invites the other.
+  claim every other: Name {
+    if succeeds
+        and is_tried(old state, name, excepted, other)
+        and offers.proposal(old state, other, name, today) is none {
+      not state.invites(other, name) and not state.invites(name, other)
+    }
+  }
+
+  // **The best partner.** If anyone who is tried has an even trade, the sender gets an offer.
+  claim every other: Name {
+    if succeeds
+        and is_tried(old state, name, excepted, other)
+        and offers.proposal(old state, other, name, today) is not none {
+      not state.is_free(name)
+    }
+  }
+
+  // It's the one that `propose` makes, so all its claims apply, and nobody else's was better.
+  claim every partner: Name {
+    if promises.adds_offer(old state, state, name, partner) {
+      promises.saves_proposal(
+        old state,
+        state,
+        partner,
+        name,
+        offers.proposal(old state, partner, name, today),
+      )
+    }
+  }
+
+  claim every partner: Name {
+    every other: Name {
+      if promises.adds_offer(old state, state, name, partner)
+          and is_tried(old state, name, excepted, other) {
+        is_no_worse(
+          partner,
+          worth_of(offers.proposal(old state, partner, name, today)),
+          other,
+          worth_of(offers.proposal(old state, other, name, today)),
+        )
+      }
+    }
+  }
+
+  // Whoever isn't tried keeps their standing, and gets no offer.
+  claim every other: Name {
+    if other != name and not is_tried(old state, name, excepted, other) {
+      state.row_of(other) == (old state).row_of(other)
+        and not promises.adds_offer(old state, state, name, other)
+    }
+  }
+
   claim every other in excepted {
     if succeeds {
       not state.invites(name, other) and not promises.adds_offer(old state, state, name, other)
@@ -31,11 +84,9 @@ pub fn seek(edit state: State, name: Name, excepted: [Name], today: time.Date) {
   received = state.notes_received_by(name)
   offers.check_room(received)
 
-  tries = try_each(state, name, candidates(state, name, excepted, received), today)
-  missed = tries.filter(tried => tried.worth is none).map(tried => tried.partner)
+  (best, missed) = choose(state, name, candidates(state, name, excepted, received), today)
   prove every other in missed { other != name and state.is_free(other) }
-  if best_partner(tries) is some(partner) {
-    prove not missed.has(partner)
+  if best is some(partner) {
     offers.make_offer(edit state, partner, name, today)
   } else {
     start_seeking(edit state, name, excepted, missed)
@@ -43,6 +94,26 @@ pub fn seek(edit state: State, name: Name, excepted: [Name], today: time.Date) {
 
   prove every other in missed { state.is_free(other) }
   record_misses(edit state, missed, name)
+}
+
+spec fn is_tried(state: State, name: Name, excepted: [Name], other: Name) -> Bool {
+  other != name
+    and not excepted.has(other)
+    and state.invites(other, name)
+    and offers.has_room_for(state, name, other)
+    and offers.has_room_for(state, other, name)
+}
+
+// The worth of the smaller bundle, or none if there's no even trade.
+spec fn worth_of(proposal: (Bundle, Bundle)?) -> Int? {
+  (a, b) = try proposal
+  if a.worth < b.worth { a.worth } else { b.worth }
+}
+
+spec fn is_no_worse(partner: Name, worth: Int?, other: Name, other_worth: Int?) -> Bool {
+  ours = worth else return false
+  theirs = other_worth else return true
+  ours > theirs or (ours == theirs and partner <= other)
 }
 
 fn record_misses(edit state: State, missed: [Name], sender: Name) {
@@ -92,11 +163,8 @@ fn start_seeking(edit state: State, name: Name, excepted: [Name], missed: [Name]
 
 // Returns those who are waiting and aren't passed over. `received` is what the sender has received.
 fn candidates(state: State, name: Name, excepted: [Name], received: [Note]) -> List<Name> {
-  claim every other in result {
-    other != name and not excepted.has(other) and state.invites(other, name)
-  }
-
-  claim result.all_distinct(other => other)
+  proved require received == state.notes_received_by(name)
+  claim every other: Name { result.has(other) == is_tried(state, name, excepted, other) }
 
   state.skippers.all().keys().filter(other => {
     other != name
@@ -106,9 +174,38 @@ fn candidates(state: State, name: Name, excepted: [Name], received: [Note]) -> L
   })
 }
 
+// Tries each of the others. Returns the best, if any has an even trade, and those who have none.
+fn choose(state: State, name: Name, others: [Name], today: time.Date) -> (Name?, List<Name>) {
+  claim every other: Name {
+    result.1.has(other)
+      == (others.has(other) and offers.proposal(state, other, name, today) is none)
+  }
+
+  claim if result.0 is none {
+    every other in others { result.1.has(other) }
+  }
+
+  claim if result.0 is some(partner) {
+    others.has(partner) and not result.1.has(partner) and every other in others {
+      is_no_worse(
+        partner,
+        worth_of(offers.proposal(state, partner, name, today)),
+        other,
+        worth_of(offers.proposal(state, other, name, today)),
+      )
+    }
+  }
+
+  tries = try_each(state, name, others, today)
+  (best_partner(tries), tries.filter(tried => tried.worth is none).map(tried => tried.partner))
+}
+
 // This keeps only the worths, since each pair's bundles may hold two whole logbooks.
 fn try_each(state: State, name: Name, partners: [Name], today: time.Date) -> List<Try> {
   claim result.size == partners.size and every at, tried in result { tried.partner == partners[at] }
+  claim every tried in result {
+    tried.worth == worth_of(offers.proposal(state, tried.partner, name, today))
+  }
 
   sender = offers.trader(state, name, today)
   partners.map(partner => {
@@ -119,8 +216,15 @@ fn try_each(state: State, name: Name, partners: [Name], today: time.Date) -> Lis
 
 // A tie goes to the name that is first in ASCII order.
 fn best_partner(tries: [Try]) -> Name? {
+  claim if result is none {
+    every tried in tries { tried.worth is none }
+  }
+
   claim if result is some(partner) {
-    any best in tries { best.partner == partner and best.worth is not none }
+    any best in tries {
+      best.partner == partner
+        and every tried in tries { is_no_worse(partner, best.worth, tried.partner, tried.worth) }
+    }
   }
 
   ranks = tries.filter_map(tried => (-(try tried.worth), tried.partner))
