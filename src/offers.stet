@@ -53,6 +53,13 @@ pub fn ask(edit state: State, name: Name, partner: Name, today: time.Date) {
     state.is_asking(name, partner) or not state.invites(partner, name)
   }
 
+  // A new one that isn't passed over never just waits, so a miss always counts.
+  claim if succeeds
+      and has_room_for(old state, partner, name)
+      and not (old state).is_asking(name, partner) {
+    not state.invites(partner, name)
+  }
+
   claim promises.only_asks_for(old state, state, name) and promises.has_same_plans(old state, state)
   claim every asked: Name {
     if succeeds
@@ -194,6 +201,10 @@ pub fn accept(edit state: State, name: Name, id: TradeId, today: time.Date) {
 
   claim promises.only_asks_for(old state, state, name) and promises.has_same_plans(old state, state)
   claim promises.adds_no_request(old state, state)
+  claim every other: TradeId {
+    state.trades.row(other) is none or (old state).trades.row(other) is not none
+  }
+
   claim promises.trades_follow_the_steps(old state, state, today)
   claim if succeeds and (old state).standings_match_offers() {
     promises.is_orderly(old state, state, today)
