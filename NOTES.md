@@ -1,7 +1,7 @@
 # Notes
 
 ## Open questions about the spec
-None.
+- **Should a SEEK among full logbooks hold up everyone's changes?** It does, since it has to find the best partner and the ticket sets no limit. Trying 200 full logbooks took 3 to 9 seconds. A skipper can do it again at once by CANCEL and SEEK, and each round uses up just one of the others' requests.
 
 ## Rules that must always hold
 1. Nobody reads a note of mine until we have both accepted the same trade. Offers that I ask for, by name or with a SEEK, may give away a note's area, date and depth, but never anything of its catch.

@@ -11,7 +11,7 @@ Build it with `stet build`. Then give each skipper a random token, and start the
 
 It keeps its data in ./data, or in the folder that DATA names. Whoever runs it can read every note. The protocol is plain text, so beyond a trusted network put it behind a TLS tunnel or a VPN.
 
-To remove a skipper, take their token out of TOKENS and restart. Before it serves anyone, the relay ends every request by or for a name that has no token, and every unreleased offer with one, whoever has accepted it. If it can't save that, it exits with 1. Notes, plans, released trades and chats stay, and SAY still works. Giving the name a token again revives no request or offer, and just replacing a token ends nothing.
+To remove a skipper, take their token out of TOKENS and restart. Before it serves anyone, the relay ends every request by or for a name that has no token, and every unreleased offer with one, whoever has accepted it. If it can't save that, it exits with 1. A removed seeker stands at `IDLE`. Notes, plans, released trades and chats stay, and SAY still works. Giving the name a token again revives no request or offer, and just replacing a token ends nothing.
 
 ## A trade
 Connect with any line client, such as `nc 127.0.0.1 7000`. Use your own tokens, and today's and yesterday's dates in UTC. This was on 2027-01-09:
@@ -52,6 +52,42 @@ Connect with any line client, such as `nc 127.0.0.1 7000`. Use your own tokens, 
     ann< OK
      bo< * SAID ann Thanks, I'll keep clear of there
 
+## Finding a partner
+A skipper who doesn't know whom to ask can let the relay choose. Here Ann plans for 41F2 and has today's note from 50F0. Bo and Cy plan for 50F0 and each have a note from 41F2, but Bo's is yesterday's:
+
+     bo> SEEK
+     bo< OK
+     bo< * SEEKING
+     cy> SEEK EXCEPT di
+     cy< OK
+     cy< * SEEKING
+    ann> SEEK
+    ann< OK
+    ann< * OFFER 1 WITH cy GIVE 224 NOTES 1 GET 224 AREAS 1 ACCEPTED nobody
+     cy< * OFFER 1 WITH ann GIVE 224 NOTES 1 GET 224 AREAS 1 ACCEPTED nobody
+
+It's an ordinary offer, and uses up both requests, however it ends. Bo hears nothing, and goes on seeking.
+
+**A SEEK asks everyone who isn't excepted, so any of them may learn [what an offer gives away](#what-you-can-learn-before-a-trade-is-released).** Those whom you except aren't told.
+
+To *try* two skippers is to work out the offer that they'd get by asking for each other now. If there's no even trade, it's a *miss*. A SEEK tries its sender with everyone who is seeking or is asking for them, and a new TRADE for a seeker tries those two. Nothing else tries a seeker, so SEEK again after you change your notes or plan. A pair is passed over, which is no miss, if:
+- either one's present SEEK excepts the other, or has already missed them; or
+- either holds 1,000 or more notes received from the other.
+
+The sender gets an offer with the one whose smaller bundle is worth most, and a tie goes to the name that's first in ASCII order. Anyone else who had an even trade keeps their request. After a miss, a skipper who asked by name stands at `ENDED skipper uneven`. A seeker gets no news of it, and it counts against their SEEK until that ends. A TRADE that's passed over waits as usual, and the seeker sees `ASKED`.
+
+Every SEEK is a new request, even a repeated one. It never lapses, and outlasts a restart or a change of notes or plan. CANCEL withdraws it, and TRADE replaces it. Its refusals, in order, are `usage`, `no_skipper`, `yourself`, `no_plan`, `busy` and `trades_full`.
+
+**What it costs.** A SEEK prices every pair that it tries. Every other change waits until it's done, though queries are still answered. These were measured on the built relay:
+
+| Skippers tried | Notes each | One SEEK takes |
+|-|-|-|
+| 200 | 25 | 0.02 s |
+| 200 | 1,000, a full logbook | 3 to 9 s |
+| 1,800 | 1,000 | 73 s |
+
+Thousands of received notes on the same few areas make each try slower still, up to the half second that such an offer takes. Misses are saved too, and 3,000 seekers who have all missed each other take about 600 MB of memory.
+
 ## The protocol
 It's lines of UTF-8 over TCP. A reply is `OK …` or `ERR word advice`, and a listing is `OK n` followed by n lines. Anything that gets `OK` is on disk.
 
@@ -63,6 +99,7 @@ It's lines of UTF-8 over TCP. A reply is `OK …` or `ERR word advice`, and a li
 | `PRIVATE note`, `SHARE note`, `DROP note` | Withholds a note, offers it again, or deletes it |
 | `PLAN shallowest deepest area…` | Says where you mean to fish, in up to 16 areas. `PLAN` alone shows it |
 | `TRADE skipper` | Asks for an offer, which is made once they have asked for you too |
+| `SEEK [EXCEPT skipper…]` | Asks for an offer with anyone, apart from those named |
 | `ACCEPT offer` | Accepts an offer. It's safe to repeat |
 | `CANCEL` | Withdraws your request, or declines your offer if it hasn't been released |
 | `STATUS` | Lists where you stand, and then who is asking for you |
@@ -75,7 +112,7 @@ News comes between replies, on lines that begin with `* `:
 | News | Meaning |
 |-|-|
 | `ASKED skipper` | They want to trade with you |
-| `ASKING skipper`, `IDLE` | Your request is waiting, or has been withdrawn |
+| `ASKING skipper`, `SEEKING`, `IDLE` | Your request is waiting, or has been withdrawn |
 | `OFFER n WITH skipper GIVE worth NOTES 1,2 GET worth AREAS count ACCEPTED nobody\|you\|them` | You would give some or all of those notes of yours, and get news of that many areas |
 | `ENDED skipper why` | `uneven` if no even trade can be made, `declined` after a CANCEL, `changed` if either skipper changed a note or plan, `lapsed` at midnight UTC, or `left` if their token was removed |
 | `NOTE n skipper area metres date kilograms`, then `TRADED n WITH skipper` | The trade is released |
@@ -83,9 +120,9 @@ News comes between replies, on lines that begin with `* `:
 | `BYE why` | The relay is closing the connection |
 
 ## Room for received notes
-Received notes count until their trade is deleted, once it's over 30 days old. A skipper who holds 1,000 or more from one partner gets `ERR partner_full` when they send TRADE for that partner, and can still ask anyone else. The partner isn't told, and their own request waits as usual. A trade that crosses the limit is released whole.
+Received notes count until their trade is deleted, once it's over 30 days old. A skipper who holds 1,000 or more from one partner gets `ERR partner_full` when they send TRADE for that partner, and can still ask anyone else. A SEEK passes that pair over. The partner isn't told, and their own request waits as usual. A trade that crosses the limit is released whole.
 
-A skipper who holds 5,000 or more in all gets `ERR trades_full`, whoever they ask. No one partner can bring them to that, but several together still could.
+A skipper who holds 5,000 or more in all gets `ERR trades_full`, whoever they ask, and for SEEK. No one partner can bring them to that, but several together still could.
 
 ## What a note is worth
 A note's *relevance* to its receiver is the product of three scores, none of which goes below 0:
@@ -100,7 +137,7 @@ A bundle has one day's notes from each of its areas: all those of that day that 
 ## What you can learn before a trade is released
 A skipper is told whether an even trade was found, and if so the two worths, the number of areas that they'd get, and who has accepted. They're also told which of their own notes the bundle is drawn from, which depends on the partner's plan but on none of the partner's notes.
 
-Those numbers, and whether there's an offer at all, come from the partner's notes, private ones included. So someone who arranges their plan and notes for it can work out an area where the partner has a note, its date and roughly its depth. If the note is shared, about six offers give its exact depth. If it's private, each offer can confirm one guess at the depth for each area and day. Catches make no difference to the numbers. Every offer takes a fresh request from both skippers, so don't keep asking for someone who never accepts.
+Those numbers, and whether there's an offer at all, come from the partner's notes, private ones included. So someone who arranges their plan and notes for it can work out an area where the partner has a note, its date and roughly its depth. If the note is shared, about six offers give its exact depth. If it's private, each offer can confirm one guess at the depth for each area and day. Catches make no difference to the numbers. Every offer takes a fresh request from both skippers, so don't keep asking for someone who never accepts. A SEEK is such a request to everyone, so except them from it. Each skipper can miss it only once, but each new SEEK gives them another try.
 
 ## Lies
 The relay doesn't look for lies, and false areas or plans can cheat a partner. Pieces of one note that are given false areas are each paid for, and a false plan makes the partner's notes cheap. Every note names its author, and the remedy is for the operator to remove that skipper's token.
@@ -123,13 +160,19 @@ The relay doesn't look for lies, and false areas or plans can cheat a partner. P
 - Two skippers who have traded can send each other a message, unless the sender already has 1,000 in that chat.
 - No query's reply or refusal, and no news, depends on another skipper's notes or on the notes in a bundle that hasn't been released to the reader, except through the terms above (src/privacy.stet). This compares two stores that have the same plans, standings and messages, so it wouldn't see a command that copied a note into one of those.
 
+**Proved of requests and seeking** (src/commands.stet, src/offers.stet, src/seeking.stet)
+- An offer is made only by a TRADE or a SEEK that asks for the partner, and only if the partner is asking for its sender, or has a SEEK that hasn't excepted or missed them. It leaves both with no request, and only a skipper's own TRADE or SEEK gives them another.
+- A miss counts against each SEEK in the pair. A SEEK's exceptions and misses stay for as long as it does, whatever anyone sends, and through the sweep and the step at startup. The TRADE of someone who was excepted or has missed just waits, and their SEEK gets no offer with that seeker.
+- A SEEK that's accepted makes an offer if anyone whom it should try has an even trade, and with the best of them, by the smaller bundle and then by name. It's the offer that the two would get by name. Anyone else's standing changes only if they were tried.
+- No query or news shows whom a SEEK has excepted or missed, beyond where skippers stand.
+
 **Proved of the daily sweep**
 - It edits no note, removes none of the last 30 days, and accepts nothing for anyone.
 - A note that was relevant on the day of a trade is relevant to nobody once that trade expires, so it can't be sold to its receiver again.
 
 **Proved of removing a token** (src/departures.stet)
 - The step at startup leaves no request and no open offer with a name that has no token.
-- It changes no note, plan, message or released trade, and ends no request or offer between two skippers who both have tokens.
+- It changes no note, plan, message or released trade, and ends no request or offer between two skippers who both have tokens, and no SEEK of a skipper who has one.
 - From then on, no command from a skipper who has a token makes a request or an offer with such a name, or releases a trade with one. Nor does the sweep.
 
 **Proved of the offer that two skippers get**
@@ -145,8 +188,9 @@ The relay doesn't look for lies, and false areas or plans can cheat a partner. P
 **Only tested**
 - The three scores, and that another boat's note counts for half. The claims about worth use these as the code has them, and only say that a fresh note from a planned area and depth is fully relevant.
 - Parsing a line, the wording of replies and news, and that a release or a message is pushed. A referee accounts for every word that three skippers are sent while they act at random, and checks the prices.
-- That a command's own reply or refusal gives no note away, and that a valid NOTE, PLAN, TRADE or CANCEL is accepted.
+- That a command's own reply or refusal gives no note away, and that a valid NOTE, PLAN, TRADE, SEEK or CANCEL is accepted.
+- That a SEEK with no offer stands until its skipper ends it, that a new one forgets the last one's exceptions and misses, that those who weren't the best keep their requests, and that a miss is no news to a seeker. A plain model checks every standing and line of news while four skippers ask at random.
 - That both get their bundles or neither does, through races, crashes, power loss and a full disk.
 - That nobody is served until the step at startup is on disk, through crashes and a full disk, and that it leaves skippers at `ENDED skipper left` or `IDLE`.
 - That CHAT lists only those two skippers' messages.
-- Which token signs in whom, that what has expired is removed, and the quotas, including each skipper's connections and each partner's share of their room. test/run.py runs the largest trades through the built relay, where an offer takes a tenth or two of a second. It can take half a second if both skippers hold thousands of notes on the same few areas, and other changes wait for it.
+- Which token signs in whom, that what has expired is removed, and the quotas, including each skipper's connections and each partner's share of their room. test/run.py runs the largest trades through the built relay, where an offer takes a tenth or two of a second. It can take half a second if both skippers hold thousands of notes on the same few areas, and other changes wait for it. That script also times a SEEK among 200 seekers, and slow/full_logbooks.py does so with full logbooks.
