@@ -1,7 +1,7 @@
 # Notes
 
 ## Open questions about the spec
-- **Should a SEEK among full logbooks hold up everyone's changes?** It does, since it has to find the best partner and the ticket sets no limit. Trying 200 full logbooks took 3 to 9 seconds. A skipper can do it again at once by CANCEL and SEEK, and each round uses up just one of the others' requests.
+None.
 
 ## Rules that must always hold
 1. Nobody reads a note of mine until we have both accepted the same trade. Offers that I ask for, by name or with a SEEK, may give away a note's area, date and depth, but never anything of its catch.
@@ -16,6 +16,8 @@
 10. Removing a token never takes back either half of a released trade.
 11. Once someone has missed a SEEK of mine, they can't try other notes or plans against it.
 12. I get an offer only with someone whom I'm asking for, or whom my SEEK doesn't except, and one request brings one offer at most.
+13. Nobody sees my reason but the skipper whose offer I declined.
+14. An offer that I have declined is never released, with a reason or without.
 
 ## Other rules
 - An area is an ICES statistical rectangle, such as 41F2, so the relay only covers the north-east Atlantic. A catch is kilograms of cod, and 0 is good news.
@@ -34,9 +36,13 @@
 - A TRADE replaces its sender's SEEK before anyone is tried, so that SEEK's exceptions and misses don't hold it back.
 - A SEEK keeps its exceptions and misses for as long as it stands, even if its own skipper changes their notes or plan, or the other's token is removed and given back.
 - A SEEK may except a name twice, and as many names as fit on its line.
+- A SEEK has no limit on its work, and other changes may wait for it. If a skipper keeps holding up the relay with full logbooks, the remedy is to remove their token.
+- A CANCEL's reason is checked first, so a bad one gets `ERR reason` even if there is only a request to withdraw, and that request stays.
+- A reason loses the same white space at its ends as a message does, which is ASCII's, tabs included. Other spaces are kept, even if it has nothing else. A line that isn't UTF-8 gets `ERR unknown`, whatever its command.
+- A reason is part of the other skipper's standing. So it lasts until that changes, even past 30 days or the removal of either token.
 - Requests and offers outlast a dropped link, and a restart at which both skippers still have a token. A SEEK needs only its own skipper's. A request never lapses.
 - A removed skipper who had a request or an offer stands at `IDLE`, and any other keeps their standing. One whom they were only asking keeps theirs too, and no longer sees `ASKED`.
-- A name is a skipper, so whoever is given a token for it next gets its notes, trades and chats.
+- A name is a skipper, so whoever is given a token for it next gets its notes, trades and chats, and its standing with any reason in it.
 - On signing in, a skipper is told where they stand and who is asking. What was released or said while they were away is in TRADES, READ and CHAT.
 - News of where a skipper stands gives the latest standing, so a slow connection may skip one. It never skips a released note or a message.
 - A skipper may have 1,000 notes, and 24 for one area and day.
