@@ -78,12 +78,13 @@ The sender gets an offer with the one whose smaller bundle is worth most, and a 
 
 Every SEEK is a new request, even a repeated one. It never lapses, and outlasts a restart or a change of notes or plan. CANCEL withdraws it, and TRADE replaces it. Its refusals, in order, are `usage`, `no_skipper`, `yourself`, `no_plan`, `busy` and `trades_full`.
 
-**What it costs.** A SEEK prices every pair that it tries. Every other change waits until it's done, though queries are still answered. These were measured on the built relay:
+**What it costs.** A SEEK prices every pair that it tries. It has no limit, and every other change waits until it's done, though queries are still answered. Among 200 full logbooks this can take half a minute. If a skipper keeps holding up the relay like that, remove their token. These were measured on the built relay, in separate runs:
 
 | Skippers tried | Notes each | One SEEK takes |
 |-|-|-|
 | 200 | 25 | 0.02 s |
-| 200 | 1,000, a full logbook | 3 to 9 s |
+| 200 | 120, a month's hauls | 0.14 s |
+| 200 | 1,000, a full logbook | 18 to 28 s |
 | 1,800 | 1,000 | 73 s |
 
 Thousands of received notes on the same few areas make each try slower still, up to the half second that such an offer takes. Misses are saved too, and 3,000 seekers who have all missed each other take about 600 MB of memory.
