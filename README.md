@@ -102,7 +102,7 @@ It's lines of UTF-8 over TCP. A reply is `OK …` or `ERR word advice`, and a li
 | `TRADE skipper` | Asks for an offer, which is made once they have asked for you too |
 | `SEEK [EXCEPT skipper…]` | Asks for an offer with anyone, apart from those named |
 | `ACCEPT offer` | Accepts an offer. It's safe to repeat |
-| `CANCEL` | Withdraws your request, or declines your offer if it hasn't been released |
+| `CANCEL [reason]` | Withdraws your request, or declines your offer if it hasn't been released, and tells that partner why |
 | `STATUS` | Lists where you stand, and then who is asking for you |
 | `TRADES`, `READ trade` | Lists your released trades, or the notes that one brought you |
 | `SAY skipper message`, `CHAT skipper` | Sends a message to someone you have traded with, or lists your chat |
@@ -116,9 +116,20 @@ News comes between replies, on lines that begin with `* `:
 | `ASKING skipper`, `SEEKING`, `IDLE` | Your request is waiting, or has been withdrawn |
 | `OFFER n WITH skipper GIVE worth NOTES 1,2 GET worth AREAS count ACCEPTED nobody\|you\|them` | You would give some or all of those notes of yours, and get news of that many areas |
 | `ENDED skipper why` | `uneven` if no even trade can be made, `declined` after a CANCEL, `changed` if either skipper changed a note or plan, `lapsed` at midnight UTC, or `left` if their token was removed |
+| `ENDED skipper declined reason` | They declined your offer, and said why |
 | `NOTE n skipper area metres date kilograms`, then `TRADED n WITH skipper` | The trade is released |
 | `SAID skipper message` | A chat message |
 | `BYE why` | The relay is closing the connection |
+
+## Saying why you decline
+    ann> CANCEL hauling now, ask at six
+    ann< OK
+    ann< * ENDED bo declined
+     bo< * ENDED ann declined hauling now, ask at six
+
+The reason is the rest of the line, with its own spacing, less any spaces at its ends. Only the other skipper in the offer is told it: in the news, in STATUS and on signing in. It outlasts a restart, and goes when their standing next changes. A CANCEL that only withdraws a request tells nobody its reason.
+
+A reason may have up to 80 bytes of UTF-8. One that's longer, or has a character that SAY would refuse, gets `ERR reason`, which comes before `no_offer`. **A refused CANCEL declines nothing,** so an offer that you have accepted can still be released.
 
 ## Room for received notes
 Received notes count until their trade is deleted, once it's over 30 days old. A skipper who holds 1,000 or more from one partner gets `ERR partner_full` when they send TRADE for that partner, and can still ask anyone else. A SEEK passes that pair over. The partner isn't told, and their own request waits as usual. A trade that crosses the limit is released whole.

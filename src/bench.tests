@@ -17,7 +17,7 @@ pub type Bench { pub state: State = State(), pub today: time.Date = samples.toda
 // Handles a request as a session does. A refusal is returned without its advice.
 pub fn Bench.send(edit self, name: Str, line: Str) -> Text {
   var draft = copy @state
-  reply = respond(edit draft, name, line, @today) catch reason { return "ERR {reason.name}" }
+  reply = respond(edit draft, name, line, @today) catch refusal { return "ERR {refusal.name}" }
 
   var tx = saved_state.fake_tx("", @today.start_of_day())
   saved_state.run_rules(@state, draft, edit tx)

@@ -54,8 +54,8 @@ pub fn history(state: State, name: Name, partner: Name) -> List<Message> {
 
 fn check_open(state: State, name: Name, partner: Name) {
   claim succeeds == state.have_traded(name, partner)
-  claim if fails Refusal(reason) {
-    reason == if partner == name { :yourself } else { :no_chat }
+  claim if fails Refusal(refusal) {
+    refusal == if partner == name { :yourself } else { :no_chat }
   }
 
   if partner == name { fail Refusal.yourself }

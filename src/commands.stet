@@ -57,7 +57,7 @@ pub fn run(edit state: State, fleet: [Name], name: Name, command: Command, now: 
   }
 
   // A CANCEL that gets OK leaves them in no offer, so an earlier ACCEPT can release nothing.
-  claim if succeeds and command is :cancel and (old state).standings_match_offers() {
+  claim if succeeds and command is :cancel(_) and (old state).standings_match_offers() {
     every id: TradeId { not state.is_in_offer(name, id) }
   }
 
@@ -99,7 +99,7 @@ pub fn run(edit state: State, fleet: [Name], name: Name, command: Command, now: 
       seeking.seek(edit state, name, excepted, today)
     }
     :accept(id) => offers.accept(edit state, name, id, today)
-    :cancel => offers.cancel(edit state, name)
+    :cancel(reason) => offers.cancel(edit state, name, reason)
     :say(partner, line) => chat.say(edit state, name, partner, line, now)
   }
 

@@ -73,7 +73,7 @@ test "only its author can mark or drop a note, and its number isn't used again" 
 
 test "HELP lists the commands" {
   var bench = Bench {}
-  usage = each("DROP note", "SEEK [EXCEPT skipper...]")
+  usage = each("DROP note", "SEEK [EXCEPT skipper...]", "CANCEL [reason]")
   expect bench.send("ann", "help").lines().has(usage)
 }
 
@@ -93,6 +93,7 @@ const sample_lines: List<Text> = [
   "TRADE bo",
   "SEEK EXCEPT bo cy",
   "ACCEPT 1",
+  "CANCEL not today",
   "READ 1",
   "SAY bo Thanks, skipper",
   "CHAT bo",

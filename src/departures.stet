@@ -59,7 +59,7 @@ fn settle_skipper(edit state: State, fleet: [Name], name: Name) {
       stop_waiting(edit state, fleet, first, second)
       stop_waiting(edit state, fleet, second, first)
     }
-    :idle | :traded(_, _) | :ended(_, _) => {}
+    :idle | :traded(_, _) | :ended(_, _) | :turned_down(_, _) => {}
   }
 }
 

@@ -726,3 +726,116 @@ test "an exception isn't announced, and outlasts the excepted skipper's token" {
     expect ask_afresh("cy", "SEEK\nSTATUS") == "OK\nOK 1\nSEEKING"
   })
 }
+
+// ## Saying why
+
+const anns_second_offer = "OFFER 2 WITH bo GIVE 224 NOTES 1,2 GET 224 AREAS 1"
+const bos_second_offer = "OFFER 2 WITH ann GIVE 224 NOTES 1,2 GET 224 AREAS 1"
+
+// Ann and Bo have completed trade 1, and nobody has accepted their offer 2. All three are signed
+// in, and have read their news.
+fn with_second_offer(scene: fn()) {
+  with_server(() => {
+    send_all("ann", ["PLAN 80 120 41F2 41F3", "NOTE 50F0 100 2027-03-01 350", "TRADE bo"])
+    send_all("bo", ["PLAN 80 120 50F0 50F1", "NOTE 41F2 100 2027-03-01 20", "TRADE ann"])
+    for name in ["ann", "bo"] { send_all(name, ["ACCEPT 1"]) }
+    send_all("ann", ["NOTE 50F1 100 2027-03-01 350", "TRADE bo"])
+    send_all("bo", ["NOTE 41F3 100 2027-03-01 20", "TRADE ann"])
+
+    for (name, offer) in [("ann", anns_second_offer), ("bo", bos_second_offer)] {
+      expect send(name, "LOGIN {token(name)}") == "OK {name}\n* {offer} ACCEPTED nobody"
+    }
+
+    sign_in("cy")
+    scene()
+  })
+}
+
+// Ann sends a CANCEL that has to decline her offer with Bo.
+fn decline(line: Str) { expect send("ann", line) == "OK\n* ENDED bo declined" }
+
+test "a reason goes to the skipper whose offer was declined, and to nobody else" {
+  with_second_offer(() => {
+    decline("CANCEL hauling now, ask at six")
+    expect receive("bo") == "* ENDED ann declined hauling now, ask at six"
+    expect send("bo", "STATUS") == "OK 1\nENDED ann declined hauling now, ask at six"
+    expect receive("cy") == ""
+    expect send("cy", "STATUS") == "OK 1\nIDLE"
+    expect send("ann", "CHAT bo") == "OK 0"
+  })
+}
+
+test "an offer that was declined with a reason can't be released" {
+  with_second_offer(() => {
+    send_all("bo", ["ACCEPT 2"])
+    send_all("ann", ["CANCEL too small"])
+    expect standing_of("bo") == "ENDED ann declined too small"
+    expect ask_afresh("ann", "ACCEPT 2").starts_with("ERR no_offer ")
+    expect ask_afresh("bo", "READ 2").starts_with("ERR no_trade ")
+  })
+}
+
+test "a reason outlasts a restart, and goes when the standing next changes" {
+  with_second_offer(() => {
+    close("bo")
+    decline("CANCEL gone in to Tórshavn")
+    if each(true, false) { power_loss() } else { send_sigterm() }
+    start([tokens_for(each(everyone, ["bo"], ["ann"]))])
+    restart_with(everyone)
+
+    expect send("bo", "LOGIN {token("bo")}") == "OK bo\n* ENDED ann declined gone in to Tórshavn"
+    expect send("bo", "TRADE ann") == "OK\n* ASKING ann"
+    expect send("bo", "CANCEL") == "OK\n* IDLE"
+  })
+}
+
+test "a reason has at most 80 bytes and no control characters, or the offer stands" {
+  with_second_offer(() => {
+    for reason in ["x".repeat(81), "ø".repeat(41), "a\tb", "a\r* TRADED 2 WITH ann"] {
+      expect send("ann", "CANCEL {reason}")
+        == "ERR reason a reason has at most 80 bytes, and no control characters"
+    }
+
+    expect standing_of("ann") == "{anns_second_offer} ACCEPTED nobody"
+    expect receive("bo") == ""
+
+    longest = each("ø".repeat(40), "x".repeat(80))
+    decline("CANCEL  {longest} ")
+    expect receive("bo") == "* ENDED ann declined {longest}"
+  })
+}
+
+test "a reason keeps its own spacing, and a later CANCEL can't change it" {
+  with_second_offer(() => {
+    decline("cancel   not  today  ")
+    expect send("ann", "CANCEL again").starts_with("ERR no_offer ")
+    expect send("ann", "CANCEL {"x".repeat(81)}").starts_with("ERR reason ")
+    expect write_bytes("bo", "STATUS\n", 5s).bytes()
+      == "* ENDED ann declined not  today\nOK 1\nENDED ann declined not  today\n"
+  })
+}
+
+test "a CANCEL needs no reason, and one that withdraws a request tells nobody its reason" {
+  with_second_offer(() => {
+    decline("CANCEL")
+    expect receive("bo") == "* ENDED ann declined"
+
+    expect send("ann", "TRADE bo") == "OK\n* ASKING bo"
+    expect send("ann", "CANCEL never mind") == "OK\n* IDLE"
+    expect send("bo", "STATUS") == "* ASKED ann\nOK 1\nENDED ann declined"
+    seek_in_vain("ann")
+    expect send("ann", "CANCEL off home") == "OK\n* IDLE"
+  })
+}
+
+test "a reason doesn't carry over to the next offer, which either skipper may decline" {
+  with_second_offer(() => {
+    decline("CANCEL later")
+    for name in ["ann", "bo"] { send_all(name, ["SEEK"]) }
+    expect standing_of("bo").starts_with("OFFER 3 WITH ann ")
+
+    send_all("bo", ["CANCEL my turn to say no"])
+    expect standing_of("ann") == "ENDED bo declined my turn to say no"
+    expect standing_of("bo") == "ENDED ann declined"
+  })
+}

@@ -2,6 +2,7 @@
 // time, so no other trade can change what its notes are worth.
 import time
 import ./bundles { Bundle, Trader }
+import ./messages { Reason }
 import ./notes { Name, Note }
 import ./promises
 import ./refusal { Refusal }
@@ -227,8 +228,8 @@ pub fn accept(edit state: State, name: Name, id: TradeId, today: time.Date) {
   }
 }
 
-// Withdraws a request, or declines an offer.
-pub fn cancel(edit state: State, name: Name) {
+// Withdraws a request, or declines an offer. Only the partner in that offer is told the reason.
+pub fn cancel(edit state: State, name: Name, reason: Reason?) {
   claim promises.only_removes_trades(old state, state)
     and promises.adds_no_request(old state, state)
   claim promises.has_same_plans(old state, state)
@@ -238,8 +239,12 @@ pub fn cancel(edit state: State, name: Name) {
 
   match state.skipper(name).standing {
     :asking(_) | :seeking => state.set_standing(name, :idle)
-    :offered(_) => call_off(edit state, name, :declined)
-    :idle | :traded(_, _) | :ended(_, _) => fail Refusal.no_offer
+    :offered(id) => {
+      partner = state.trade(id).terms_for(name).partner
+      call_off(edit state, name, :declined)
+      if reason is some(given) { state.set_standing(partner, :turned_down(name, given)) }
+    }
+    :idle | :traded(_, _) | :ended(_, _) | :turned_down(_, _) => fail Refusal.no_offer
   }
 }
 

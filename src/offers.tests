@@ -64,6 +64,43 @@ test "an acceptance doesn't carry over to the next offer" {
   expect bench.send("bo", "READ 2") == "ERR no_trade"
 }
 
+test "a reason is trimmed as a message is, and may begin with the command's own word" {
+  var bench = bench_with_offer()
+  (line, ending) = each(
+    ("CANCEL \t ", "declined"),
+    ("\tCANCEL\tlater\t", "declined later"),
+    ("CANCEL CANCEL", "declined CANCEL"),
+    ("CANCEL \u{a0}", "declined \u{a0}"),
+  )
+  bench.send_all("ann", [line])
+  expect bench.status("bo") == "ENDED ann {ending}"
+}
+
+test "a reason may have just the characters that a message may" (character: Char) {
+  var bench = bench_with_offer()
+  bench.add_release("ann", 1, "bo", 1)
+  words = "a{character}b"
+  expect (bench.send("ann", "SAY bo {words}"), bench.send("ann", "CANCEL {words}")) is ("OK", "OK")
+    | ("ERR message", "ERR reason")
+}
+
+test "a bad reason is refused even for a request, which stays" {
+  var bench = Bench {}
+  (request, standing) = each(("TRADE bo", "ASKING bo"), ("SEEK", "SEEKING"))
+  bench.send_all("ann", ["PLAN 80 120 41F2", request])
+  expect bench.send("ann", "CANCEL {"x".repeat(81)}") == "ERR reason"
+  expect bench.status("ann") == standing
+}
+
+test "a reason stays through all that leaves the standing alone" {
+  var bench = bench_with_offer()
+  bench.send_all("ann", ["CANCEL later", "TRADE bo", "CANCEL never mind"])
+  bench.send_all("bo", ["PLAN 80 120 50F1", "DROP 1"])
+  expect bench.send("bo", "CANCEL why not") == "ERR no_offer"
+  bench.sweep_on_day(400)
+  expect bench.status("bo") == "ENDED ann declined later"
+}
+
 test "any change to notes or a plan ends the offer, and a refused one doesn't" {
   var bench = bench_with_offer()
   expect bench.send("ann", "DROP 9") == "ERR no_note"

@@ -25,7 +25,7 @@ pub spec fn differ_only_in_secrets(a: State, b: State, viewer: Name) -> Bool {
 type Outcome = replied(Text) | refused(Refusal)
 
 fn outcome(respond: fn() -> Text fails Refusal) -> Outcome {
-  :replied(respond() catch reason { return :refused(reason) })
+  :replied(respond() catch refusal { return :refused(refusal) })
 }
 
 // **Sealed notes.** No query's reply or refusal depends on a secret.

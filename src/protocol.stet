@@ -1,7 +1,7 @@
 // Parses a line into a request. README.md lists the commands.
 import time
 import ./areas { Area }
-import ./messages { Line }
+import ./messages { Line, Reason }
 import ./notes { Haul, Kilograms, Metres, Name, NoteId }
 import ./plans { Plan }
 import ./refusal { Refusal }
@@ -16,7 +16,7 @@ pub type Command =
   | ask(Name)
   | seek(excepted: List<Name>)
   | accept(TradeId)
-  | cancel
+  | cancel(Reason?)
   | say(Name, Line)
 
 // These change what an offer would be based on.
@@ -36,7 +36,7 @@ pub const usages: List<Text> = [
   "TRADE skipper",
   "SEEK [EXCEPT skipper...]",
   "ACCEPT offer",
-  "CANCEL",
+  "CANCEL [reason]",
   "STATUS",
   "TRADES",
   "READ trade",
@@ -73,7 +73,8 @@ pub fn parse(line: [u8]) -> Request {
     ("SEEK", [keyword, _, ..]) if keyword.equals_no_case_ascii("EXCEPT") =>
       :command(:seek(words[2..].map(word => Text(word))))
     ("ACCEPT", [id]) => :command(:accept(parse_id(id)))
-    ("CANCEL", []) => :command(:cancel)
+    ("CANCEL", []) => :command(:cancel(none))
+    ("CANCEL", [_, ..]) => :command(:cancel(parse_reason(text, verb)))
     ("STATUS", []) => :query(:status)
     ("TRADES", []) => :query(:trades)
     ("READ", [id]) => :query(:read(parse_id(id)))
@@ -95,6 +96,10 @@ fn parse_id(word: Str) -> Int { word.parse_digits(10) else fail Refusal.usage }
 fn parse_message(text: Str, verb: Str, partner: Str) -> Line {
   rest = text.trim().trim_prefix(verb).trim().trim_prefix(partner).trim()
   Line.of(rest) else fail Refusal.message
+}
+
+fn parse_reason(text: Str, verb: Str) -> Reason {
+  Reason.of(text.trim().trim_prefix(verb).trim()) else fail Refusal.reason
 }
 
 fn parse_haul(area: Str, depth: Str, date: Str) -> Haul {

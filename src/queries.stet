@@ -67,6 +67,7 @@ pub fn standing_line(state: State, name: Name) -> Text {
     }
     :traded(id, partner) => "TRADED {id} WITH {partner}"
     :ended(partner, ending) => "ENDED {partner} {ending.name}"
+    :turned_down(partner, reason) => "ENDED {partner} declined {reason}"
   }
 }
 

@@ -74,7 +74,7 @@ fn respond(fleet: [Name], name: Name, line: [u8]) -> Text? {
     }
   } catch e {
     match e {
-      Refusal(reason) => refused(reason)
+      Refusal(refusal) => refused(refusal)
       error.Error(failure) => {
         Log.line("can't save a change: {failure}")
         refused(if failure.had_no_effect() { :unsaved } else { :unsure })
@@ -90,7 +90,7 @@ fn save(fleet: [Name], name: Name, command: Command) -> Text {
   )
 }
 
-fn refused(reason: Refusal) -> Text { "ERR {reason.name} {reason.advice}" }
+fn refused(refusal: Refusal) -> Text { "ERR {refusal.name} {refusal.advice}" }
 
 pub fn send_goodbye(socket: net.Conn, reason: listener.EndReason) {
   match reason {

@@ -5,7 +5,7 @@ import time
 import server/saved_state
 import server/store
 import ./bundles { Trader }
-import ./messages { Message, MessageId }
+import ./messages { Message, MessageId, Reason }
 import ./notes { Haul, Name, Note, NoteId }
 import ./plans { Plan }
 import ./promises
@@ -28,6 +28,7 @@ pub type Standing =
   | traded(TradeId, Name)
   | ended(Name, Ending)
   | seeking
+  | turned_down(Name, Reason)  // That skipper declined the offer, and said why.
 
 pub data Skipper {
   last_note_id: NoteId = 0,
@@ -155,7 +156,7 @@ pub fn State.welcomes(self, name: Name, partner: Name) -> Bool {
   match @skipper(name).standing {
     :asking(asked) => asked == partner
     :seeking => not @bars.has((name, partner))
-    :idle | :offered(_) | :traded(_, _) | :ended(_, _) => false
+    :idle | :offered(_) | :traded(_, _) | :ended(_, _) | :turned_down(_, _) => false
   }
 }
 
