@@ -173,7 +173,7 @@ test "skippers who ask and accept at once make one trade" {
 test "when a change of mind races the last acceptance, exactly one of them wins" {
   with_server(() => {
     reach_last_acceptance()
-    second_thought = each("CANCEL", "PRIVATE 1")
+    second_thought = each("CANCEL", "CANCEL too small", "PRIVATE 1")
     (anns, bos) = simulate(
       only: [],
       () => tasks.all(() => send("ann", second_thought), () => send("bo", "ACCEPT 1")),
@@ -837,5 +837,34 @@ test "a reason doesn't carry over to the next offer, which either skipper may de
     send_all("bo", ["CANCEL my turn to say no"])
     expect standing_of("ann") == "ENDED bo declined my turn to say no"
     expect standing_of("bo") == "ENDED ann declined"
+  })
+}
+
+test "when both decline at once, just one reason is told" {
+  with_second_offer(() => {
+    simulate(only: [], () => {
+      _ = tasks.map(["ann", "bo"], name => send(name, "CANCEL {name} says no"))
+    })
+
+    expect (standing_of("ann")[..], standing_of("bo")[..]) is (
+      "ENDED bo declined",
+      "ENDED ann declined ann says no",
+    ) | ("ENDED bo declined bo says no", "ENDED ann declined")
+  })
+}
+
+test "whatever fails, an offer is declined together with its reason, or still stands" {
+  with_server(() => {
+    reach_last_acceptance()
+    reply = simulate(() => send("ann", "CANCEL too small"))
+
+    // A CANCEL with no answer may still be on its way to disk.
+    if reply.is_empty() { wait(10s) }
+    standing = standing_of("bo")
+    is_declined = standing == "ENDED ann declined too small"
+    expect is_declined or (standing == "{bos_offer} ACCEPTED them" and not reply.starts_with("OK"))
+
+    _ = ask_afresh("bo", "ACCEPT 1")
+    expect is_released_to_both() == not is_declined
   })
 }

@@ -19,6 +19,8 @@ data Boat {
   accepted: Set<Int> = Set(),
   quotes: Map<Int, Quote> = Map(),
   partners: Set<Text> = Set(),  // those that it has traded with
+  offer: Int? = none,           // The one that it's in, by the latest news.
+  turned_down: Text? = none,    // The line with a reason that it may be told, until its next news.
 }
 
 // What an offer told a boat when it was made.
@@ -30,7 +32,13 @@ fn Quote.text(self) -> Text {
 
 fn Slip.text(self) -> Text { "41F{@column} {@depth} {date_of(@day)} {@cod}" }
 
-type Referee { boats: Map<Text, Boat>, day: Int = 10, last_cod: Int = 900_000, last_offer: Int = 0 }
+type Referee {
+  boats: Map<Text, Boat>,
+  day: Int = 10,
+  last_cod: Int = 900_000,
+  last_offer: Int = 0,
+  declined: Set<Int> = Set(),
+}
 
 fn is_same_haul(a: Slip, b: Slip) -> Bool {
   (a.column, a.depth, a.day) == (b.column, b.depth, b.day)
@@ -97,7 +105,11 @@ fn Referee.act(edit self, edit bench: Bench, edit rng: random.Rng, name: Text) -
       boat.column = rng.below(5)
       bench.send(name, "PLAN 80 120 41F{boat.column}")
     }
-    8 => bench.send(name, "CANCEL")
+    8 => @cancel(
+      edit bench,
+      name,
+      if rng.chance(0.3) { "" } else { "ask at {rng.below(1_000_000)}" },
+    )
     9..=13 => bench.send(name, "TRADE {fleet[rng.below(3)]}")
     14 => {
       partner = fleet[rng.below(3)]
@@ -111,6 +123,19 @@ fn Referee.act(edit self, edit bench: Bench, edit rng: random.Rng, name: Text) -
   }
 }
 
+fn Referee.cancel(edit self, edit bench: Bench, name: Text, reason: Str) -> Text {
+  reply = bench.send(name, "CANCEL {reason}")
+  if reply == "OK" and @boats[name].offer is some(offer) {
+    @declined.add(offer)
+    partner = @boats[name].quotes[offer].partner
+    if reason != "" {
+      @boats[partner].turned_down = "ENDED {name} declined {reason}"
+    }
+  }
+
+  reply
+}
+
 fn Boat.send(edit self, edit bench: Bench, name: Str, line: Str) -> Text {
   reply = bench.send(name, line)
   if reply == "OK" and line.strip_prefix("ACCEPT ") is some(offer) { @accepted.add(number(offer)) }
@@ -121,10 +146,18 @@ fn date_of(day: Int) -> Text { "2027-03-{day.zero_pad(2)}" }
 
 fn number(word: Str) -> Int { word.to_int() else panic("{word} isn't a number") }
 
+fn Boat.follow_standing(edit self, line: Str) {
+  words = line.words().list()
+  if words[0] is "ASKED" | "NOTE" | "SAID" { return }
+  @offer = if words is ["OFFER", offer, ..] { number(offer) } else { none }
+  if @turned_down != line { @turned_down = none }
+}
+
 // Returns the notes that this news delivers, and checks that each may be delivered.
 fn Referee.hear(edit self, name: Text, pushed: Str) -> List<Slip> {
   var delivered = List<Slip>()
   for line in pushed.lines() {
+    @boats[name].follow_standing(line.trim_prefix("* "))
     match line.words().list() {
       [
         "*",
@@ -160,6 +193,7 @@ fn Referee.hear(edit self, name: Text, pushed: Str) -> List<Slip> {
         (giver, receiver) = (@boats[author], @boats[name])
         slip = giver.own.first_where(own => own.cod == number(cod)) else panic("it was dropped")
         expect giver.accepted.has(number(offer)) and receiver.accepted.has(number(offer))
+        expect not @declined.has(number(offer))
         expect giver.quotes[number(offer)].ids.has(slip.id)
         expect not giver.private_ids.has(slip.id)
         expect not (receiver.own + receiver.received).any(held => is_same_haul(held, slip))
@@ -207,6 +241,7 @@ fn may_be_told(boat: Boat, line: Str) -> Bool {
     ["ERR", why] => why.bytes.all(c => c is 'a'..='z' | '_')
     ["ASKING" | "ASKED", who] => fleet.has(who)
     ["ENDED", who, "uneven" | "declined" | "changed" | "lapsed"] => fleet.has(who)
+    ["ENDED", ..] => boat.turned_down == line
     ["SAID", who, "hello"] => boat.partners.has(who)
     ["TRADED", offer, "WITH", who] => boat.quotes[number(offer)].partner == who
     ["OFFER", offer, ..] => ["nobody", "you", "them"].any(who => {
@@ -284,12 +319,15 @@ test "random skippers do reach trades" {
 test "the referee notices an area, a depth or a date in any line" {
   slip = Slip { author: "ann", id: 1, column: 2, depth: 100, day: 10, cod: 900_001 }
   quote = Quote { day: 10, partner: "ann", gives: 224, ids: [1], gets: 208, areas: 1 }
-  boat = Boat { last_id: 1, received: [slip], quotes: Map.of_pairs([(1, quote)]) }
+  turned_down = "ENDED ann declined later"
+  boat = Boat { last_id: 1, received: [slip], quotes: Map.of_pairs([(1, quote)]), turned_down }
   line = each(
     "OK",
     "ERR busy",
     "ASKED ann",
     "ENDED ann uneven",
+    "ENDED ann declined",
+    "ENDED ann declined later",
     "OFFER 1 {quote.text()} ACCEPTED you",
     "ann {slip.text()}",
   )

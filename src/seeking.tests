@@ -305,16 +305,21 @@ fn Model.ask(edit self, bench: Bench, name: Text, partner: Text) -> Text {
   "OK"
 }
 
-// Returns false if the skipper has no offer.
-fn Model.end_offer(edit self, name: Text, why: Str) -> Bool {
-  partner = Text(@boats[name].standing.strip_prefix("OFFER ") else return false)
-  @stand(name, "ENDED {partner} {why}")
-  @stand(partner, "ENDED {name} {why}")
-  true
+fn Model.change_logbook(edit self, name: Text) {
+  partner = Text(@boats[name].standing.strip_prefix("OFFER ") else return)
+  @stand(name, "ENDED {partner} changed")
+  @stand(partner, "ENDED {name} changed")
 }
 
-fn Model.cancel(edit self, name: Text) -> Text {
-  if @end_offer(name, "declined") { return "OK" }
+fn Model.cancel(edit self, name: Text, reason: Str = "") -> Text {
+  if reason.size > 80 { return "ERR reason" }
+  if @boats[name].standing.strip_prefix("OFFER ") is some(offered) {
+    partner = Text(offered)
+    @stand(name, "ENDED {partner} declined")
+    @stand(partner, "ENDED {name} declined {reason}".trim_end())
+    return "OK"
+  }
+
   if @boats[name].standing.cut(' ').0 is not "SEEKING" | "ASKING" { return "ERR no_offer" }
   @stand(name, "IDLE")
   "OK"
@@ -323,13 +328,17 @@ fn Model.cancel(edit self, name: Text) -> Text {
 // One skipper does something at random, both in the model and at the relay.
 fn Model.act(edit self, edit bench: Bench, edit rng: random.Rng) {
   (name, other) = (fleet[rng.below(4)], fleet[rng.below(4)])
-  (line, reply) = match rng.below(10) {
+  (line, reply) = match rng.below(11) {
     0..=1 => ("SEEK", @seek(bench, name, []))
     2 => ("SEEK EXCEPT {other}", @seek(bench, name, [other]))
     3..=5 => ("TRADE {other}", @ask(bench, name, other))
-    6..=7 => ("CANCEL", @cancel(name))
+    6 => ("CANCEL", @cancel(name))
+    7..=8 => {
+      reason = "not  now {rng.below(1_000)}".pad_end(78 + rng.below(4), '!')
+      ("CANCEL {reason}", @cancel(name, reason))
+    }
     else => {
-      _ = @end_offer(name, "changed")
+      @change_logbook(name)
       for note in bench.send(name, "NOTES").lines()[1..] {
         bench.send_all(name, ["DROP {note.cut(' ').0}"])
       }
