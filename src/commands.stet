@@ -61,6 +61,27 @@ pub fn run(edit state: State, fleet: [Name], name: Name, command: Command, now: 
     every id: TradeId { not state.is_in_offer(name, id) }
   }
 
+  // With a reason or without, it always declines the offer that they're in, and releases nothing.
+  claim every id: TradeId {
+    if command is :cancel(reason)
+        and (old state).standings_match_offers()
+        and (old state).is_in_offer(name, id) {
+      succeeds and promises.declines(old state, state, name, id, reason)
+    }
+  }
+
+  claim if command is :cancel(_) { promises.only_removes_trades(old state, state) }
+
+  // **Reasons.** A skipper comes to stand at a reason only by their partner's CANCEL of their
+  // offer.
+  claim every other: Name {
+    if (old state).standings_match_offers() and promises.adds_reason(old state, state, other) {
+      command is :cancel(some(reason))
+        and state.is_told(other, name, reason)
+        and (old state).share_an_offer(name, other)
+    }
+  }
+
   // **Private notes.** A note is saved as it was marked, and only its author's SHARE or DROP undoes
   // PRIVATE.
   claim if succeeds and command is :logbook(change) { is_marked_as_asked(state, name, change) }
@@ -131,7 +152,7 @@ pub spec fn gives_up_privacy(change: LogbookEdit, id: NoteId) -> Bool {
 fn edit_logbook(edit state: State, name: Name, change: LogbookEdit, today: time.Date) -> Text {
   claim promises.has_same_offers(old state, state)
     and promises.only_edits_logbook(old state, state, name)
-  claim promises.adds_no_request(old state, state)
+  claim promises.adds_no_request(old state, state) and promises.adds_no_reason(old state, state)
   claim if succeeds { is_marked_as_asked(state, name, change) }
   claim every key: (Name, NoteId) {
     if (old state).notes.row(key) is some(note)

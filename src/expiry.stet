@@ -48,6 +48,7 @@ pub fn sweep(edit state: State, name: Name, today: time.Date) {
   // It accepts nothing and asks for nothing on anyone's behalf.
   claim promises.only_removes_trades(old state, state)
   claim promises.adds_no_request(old state, state)
+  claim promises.adds_no_reason(old state, state)
   claim promises.messages_follow_trades(old state, state)
   claim if (old state).standings_match_offers() { promises.is_orderly(old state, state, today) }
 

@@ -125,6 +125,15 @@ pub spec fn State.invites(self, name: Name, partner: Name) -> Bool {
   @is_asking(name, partner) or (@is_seeking(name) and not @has_bar(name, partner))
 }
 
+// The skipper stands at the reason that the decliner gave.
+pub spec fn State.is_told(self, name: Name, decliner: Name, reason: Reason) -> Bool {
+  @row_of(name)?.standing is some(:turned_down(who, given)) and who == decliner and given == reason
+}
+
+pub spec fn State.share_an_offer(self, name: Name, partner: Name) -> Bool {
+  name != partner and any id: TradeId { @is_in_offer(name, id) and @is_in_offer(partner, id) }
+}
+
 pub spec fn State.is_free(self, name: Name) -> Bool {
   @row_of(name)?.standing is not some(:offered(_))
 }

@@ -69,7 +69,7 @@ pub fn ask(edit state: State, name: Name, partner: Name, today: time.Date) {
     }
   }
 
-  claim promises.adds_no_acceptance(old state, state)
+  claim promises.adds_no_acceptance(old state, state) and promises.adds_no_reason(old state, state)
   claim promises.trades_follow_the_steps(old state, state, today)
   claim if succeeds and (old state).standings_match_offers() {
     promises.is_orderly(old state, state, today)
@@ -134,6 +134,7 @@ pub fn make_offer(edit state: State, first: Name, second: Name, today: time.Date
     if promises.adds_offer(old state, state, second, other) { other == first }
   }
 
+  claim promises.adds_no_reason(old state, state)
   claim not state.invites(first, second)
   claim state.row_of(second)?.standing is not some(:asking(_) | :seeking)
   claim promises.trades_follow_the_steps(old state, state, today)
@@ -162,7 +163,7 @@ pub fn record_miss(edit state: State, name: Name, partner: Name) {
     other == name or state.row_of(other) == (old state).row_of(other)
   }
 
-  claim state.is_free(name)
+  claim state.is_free(name) and promises.adds_no_reason(old state, state)
 
   if state.skipper(name).standing is :seeking {
     state.bars.put((name, partner), :missed)
@@ -201,7 +202,7 @@ pub fn accept(edit state: State, name: Name, id: TradeId, today: time.Date) {
   }
 
   claim promises.only_asks_for(old state, state, name) and promises.has_same_plans(old state, state)
-  claim promises.adds_no_request(old state, state)
+  claim promises.adds_no_request(old state, state) and promises.adds_no_reason(old state, state)
   claim every other: TradeId {
     state.trades.row(other) is none or (old state).trades.row(other) is not none
   }
@@ -237,6 +238,22 @@ pub fn cancel(edit state: State, name: Name, reason: Reason?) {
     state.standings_match_offers() and promises.only_ends_offer(old state, state, name)
   }
 
+  claim every id: TradeId {
+    if (old state).standings_match_offers() and (old state).is_in_offer(name, id) {
+      succeeds and promises.declines(old state, state, name, id, reason)
+    }
+  }
+
+  claim every other: Name {
+    if (old state).standings_match_offers()
+        and other != name
+        and not (old state).share_an_offer(name, other) {
+      state.row_of(other) == (old state).row_of(other)
+    }
+  }
+
+  claim not promises.adds_reason(old state, state, name)
+
   match state.skipper(name).standing {
     :asking(_) | :seeking => state.set_standing(name, :idle)
     :offered(id) => {
@@ -256,6 +273,8 @@ pub fn call_off(edit state: State, name: Name, ending: Ending) {
   claim if (old state).standings_match_offers() {
     state.standings_match_offers() and promises.only_ends_offer(old state, state, name)
   }
+
+  claim promises.adds_no_reason(old state, state)
 
   :offered(id) = state.skipper(name).standing else return
   [first, second] = state.trade(id).skippers()

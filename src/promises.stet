@@ -4,7 +4,7 @@ part proofs/promises
 
 import time
 import ./bundles { Bundle }
-import ./messages { MessageId }
+import ./messages { MessageId, Reason }
 import ./notes { Haul, Name, NoteId }
 import ./state { is_forgotten, State }
 import ./trades { Trade, TradeId }
@@ -141,6 +141,37 @@ pub spec fn messages_follow_trades(before: State, after: State) -> Bool {
   }
 }
 
+// ## Declining
+
+// The offer is gone, and its other skipper stands at the reason, if one was given.
+pub spec fn declines(
+  before: State,
+  after: State,
+  name: Name,
+  id: TradeId,
+  reason: Reason?,
+) -> Bool {
+  offer = before.trades.row(id) else return false
+  partner = offer.partner_of(name)
+  after.trades.row(id) is none
+    and is_plainly_declined(after, name, partner)
+    and if reason is some(given) {
+      after.is_told(partner, name, given)
+    } else {
+      is_plainly_declined(after, partner, name)
+    }
+}
+
+pub spec fn is_plainly_declined(state: State, name: Name, partner: Name) -> Bool {
+  state.row_of(name)?.standing is some(:ended(other, :declined)) and other == partner
+}
+
+// The skipper stands at a reason that they didn't stand at before.
+pub spec fn adds_reason(before: State, after: State, name: Name) -> Bool {
+  after.row_of(name)?.standing is some(:turned_down(_, _))
+    and after.row_of(name)?.standing != before.row_of(name)?.standing
+}
+
 // ## Skippers who have left
 
 pub spec fn releases_only_within(before: State, after: State, fleet: [Name]) -> Bool {
@@ -160,6 +191,7 @@ pub spec fn only_ends_waits(before: State, after: State, fleet: [Name]) -> Bool 
     and identical(after.bars, before.bars)
     and has_same_plans(before, after)
     and adds_no_request(before, after)
+    and adds_no_reason(before, after)
     and (every name: Name {
       if before.is_seeking(name) and fleet.has(name) { after.is_seeking(name) }
     })

@@ -73,7 +73,7 @@ pub fn seek(edit state: State, name: Name, excepted: [Name], today: time.Date) {
 
   claim if succeeds { state.row_of(name)?.standing is not some(:asking(_)) }
   claim promises.only_asks_for(old state, state, name) and promises.has_same_plans(old state, state)
-  claim promises.adds_no_acceptance(old state, state)
+  claim promises.adds_no_acceptance(old state, state) and promises.adds_no_reason(old state, state)
   claim promises.trades_follow_the_steps(old state, state, today)
   claim if succeeds and (old state).standings_match_offers() {
     promises.is_orderly(old state, state, today)
@@ -123,6 +123,7 @@ fn record_misses(edit state: State, missed: [Name], sender: Name) {
   }
 
   claim promises.adds_no_request(old state, state) and promises.has_same_plans(old state, state)
+  claim promises.adds_no_reason(old state, state)
   claim if every other in missed { (old state).is_free(other) } {
     promises.has_same_offers(old state, state)
   }

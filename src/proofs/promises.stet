@@ -59,6 +59,10 @@ pub spec fn adds_no_request(before: State, after: State) -> Bool {
   every name: Name { asks_no_more(before, after, name) }
 }
 
+pub spec fn adds_no_reason(before: State, after: State) -> Bool {
+  every name: Name { not adds_reason(before, after, name) }
+}
+
 pub spec fn only_removes_trades(before: State, after: State) -> Bool {
   every id: TradeId {
     after.trades.row(id) is none or after.trades.row(id) == before.trades.row(id)
