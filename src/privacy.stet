@@ -1,4 +1,6 @@
 // Proves what a skipper can't learn from the replies and the news. Nothing calls this code.
+import ./commands
+import ./messages { Reason }
 import ./news { Bookmark }
 import ./notes { Name, NoteId }
 import ./protocol { Query }
@@ -7,11 +9,14 @@ import ./refusal { Refusal }
 import ./state { State }
 import ./trades { TradeId }
 
-// The two States may differ in any way in everyone else's notes, in the trades that the viewer
-// isn't in, in the notes of every bundle that hasn't been released to the viewer, and in whom any
-// SEEK has excepted or missed.
+// The two States may differ in any way in everyone else's notes and reasons, in the trades that the
+// viewer isn't in, in the notes of every bundle that hasn't been released to the viewer, and in
+// whom any SEEK has excepted or missed.
 pub spec fn differ_only_in_secrets(a: State, b: State, viewer: Name) -> Bool {
-  identical(a.skippers, b.skippers)
+  (every name: Name {
+    a.row_of(name) == b.row_of(name)
+      or (name != viewer and is_declined(a, name) and is_declined(b, name))
+  })
     and identical(a.messages, b.messages)
     and (every key: (Name, NoteId) { key.0 != viewer or a.notes.row(key) == b.notes.row(key) })
     and every id: TradeId {
@@ -20,6 +25,10 @@ pub spec fn differ_only_in_secrets(a: State, b: State, viewer: Name) -> Bool {
         (one, other) => one is none and other is none
       }
     }
+}
+
+spec fn is_declined(state: State, name: Name) -> Bool {
+  state.row_of(name)?.standing is some(:ended(_, :declined) | :turned_down(_, _))
 }
 
 type Outcome = replied(Text) | refused(Refusal)
@@ -38,6 +47,7 @@ pub fn queries_keep_secrets(a: State, b: State, viewer: Name, query: Query) -> B
   proof same_notes(a, b, viewer)
   proof same_trades(a, b, viewer)
   proof same_standing(a, b, viewer)
+  proof same_askers(a, b, viewer)
   proof same_releases(a, b, viewer)
 
   prove if query is :help or query is :plan or query is :notes { in_a == in_b }
@@ -60,9 +70,42 @@ pub fn news_keeps_secrets(a: State, b: State, viewer: Name, told: Bookmark) -> B
   in_b = news.catch_up(b, viewer, edit told_in_b)
   proof same_trades(a, b, viewer)
   proof same_standing(a, b, viewer)
+  proof same_askers(a, b, viewer)
   proof same_releases(a, b, viewer)
   prove told_in_a == told_in_b
   in_a == in_b and told_in_a == told_in_b
+}
+
+// **Reasons.** Whatever reason a CANCEL has, or if it has none, its reply is the same. So is all
+// that it saves, apart from a secret, for everyone but the other skipper in the offer that it
+// declines.
+pub fn reasons_are_secrets(
+  state: State,
+  fleet: [Name],
+  name: Name,
+  reasons: (Reason?, Reason?),
+  viewer: Name,
+  now: Moment,
+) -> ProofOnly<Bool> fails nothing {
+  proved require state.standings_match_offers() and not state.share_an_offer(name, viewer)
+  claim result
+
+  var a = copy state, b = copy state
+
+  // allow(lost-edit): the two copies are only compared
+  in_a = outcome(() => commands.run(edit a, fleet, name, :cancel(reasons.0), now))
+
+  // allow(lost-edit): the same
+  in_b = outcome(() => commands.run(edit b, fleet, name, :cancel(reasons.1), now))
+  proof_only(in_a == in_b and differ_only_in_secrets(a, b, viewer))
+}
+
+proof fn same_askers(a: State, b: State, viewer: Name) {
+  require differ_only_in_secrets(a, b, viewer)
+  claim a.askers_of(viewer) == b.askers_of(viewer)
+  claim every asker in a.askers_of(viewer) { a.skipper(asker) == b.skipper(asker) }
+
+  same_members_sorted(a.askers_of(viewer), b.askers_of(viewer), (x, y) => x < y)
 }
 
 proof fn same_releases(a: State, b: State, viewer: Name) {

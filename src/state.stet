@@ -146,6 +146,9 @@ pub fn State.set_standing(edit self, name: Name, standing: Standing) {
 }
 
 pub fn State.askers_of(self, name: Name) -> List<Name> {
+  claim result.strictly_sorted((a, b) => a < b)
+  claim every asker: Name { result.has(asker) == @is_asking(asker, name) }
+
   @skippers.all_with_key(it => it.asking, name).keys()
 }
 
