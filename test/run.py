@@ -73,6 +73,17 @@ def trade(first, second):
     return number, seconds
 
 
+def decline(first, second):
+    """They get an offer, and the first declines it with the longest reason, on the longest line."""
+    first.do(f"TRADE {second.name}")
+    second.do(f"TRADE {first.name}")
+    assert first.send("CANCEL " + "x" * 505).startswith("ERR reason ")
+    began = time.monotonic()
+    first.do("CANCEL" + " " * 426 + "ø" * 40)
+    print(f"declining took {time.monotonic() - began:.3f} s")
+    assert second.listing("STATUS") == [f"ENDED {first.name} declined {'ø' * 40}"]
+
+
 def around(row, letter):
     """The 49 areas within reach of a plan for the middle one."""
     return [f"{r:02}{letter}{c}" for r in range(row - 3, row + 4) for c in range(1, 8)]
@@ -95,6 +106,7 @@ def widest_trade():
         centres = [(row, letter) for row in range(10, 90, 10) for letter in letters]
         planner.do("PLAN 80 130 " + " ".join(f"{row}{letter}4" for row, letter in centres))
         writer.lodge([area for centre in centres for area in around(*centre)], 1000)
+    decline(first, second)
     number, seconds = trade(first, second)
     print(f"the widest offer took {seconds:.3f} s")
     assert len(first.listing(f"READ {number}")) == len(second.listing(f"READ {number}")) == 1000
