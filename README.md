@@ -170,13 +170,18 @@ The relay doesn't look for lies, and false areas or plans can cheat a partner. P
 - A note is saved as private when its author says so, and no command undoes that but their own SHARE or DROP.
 - READ gives each skipper of a released trade the whole of the other's bundle, and refuses everyone else.
 - Two skippers who have traded can send each other a message, unless the sender already has 1,000 in that chat.
-- No query's reply or refusal, and no news, depends on another skipper's notes or on the notes in a bundle that hasn't been released to the reader, except through the terms above (src/privacy.stet). This compares two stores that have the same plans, standings and messages, so it wouldn't see a command that copied a note into one of those.
+- No query's reply or refusal, and no news, depends on another skipper's notes or on the notes in a bundle that hasn't been released to the reader, except through the terms above (src/privacy.stet). This compares two stores that have the same plans, standings and messages, apart from other skippers whose offers were declined, so it wouldn't see a command that copied a note into one of those.
 
 **Proved of requests and seeking** (src/commands.stet, src/offers.stet, src/seeking.stet)
 - An offer is made only by a TRADE or a SEEK that asks for the partner, and only if the partner is asking for its sender, or has a SEEK that hasn't excepted or missed them. It leaves both with no request, and only a skipper's own TRADE or SEEK gives them another.
 - A miss counts against each SEEK in the pair. A SEEK's exceptions and misses stay for as long as it does, whatever anyone sends, and through the sweep and the step at startup. The TRADE of someone who was excepted or has missed just waits, and their SEEK gets no offer with that seeker.
 - A SEEK that's accepted makes an offer if anyone whom it should try has an even trade, and with the best of them, by the smaller bundle and then by name. It's the offer that the two would get by name. Anyone else's standing changes only if they were tried.
 - No query or news shows whom a SEEK has excepted or missed, beyond where skippers stand.
+
+**Proved of declining** (src/commands.stet, src/privacy.stet)
+- A CANCEL from a skipper who is in an offer deletes that offer and releases nothing, with a valid reason or without. A later trade begins with nobody's acceptance.
+- It leaves the other skipper at just the reason that was given, or plainly declined if there was none, and its sender plainly declined. Nothing else puts a reason in anyone's standing: no other command, nor the sweep, nor the step at startup.
+- A CANCEL's own reply, and the queries and news of everyone but that other skipper, are the same with any valid reason or none. Its sender is one of those, and if it only withdraws a request, so is everyone.
 
 **Proved of the daily sweep**
 - It edits no note, removes none of the last 30 days, and accepts nothing for anyone.
@@ -202,6 +207,8 @@ The relay doesn't look for lies, and false areas or plans can cheat a partner. P
 - Parsing a line, the wording of replies and news, and that a release or a message is pushed. A referee accounts for every word that three skippers are sent while they act at random, and checks the prices.
 - That a command's own reply or refusal gives no note away, and that a valid NOTE, PLAN, TRADE, SEEK or CANCEL is accepted.
 - That a SEEK with no offer stands until its skipper ends it, that a new one forgets the last one's exceptions and misses, that those who weren't the best keep their requests, and that a miss is no news to a seeker. A plain model checks every standing and line of news while four skippers ask at random.
+- That a reason is read from its line as described and a bad one is refused, that it stays until the standing changes, and that no later command's own reply shows it. The referee and the plain model both follow reasons.
+- That a declined offer stays declined, with its reason, through races, crashes, power loss and a full disk.
 - That both get their bundles or neither does, through races, crashes, power loss and a full disk.
 - That nobody is served until the step at startup is on disk, through crashes and a full disk, and that it leaves skippers at `ENDED skipper left` or `IDLE`.
 - That CHAT lists only those two skippers' messages.
