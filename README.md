@@ -155,33 +155,34 @@ Those numbers, and whether there's an offer at all, come from the partner's note
 The relay doesn't look for lies, and false areas or plans can cheat a partner. Pieces of one note that are given false areas are each paid for, and a false plan makes the partner's notes cheap. Every note names its author, and the remedy is for the operator to remove that skipper's token.
 
 ## How sure it is
-`stet prove --list-claims` lists the claims. The proofs take the store's tables and the check of a token on trust, and say nothing of panics or timing.
+`stet prove --list-claims` lists the claims. The proofs take the store and the check of a token on trust, and say nothing of panics or timing. Where a rule says that a command succeeds, it can still fail to be saved, as on a full disk. Notes and plans are taken at their word, so no rule stops [a lie](#lies).
 
 **Proved of every change that the relay saves,** starting from an empty one (src/promises.stet)
 - A trade begins with nobody's acceptance. After that it only gains acceptances, on the day that it was made. Once released, it stays as it is until it expires.
 - A new offer is priced by all that each skipper holds: their own notes, private or not, and those that they've received. Its worths are within nine tenths of each other, and its counts of areas are true.
-- Its bundles have only their givers' own notes. None is private, of a private note's haul, or of a haul that its receiver holds, either then or at the release.
-- While an offer stands, neither skipper's plan changes, and neither gains or edits a note, or loses one that hasn't expired.
+- A bundle has only its giver's own notes. None is of a haul that the giver keeps private or that the receiver already holds, either when it's offered or when it's released.
+- An offer can't outlast a change to either skipper's plan or notes, apart from old notes expiring.
 - A message is saved only between two skippers with a released trade, and only in those two's chats.
 
 **Proved of the commands**
 - A connection's commands, queries and news are for the owner of the token that it signed in with. Only the function that runs those commands, the daily sweep and the step that deals with removed skippers can start a change.
-- No command edits another skipper's notes or plan, or asks or speaks for them. Only a skipper's own ACCEPT of that offer accepts it for them, and on the offer's day it always does. A CANCEL that gets `OK` leaves them in no offer.
+- No command edits another skipper's notes or plan, or asks or speaks for them.
+- Only a skipper's own ACCEPT with an offer's number accepts it for them, and on the offer's day it always does. A CANCEL that gets `OK` leaves them in no offer.
 - A note is saved as private when its author says so, and no command undoes that but their own SHARE or DROP.
 - READ gives each skipper of a released trade the whole of the other's bundle, and refuses everyone else.
-- Two skippers who have traded can send each other a message, unless the sender already has 1,000 in that chat.
-- No query's reply or refusal, and no news, depends on another skipper's notes or on the notes in a bundle that hasn't been released to the reader, except through the terms above (src/privacy.stet). This compares two stores that have the same plans, standings and messages, apart from other skippers whose offers were declined, so it wouldn't see a command that copied a note into one of those.
+- Two skippers can send each other messages until their last trade expires, unless the sender already has 1,000 in that chat.
+- Queries (such as STATUS and READ) and news show nothing of another skipper's notes until they're released to you, beyond [what an offer gives away](#what-you-can-learn-before-a-trade-is-released) (src/privacy.stet). That can include a private note's area, date and depth.
 
 **Proved of requests and seeking** (src/commands.stet, src/offers.stet, src/seeking.stet)
-- An offer is made only by a TRADE or a SEEK that asks for the partner, and only if the partner is asking for its sender, or has a SEEK that hasn't excepted or missed them. It leaves both with no request, and only a skipper's own TRADE or SEEK gives them another.
-- A miss counts against each SEEK in the pair. A SEEK's exceptions and misses stay for as long as it does, whatever anyone sends, and through the sweep and the step at startup. The TRADE of someone who was excepted or has missed just waits, and their SEEK gets no offer with that seeker.
-- A SEEK that's accepted makes an offer if anyone whom it should try has an even trade, and with the best of them, by the smaller bundle and then by name. It's the offer that the two would get by name. Anyone else's standing changes only if they were tried.
+- An offer needs a request from each skipper: a TRADE for the other, or a SEEK that hasn't excepted or missed them. It uses up both requests, and only a skipper's own TRADE or SEEK makes another.
+- A miss counts against each SEEK in the pair. A SEEK's exceptions and misses stay for as long as it does, whatever anyone sends, and through the sweep and the step at startup. The TRADE of someone who was excepted or has missed just waits, and their SEEK gets no offer with that seeker. But only misses count. If someone's SEEK finds an even trade with you and picks another partner, you aren't told, and they can try you again.
+- A SEEK that isn't refused makes an offer if anyone whom it should try has an even trade. It picks the best of them, by the smaller bundle and then by name. It's the offer that the two would get by name. Anyone else's standing changes only if they were tried.
 - No query or news shows whom a SEEK has excepted or missed, beyond where skippers stand.
 
 **Proved of declining** (src/commands.stet, src/privacy.stet)
 - A CANCEL from a skipper who is in an offer deletes that offer and releases nothing, with a valid reason or without. A later trade begins with nobody's acceptance.
-- It leaves the other skipper at just the reason that was given, or plainly declined if there was none, and its sender plainly declined. Nothing else puts a reason in anyone's standing: no other command, nor the sweep, nor the step at startup.
-- A CANCEL's own reply, and the queries and news of everyone but that other skipper, are the same with any valid reason or none. Its sender is one of those, and if it only withdraws a request, so is everyone.
+- Both skippers then stand as declined, and only the other skipper's standing has the reason, just as it was given. Nothing else puts a reason in anyone's standing.
+- The reason shows in no query or news but that other skipper's, and makes no difference to the CANCEL's own reply. If the CANCEL only withdraws a request, its reason shows to nobody.
 
 **Proved of the daily sweep**
 - It edits no note, removes none of the last 30 days, and accepts nothing for anyone.
@@ -194,7 +195,7 @@ The relay doesn't look for lies, and false areas or plans can cheat a partner. P
 
 **Proved of the offer that two skippers get**
 - If any of their shared notes would make an even trade, without keeping back a better note of the same area and day, they're offered one, and its smaller bundle is worth at least as much.
-- A skipper who splits their notes is offered the very same bundle, and their own has the same worth and number of areas. The pieces may have any catches, but keep the note's area, depth, date and privacy.
+- A skipper who splits their notes is offered the very same bundle, and their own has the same worth and number of areas. This covers pieces with any catches, but only those that keep the note's area, depth, date and privacy.
 - A bundle that has a note has all of its author's others of that area and day, unless they're kept back as private or worth nothing.
 - A note is worth what it adds to the held note that it overlaps most. That's nothing if the receiver holds its haul, and no more than its gain in relevance if they hold one from the same author on the same area.
 
@@ -204,12 +205,15 @@ The relay doesn't look for lies, and false areas or plans can cheat a partner. P
 
 **Only tested**
 - The three scores, and that another boat's note counts for half. The claims about worth use these as the code has them, and only say that a fresh note from a planned area and depth is fully relevant.
-- Parsing a line, the wording of replies and news, and that a release or a message is pushed. A referee accounts for every word that three skippers are sent while they act at random, and checks the prices.
-- That a command's own reply or refusal gives no note away, and that a valid NOTE, PLAN, TRADE, SEEK or CANCEL is accepted.
+- Parsing a line, including its `private`, writing out replies and news, and that a release or a message is pushed. A referee accounts for every word that three skippers are sent while they act at random, and checks the prices.
+- That TRADE, SEEK, SAY and the step at startup call their proved functions, with the right names. The rules about finding an offer, counting a miss, sending a message and ending a removed skipper's offer rely on that.
+- That an offer's number isn't used again, so a late ACCEPT can't accept a newer offer.
+- That no command gives away a note or a reason in its own reply, or by copying it into a plan, a standing or a message.
+- That a valid NOTE, PLAN, TRADE, SEEK or CANCEL gets `OK`.
 - That a SEEK with no offer stands until its skipper ends it, that a new one forgets the last one's exceptions and misses, that those who weren't the best keep their requests, and that a miss is no news to a seeker. A plain model checks every standing and line of news while four skippers ask at random.
-- That a reason is read from its line as described and a bad one is refused, that it stays until the standing changes, and that no later command's own reply shows it. The referee and the plain model both follow reasons.
+- That a reason is read from its line as described, that a bad one is refused, and that it stays until the standing changes. The referee and the plain model both follow reasons.
 - That a declined offer stays declined, with its reason, through races, crashes, power loss and a full disk.
 - That both get their bundles or neither does, through races, crashes, power loss and a full disk.
 - That nobody is served until the step at startup is on disk, through crashes and a full disk, and that it leaves skippers at `ENDED skipper left` or `IDLE`.
-- That CHAT lists only those two skippers' messages.
+- That PLAN shows only your own plan, and that CHAT and the news show only messages from your own chats.
 - Which token signs in whom, that what has expired is removed, and the quotas, including each skipper's connections and each partner's share of their room. test/run.py runs the largest trades through the built relay, where an offer takes a tenth or two of a second. It can take half a second if both skippers hold thousands of notes on the same few areas, and other changes wait for it. That script also times a SEEK among 200 seekers, and slow/full_logbooks.py does so with full logbooks.
