@@ -732,12 +732,52 @@ test "an exception isn't announced, and outlasts the excepted skipper's token" {
 const anns_second_offer = "OFFER 2 WITH bo GIVE 224 NOTES 1,2 GET 224 AREAS 1"
 const bos_second_offer = "OFFER 2 WITH ann GIVE 224 NOTES 1,2 GET 224 AREAS 1"
 
-// Ann and Bo have completed trade 1, and nobody has accepted their offer 2. All three are signed
-// in, and have read their news.
-fn with_second_offer(scene: fn()) {
+// Ann and Bo have never traded, and nobody has accepted their offer 1. Nobody is signed in.
+fn with_first_offer(scene: fn()) {
   with_server(() => {
     send_all("ann", ["PLAN 80 120 41F2 41F3", "NOTE 50F0 100 2027-03-01 350", "TRADE bo"])
     send_all("bo", ["PLAN 80 120 50F0 50F1", "NOTE 41F2 100 2027-03-01 20", "TRADE ann"])
+    scene()
+  })
+}
+
+test "a stranger's reason is dropped, whether they met by name or by SEEK" {
+  with_first_offer(() => {
+    expect send("ann", "LOGIN {token("ann")}").starts_with("OK ann\n* OFFER 1 ")
+    reply = ask_afresh("bo", "CANCEL buy my nets")
+    expect receive("ann") == "* ENDED bo declined"
+    expect reply == "OK untold"
+    expect send("ann", "STATUS") == "OK 1\nENDED bo declined"
+    restart_with(everyone)
+    expect ask_afresh("ann", "STATUS") == "OK 1\nENDED bo declined"
+
+    for name in ["ann", "bo"] { send_all(name, ["SEEK"]) }
+    expect ask_afresh("ann", "CANCEL who are you?") == "OK untold"
+    expect standing_of("bo") == "ENDED ann declined"
+
+    for name in ["ann", "bo"] { send_all(name, ["SEEK"]) }
+    expect standing_of("ann").starts_with("OFFER 3 ")
+    expect ask_afresh("ann", "CANCEL") == "OK"
+  })
+}
+
+test "a trade with someone else doesn't let a reason through" {
+  with_first_offer(() => {
+    send_all("ann", ["CANCEL", "TRADE cy"])
+    send_all("cy", ["PLAN 80 120 50F0 50F1", "NOTE 41F3 100 2027-03-01 20", "TRADE ann"])
+    for name in ["ann", "cy"] { send_all(name, ["ACCEPT 2"]) }
+    send_all("ann", ["TRADE bo"])
+    send_all("bo", ["TRADE ann"])
+
+    expect ask_afresh("ann", "CANCEL hello") == "OK untold"
+    expect standing_of("bo") == "ENDED ann declined"
+  })
+}
+
+// Ann and Bo have completed trade 1, and nobody has accepted their offer 2. All three are signed
+// in, and have read their news.
+fn with_second_offer(scene: fn()) {
+  with_first_offer(() => {
     for name in ["ann", "bo"] { send_all(name, ["ACCEPT 1"]) }
     send_all("ann", ["NOTE 50F1 100 2027-03-01 350", "TRADE bo"])
     send_all("bo", ["NOTE 41F3 100 2027-03-01 20", "TRADE ann"])
