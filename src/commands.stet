@@ -100,6 +100,7 @@ pub fn run(edit state: State, fleet: [Name], name: Name, command: Command, now: 
   }
 
   claim promises.messages_follow_trades(old state, state)
+  claim if (old state).standings_match_offers() { promises.reasons_follow_trades(old state, state) }
   claim if succeeds and (old state).standings_match_offers() {
     promises.is_orderly(old state, state, time.date(now))
   }

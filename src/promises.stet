@@ -141,6 +141,16 @@ pub spec fn messages_follow_trades(before: State, after: State) -> Bool {
   }
 }
 
+// A reason is the only other way to write to someone, and it needs an open chat too.
+pub spec fn reasons_follow_trades(before: State, after: State) -> Bool {
+  every name: Name {
+    if adds_reason(before, after, name)
+        and after.row_of(name)?.standing is some(:turned_down(decliner, _)) {
+      before.have_traded(decliner, name)
+    }
+  }
+}
+
 // ## Declining
 
 // The offer is gone, and its other skipper stands at the reason, if one was given.
