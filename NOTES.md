@@ -10,7 +10,7 @@ None.
 4. I never pay for a note that I already hold.
 5. Nobody gets more from me by splitting a note into pieces.
 6. What I get is worth nearly as much to me as what I give is worth to them.
-7. Nobody can chat to me unless we have traded.
+7. Nobody can send me a message or a reason unless we have an open chat, which takes a trade.
 8. No one partner can use up all my room for received notes.
 9. While a skipper has no token, no trade with them is released, and nobody is left waiting for them.
 10. Removing a token never takes back either half of a released trade.
@@ -39,7 +39,7 @@ None.
 - A SEEK has no limit on its work, and other changes may wait for it. If a skipper keeps holding up the relay with full logbooks, the remedy is to remove their token.
 - A CANCEL's reason is checked first, so a bad one gets `ERR reason` even if there is only a request to withdraw, and that request stays.
 - A reason loses the same white space at its ends as a message does, which is ASCII's, tabs included. Other spaces are kept, even if it has nothing else. A line that isn't UTF-8 gets `ERR unknown`, whatever its command.
-- A reason is part of the other skipper's standing. So it lasts until that changes, even past 30 days or the removal of either token.
+- A reason is part of the other skipper's standing. So it lasts until that changes, even past 30 days, the closing of their chat or the removal of either token. So does one that an older relay saved from a stranger.
 - Requests and offers outlast a dropped link, and a restart at which both skippers still have a token. A SEEK needs only its own skipper's. A request never lapses.
 - A removed skipper who had a request or an offer stands at `IDLE`, and any other keeps their standing. One whom they were only asking keeps theirs too, and no longer sees `ASKED`.
 - A name is a skipper, so whoever is given a token for it next gets its notes, trades and chats, and its standing with any reason in it.

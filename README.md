@@ -102,7 +102,7 @@ It's lines of UTF-8 over TCP. A reply is `OK …` or `ERR word advice`, and a li
 | `TRADE skipper` | Asks for an offer, which is made once they have asked for you too |
 | `SEEK [EXCEPT skipper…]` | Asks for an offer with anyone, apart from those named |
 | `ACCEPT offer` | Accepts an offer. It's safe to repeat |
-| `CANCEL [reason]` | Withdraws your request, or declines your offer if it hasn't been released, and tells that partner why |
+| `CANCEL [reason]` | Withdraws your request, or declines your offer if it hasn't been released, and tells that partner why if you have an open chat |
 | `STATUS` | Lists where you stand, and then who is asking for you |
 | `TRADES`, `READ trade` | Lists your released trades, or the notes that one brought you |
 | `SAY skipper message`, `CHAT skipper` | Sends a message to someone you have traded with, or lists your chat |
@@ -127,7 +127,9 @@ News comes between replies, on lines that begin with `* `:
     ann< * ENDED bo declined
      bo< * ENDED ann declined hauling now, ask at six
 
-The reason is the rest of the line, with its own spacing, less any spaces at its ends. Only the other skipper in the offer is told it: in the news, in STATUS and on signing in. It outlasts a restart, and goes when their standing next changes. A CANCEL that only withdraws a request tells nobody its reason.
+The reason is the rest of the line, with its own spacing, less any spaces at its ends. Only the other skipper in the offer is told it: in the news, in STATUS and on signing in. It outlasts a restart, and goes when their standing next changes.
+
+A reason is passed on only if the two have an open chat when the CANCEL is saved. Otherwise it's dropped for good, the offer is still declined, and the reply is `OK untold`. A CANCEL that only withdraws a request tells nobody its reason.
 
 A reason may have up to 80 bytes of UTF-8. One that's longer, or has a character that SAY would refuse, gets `ERR reason`, which comes before `no_offer`. **A refused CANCEL declines nothing,** so an offer that you have accepted can still be released.
 
@@ -162,7 +164,7 @@ The relay doesn't look for lies, and false areas or plans can cheat a partner. P
 - A new offer is priced by all that each skipper holds: their own notes, private or not, and those that they've received. Its worths are within nine tenths of each other, and its counts of areas are true.
 - A bundle has only its giver's own notes. None is of a haul that the giver keeps private or that the receiver already holds, either when it's offered or when it's released.
 - An offer can't outlast a change to either skipper's plan or notes, apart from old notes expiring.
-- A message is saved only between two skippers with a released trade, and only in those two's chats.
+- A message is saved only between two skippers with a released trade, and only in those two's chats. A reason is saved only between two such skippers too.
 
 **Proved of the commands**
 - A connection's commands, queries and news are for the owner of the token that it signed in with. Only the function that runs those commands, the daily sweep and the step that deals with removed skippers can start a change.
@@ -181,8 +183,9 @@ The relay doesn't look for lies, and false areas or plans can cheat a partner. P
 
 **Proved of declining** (src/commands.stet, src/privacy.stet)
 - A CANCEL from a skipper who is in an offer deletes that offer and releases nothing, with a valid reason or without. A later trade begins with nobody's acceptance.
-- Both skippers then stand as declined, and only the other skipper's standing has the reason, just as it was given. Nothing else puts a reason in anyone's standing.
-- The reason shows in no query or news but that other skipper's, and makes no difference to the CANCEL's own reply. If the CANCEL only withdraws a request, its reason shows to nobody.
+- Both skippers then stand as declined, and if the two have an open chat, the other skipper's standing has the reason, just as it was given. Nothing else puts a reason in anyone's standing.
+- The reply is `OK untold` just when an offer is declined and its reason is dropped. Any other CANCEL that succeeds gets `OK`.
+- The reason shows in no query or news but that other skipper's, and its words make no difference to the CANCEL's own reply. If the CANCEL only withdraws a request, its reason shows to nobody.
 
 **Proved of the daily sweep**
 - It edits no note, removes none of the last 30 days, and accepts nothing for anyone.

@@ -59,6 +59,12 @@ fn check_open(state: State, name: Name, partner: Name) {
   }
 
   if partner == name { fail Refusal.yourself }
-  has_traded = state.trades_released_to(name).any(id => state.trade(id).involves(partner))
-  if not has_traded { fail Refusal.no_chat }
+  if not is_open(state, name, partner) { fail Refusal.no_chat }
+}
+
+// Whatever passes one skipper's words to another has to ask this first.
+pub fn is_open(state: State, name: Name, partner: Name) -> Bool {
+  claim result == state.have_traded(name, partner)
+
+  partner != name and state.trades_released_to(name).any(id => state.trade(id).involves(partner))
 }

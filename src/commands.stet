@@ -82,6 +82,12 @@ pub fn run(edit state: State, fleet: [Name], name: Name, command: Command, now: 
     }
   }
 
+  // A CANCEL's reply says `untold` just when it declines an offer and drops the reason.
+  claim if succeeds and command is :cancel(reason) and (old state).standings_match_offers() {
+    is_dropped = reason is not none and promises.adds_no_reason(old state, state)
+    result == if is_dropped and not (old state).is_free(name) { "OK untold" } else { "OK" }
+  }
+
   // **Private notes.** A note is saved as it was marked, and only its author's SHARE or DROP undoes
   // PRIVATE.
   claim if succeeds and command is :logbook(change) { is_marked_as_asked(state, name, change) }
@@ -121,7 +127,10 @@ pub fn run(edit state: State, fleet: [Name], name: Name, command: Command, now: 
       seeking.seek(edit state, name, excepted, today)
     }
     :accept(id) => offers.accept(edit state, name, id, today)
-    :cancel(reason) => offers.cancel(edit state, name, reason)
+    :cancel(reason) => {
+      outcome = offers.cancel(edit state, name, reason)
+      if outcome is :declined and reason is not none { return "OK untold" }
+    }
     :say(partner, line) => chat.say(edit state, name, partner, line, now)
   }
 

@@ -894,17 +894,24 @@ test "when both decline at once, just one reason is told" {
 }
 
 test "whatever fails, an offer is declined together with its reason, or still stands" {
-  with_server(() => {
-    reach_last_acceptance()
+  with_second_offer(() => {
+    expect send("ann", "ACCEPT 2") == "OK\n* {anns_second_offer} ACCEPTED you"
     reply = simulate(() => send("ann", "CANCEL too small"))
 
     // A CANCEL with no answer may still be on its way to disk.
     if reply.is_empty() { wait(10s) }
     standing = standing_of("bo")
     is_declined = standing == "ENDED ann declined too small"
-    expect is_declined or (standing == "{bos_offer} ACCEPTED them" and not reply.starts_with("OK"))
+    expect is_declined
+      or (standing == "{bos_second_offer} ACCEPTED them" and not reply.starts_with("OK"))
 
-    _ = ask_afresh("bo", "ACCEPT 1")
-    expect is_released_to_both() == not is_declined
+    _ = ask_afresh("bo", "ACCEPT 2")
+    for (name, note) in [
+      ("ann", "bo 41F3 100 2027-03-01 20"),
+      ("bo", "ann 50F1 100 2027-03-01 350"),
+    ] {
+      read = ask_afresh(name, "READ 2")
+      expect if is_declined { read.starts_with("ERR no_trade ") } else { read == "OK 1\n{note}" }
+    }
   })
 }

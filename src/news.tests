@@ -125,14 +125,15 @@ fn Referee.act(edit self, edit bench: Bench, edit rng: random.Rng, name: Text) -
 
 fn Referee.cancel(edit self, edit bench: Bench, name: Text, reason: Str) -> Text {
   reply = bench.send(name, "CANCEL {reason}")
-  if reply == "OK" and @boats[name].offer is some(offer) {
-    @declined.add(offer)
-    partner = @boats[name].quotes[offer].partner
-    if reason != "" {
-      @boats[partner].turned_down = "ENDED {name} declined {reason}"
-    }
+  offer = @boats[name].offer else return reply
+  @declined.add(offer)
+  partner = @boats[name].quotes[offer].partner
+  is_told = reason != "" and @boats[name].partners.has(partner)
+  if is_told {
+    @boats[partner].turned_down = "ENDED {name} declined {reason}"
   }
 
+  expect reply == if is_told or reason == "" { "OK" } else { "OK untold" }
   reply
 }
 
@@ -235,7 +236,7 @@ fn Referee.check_secrecy(self, name: Text, heard: Str) {
 
 fn may_be_told(boat: Boat, line: Str) -> Bool {
   match line.words().list() {
-    ["OK"] | ["IDLE"] | ["SEEKING"] => true
+    ["OK"] | ["OK", "untold"] | ["IDLE"] | ["SEEKING"] => true
     ["OK", id] => id == "{boat.last_id}"
     ["OK", "80", "120", area] => area == "41F{boat.column}"
     ["ERR", why] => why.bytes.all(c => c is 'a'..='z' | '_')

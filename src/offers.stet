@@ -2,6 +2,7 @@
 // time, so no other trade can change what its notes are worth.
 import time
 import ./bundles { Bundle, Trader }
+import ./chat
 import ./messages { Reason }
 import ./notes { Name, Note }
 import ./promises
@@ -229,8 +230,11 @@ pub fn accept(edit state: State, name: Name, id: TradeId, today: time.Date) {
   }
 }
 
-// Withdraws a request, or declines an offer. Only the partner in that offer is told the reason.
-pub fn cancel(edit state: State, name: Name, reason: Reason?) {
+pub type Cancellation = withdrawn | declined | declined_with_reason
+
+// Withdraws a request, or declines an offer. Only the partner in that offer is told the reason, and
+// only if the two have an open chat.
+pub fn cancel(edit state: State, name: Name, reason: Reason?) -> Cancellation {
   claim promises.only_removes_trades(old state, state)
     and promises.adds_no_request(old state, state)
   claim promises.has_same_plans(old state, state)
@@ -255,11 +259,17 @@ pub fn cancel(edit state: State, name: Name, reason: Reason?) {
   claim not promises.adds_reason(old state, state, name)
 
   match state.skipper(name).standing {
-    :asking(_) | :seeking => state.set_standing(name, :idle)
+    :asking(_) | :seeking => {
+      state.set_standing(name, :idle)
+      :withdrawn
+    }
     :offered(id) => {
       partner = state.trade(id).terms_for(name).partner
       call_off(edit state, name, :declined)
-      if reason is some(given) { state.set_standing(partner, :turned_down(name, given)) }
+      given = reason else return :declined
+      if not chat.is_open(state, name, partner) { return :declined }
+      state.set_standing(partner, :turned_down(name, given))
+      :declined_with_reason
     }
     :idle | :traded(_, _) | :ended(_, _) | :turned_down(_, _) => fail Refusal.no_offer
   }

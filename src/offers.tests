@@ -66,6 +66,7 @@ test "an acceptance doesn't carry over to the next offer" {
 
 test "a reason is trimmed as a message is, and may begin with the command's own word" {
   var bench = bench_with_offer()
+  bench.add_release("ann", 1, "bo", 1)
   (line, ending) = each(
     ("CANCEL \t ", "declined"),
     ("\tCANCEL\tlater\t", "declined later"),
@@ -94,11 +95,28 @@ test "a bad reason is refused even for a request, which stays" {
 
 test "a reason stays through all that leaves the standing alone" {
   var bench = bench_with_offer()
+  bench.add_release("ann", 1, "bo", 1)
   bench.send_all("ann", ["CANCEL later", "TRADE bo", "CANCEL never mind"])
   bench.send_all("bo", ["PLAN 80 120 50F1", "DROP 1"])
   expect bench.send("bo", "CANCEL why not") == "ERR no_offer"
   bench.sweep_on_day(400)
   expect bench.status("bo") == "ENDED ann declined later"
+}
+
+// Only an older relay can have saved such a reason.
+test "a stranger's reason that is already saved stays" {
+  var bench = Bench {}
+  bench.state.set_standing("ann", :turned_down("bo", "buy my nets"))
+  bench.send_all("ann", ["PLAN 80 120 41F2"])
+  bench.sweep_on_day(1)
+  expect bench.status("ann") == "ENDED bo declined buy my nets"
+}
+
+test "a reason that was dropped stays dropped once the two have a chat" {
+  var bench = bench_with_offer()
+  expect bench.send("bo", "CANCEL buy my nets") == "OK untold"
+  bench.add_release("ann", 1, "bo", 1)
+  expect (bench.status("ann"), bench.send("ann", "CHAT bo")) == ("ENDED bo declined", "OK 0")
 }
 
 test "any change to notes or a plan ends the offer, and a refused one doesn't" {

@@ -76,9 +76,9 @@ pub fn news_keeps_secrets(a: State, b: State, viewer: Name, told: Bookmark) -> B
   in_a == in_b and told_in_a == told_in_b
 }
 
-// **Reasons.** Whatever reason a CANCEL has, or if it has none, its reply is the same. So is all
-// that it saves, apart from a secret, for everyone but the other skipper in the offer that it
-// declines.
+// **Reasons.** Whatever reason a CANCEL has, or if it has none, all that it saves is the same,
+// apart from a secret, for everyone but the other skipper in the offer that it declines. Its reply
+// doesn't depend on what the reason says.
 pub fn reasons_are_secrets(
   state: State,
   fleet: [Name],
@@ -97,7 +97,8 @@ pub fn reasons_are_secrets(
 
   // allow(lost-edit): the same
   in_b = outcome(() => commands.run(edit b, fleet, name, :cancel(reasons.1), now))
-  proof_only(in_a == in_b and differ_only_in_secrets(a, b, viewer))
+  is_same_kind = (reasons.0 is none) == (reasons.1 is none)
+  proof_only((in_a == in_b or not is_same_kind) and differ_only_in_secrets(a, b, viewer))
 }
 
 proof fn same_askers(a: State, b: State, viewer: Name) {

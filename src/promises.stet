@@ -153,7 +153,8 @@ pub spec fn reasons_follow_trades(before: State, after: State) -> Bool {
 
 // ## Declining
 
-// The offer is gone, and its other skipper stands at the reason, if one was given.
+// The offer is gone, and its other skipper stands at the reason, if one was given and the two have
+// an open chat.
 pub spec fn declines(
   before: State,
   after: State,
@@ -165,7 +166,7 @@ pub spec fn declines(
   partner = offer.partner_of(name)
   after.trades.row(id) is none
     and is_plainly_declined(after, name, partner)
-    and if reason is some(given) {
+    and if reason is some(given) and before.have_traded(name, partner) {
       after.is_told(partner, name, given)
     } else {
       is_plainly_declined(after, partner, name)

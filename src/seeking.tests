@@ -231,8 +231,13 @@ data Boat {
   has_news: Bool = false,
 }
 
-// The first of `full_pair` holds 1,000 notes from the second.
-type Model { boats: Map<Text, Boat>, full_pair: (Text, Text), offers: Int = 0, misses: Int = 0 }
+type Model {
+  boats: Map<Text, Boat>,
+  full_pair: (Text, Text),    // The first holds 1,000 notes from the second, so they get no offer.
+  chats: List<(Text, Text)>,  // The pairs who have traded.
+  offers: Int = 0,
+  misses: Int = 0,
+}
 
 fn smaller_worth(take bench: Bench, first: Str, second: Str) -> Int? {
   for name in [first, second] { _ = bench.send(name, "CANCEL") }
@@ -316,8 +321,12 @@ fn Model.cancel(edit self, name: Text, reason: Str = "") -> Text {
   if @boats[name].standing.strip_prefix("OFFER ") is some(offered) {
     partner = Text(offered)
     @stand(name, "ENDED {partner} declined")
-    @stand(partner, "ENDED {name} declined {reason}".trim_end())
-    return "OK"
+    is_told = reason != "" and (@chats.has((name, partner)) or @chats.has((partner, name)))
+    @stand(
+      partner,
+      if is_told { "ENDED {name} declined {reason}" } else { "ENDED {name} declined" },
+    )
+    return if is_told or reason == "" { "OK" } else { "OK untold" }
   }
 
   if @boats[name].standing.cut(' ').0 is not "SEEKING" | "ASKING" { return "ERR no_offer" }
@@ -357,7 +366,15 @@ fn play(seed: u64) -> Model {
   var rng = random.new(seed), bench = four_skippers()
   full_pair = (fleet[rng.below(4)], fleet[rng.below(4)])
   if full_pair.0 != full_pair.1 { bench.add_release(full_pair.0, 1, full_pair.1, 1_000) }
-  var model = Model { boats: Map.of(fleet, name => (name, Boat {})), full_pair }
+  var model = Model { boats: Map.of(fleet, name => (name, Boat {})), full_pair, chats: [full_pair] }
+  for at, name in fleet {
+    for other in fleet[..at] {
+      if rng.chance(0.5) or [(name, other), (other, name)].has(full_pair) { continue }
+      bench.add_release(name, 1, other, 1)
+      model.chats.push((name, other))
+    }
+  }
+
   var bookmarks = fleet.map(name => news.bookmark_at_sign_in(bench.state, name))
 
   for _ in 0..100 {

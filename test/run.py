@@ -74,14 +74,25 @@ def trade(first, second):
 
 
 def decline(first, second):
-    """They get an offer, and the first declines it with the longest reason, on the longest line."""
+    """Two who have traded get an offer, and the first declines it with the longest reason, on the
+    longest line."""
     first.do(f"TRADE {second.name}")
     second.do(f"TRADE {first.name}")
     assert first.send("CANCEL " + "x" * 505).startswith("ERR reason ")
     began = time.monotonic()
-    first.do("CANCEL" + " " * 426 + "ø" * 40)
+    assert first.send("CANCEL" + " " * 426 + "ø" * 40) == "OK"
     print(f"declining took {time.monotonic() - began:.3f} s")
     assert second.listing("STATUS") == [f"ENDED {first.name} declined {'ø' * 40}"]
+
+
+def open_chat(first, second):
+    """They trade one note each, far from the other tests' areas, and then drop their own."""
+    for skipper, wants, has in (first, "95A0", "95M0"), (second, "95M0", "95A0"):
+        skipper.do(f"PLAN 80 120 {wants}")
+        skipper.lodge([has], 1)
+    trade(first, second)
+    for skipper in first, second:
+        skipper.do("DROP 1")
 
 
 def around(row, letter):
@@ -102,6 +113,7 @@ def trade_in_pair(pair):
 def widest_trade():
     """Two plans of 16 areas, and 1,000 notes each over all 784 areas in reach. Then a full chat."""
     first, second = Skipper(0), Skipper(1)
+    open_chat(first, second)
     for planner, writer, letters in (first, second, "BC"), (second, first, "DE"):
         centres = [(row, letter) for row in range(10, 90, 10) for letter in letters]
         planner.do("PLAN 80 130 " + " ".join(f"{row}{letter}4" for row, letter in centres))
