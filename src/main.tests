@@ -845,6 +845,36 @@ test "a reason has at most 80 bytes and no control characters, or the offer stan
   })
 }
 
+const torshavn_in_latin_1: List<u8> = concat(["T", [0xf3], "rshavn"])
+
+test "a reason that can't be passed on still declines an offer that its sender has accepted" {
+  with_second_offer(() => {
+    expect send("ann", "ACCEPT 2") == "OK\n* {anns_second_offer} ACCEPTED you"
+    reason = each(concat(["x".repeat(81)]), concat(["a\tb"]), torshavn_in_latin_1)
+    reply = write_bytes("ann", concat(["CANCEL ", reason, "\n"]), 5s).bytes()
+
+    expect ask_afresh("bo", "ACCEPT 2").starts_with("ERR no_offer ")
+    expect ask_afresh("bo", "READ 2").starts_with("ERR no_trade ")
+    expect standing_of("bo") == "ENDED ann declined"
+    expect reply == "OK untold\n* ENDED bo declined\n"
+  })
+}
+
+test "a bad reason makes no difference without an offer, and other lines still need UTF-8" {
+  with_first_offer(() => {
+    send_all("ann", ["CANCEL"])
+    cancel = "CANCEL {"x".repeat(81)}"
+    expect ask_afresh("ann", cancel).starts_with("ERR no_offer ")
+    expect ask_afresh("ann", "TRADE cy\n{cancel}\nSTATUS") == "OK\nOK\nOK 1\nIDLE"
+
+    sign_in("ann")
+    for start in ["SAY bo ", "CANCEL", ""] {
+      reply = write_bytes("ann", concat([start, torshavn_in_latin_1, "\n"]), 5s)
+      expect reply.bytes().starts_with("ERR unknown ")
+    }
+  })
+}
+
 test "a reason keeps its own spacing, and a later CANCEL can't change it" {
   with_second_offer(() => {
     decline("cancel   not  today  ")
