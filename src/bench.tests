@@ -15,7 +15,7 @@ pub const fleet: List<Text> = ["ann", "bo", "cy", "di"]
 pub type Bench { pub state: State = State(), pub today: time.Date = samples.today }
 
 // Handles a request as a session does. A refusal is returned without its advice.
-pub fn Bench.send(edit self, name: Str, line: Str) -> Text {
+pub fn Bench.send(edit self, name: Str, line: [u8]) -> Text {
   var draft = copy @state
   reply = respond(edit draft, name, line, @today) catch refusal { return "ERR {refusal.name}" }
 
@@ -50,7 +50,7 @@ pub fn Bench.sweep_on_day(edit self, day: Int) {
   for name in fleet { expiry.sweep(edit @state, name, @today) }
 }
 
-fn respond(edit state: State, name: Str, line: Str, today: time.Date) -> Text {
+fn respond(edit state: State, name: Str, line: [u8], today: time.Date) -> Text {
   match protocol.parse(line) {
     :query(query) => queries.run(state, name, query)
     :command(command) => commands.run(edit state, fleet, name, command, today.start_of_day())

@@ -93,6 +93,48 @@ test "a bad reason is refused even for a request, which stays" {
   expect bench.status("ann") == standing
 }
 
+// Whatever may follow the word CANCEL. Repeating a piece reaches the limits on a reason and a line.
+type Piece = byte(u8) | character(Char) | word
+type Repeats = Int where 1 <= it <= 505
+type Tail = List<(Piece, Repeats)> where it.size <= 4
+
+fn bytes_of(tail: Tail) -> List<u8> {
+  bytes = tail.flat_map(((piece, repeats)) => {
+    once = match piece {
+      :byte(byte) => concat([[byte]])
+      :character(character) => concat(["{character}"])
+      :word => concat(["no "])
+    }
+
+    List.filled(repeats, once).flat_map(part => part)
+  })
+
+  bytes.filter(byte => byte != '\n').first_items(505)
+}
+
+test "whatever follows CANCEL on its line, it ends all that a plain one would" (tail: Tail) {
+  var bench = bench_with_offer()
+  has_chat = each(true, false)
+  if has_chat { bench.add_release("ann", 1, "bo", 1) }
+  bench.send_all("ann", ["ACCEPT 1"])
+
+  // Bo is told just what he could have been sent in a message, if that fits in 80 bytes.
+  reason = bytes_of(tail)
+  is_told = bench.send("ann", concat(["SAY bo ", reason])) == "OK" and reason.trim().size <= 80
+  cancel = concat([each("CANCEL ", "cancel\t"), reason])
+  reply = bench.send("ann", cancel)
+  expect bench.send("bo", "ACCEPT 1") == "ERR no_offer"
+  expect reply == if is_told or reason.trim().is_empty() { "OK" } else { "OK untold" }
+  expect bench.status("bo")
+    == "ENDED ann declined" + if is_told { " {reason.trim().utf8_lossy()}" } else { "" }
+
+  expect bench.send("ann", cancel) == "ERR no_offer"
+  for request in ["TRADE cy", "SEEK"] {
+    bench.send_all("ann", [request])
+    expect (bench.send("ann", cancel), bench.status("ann")) == ("OK", "IDLE")
+  }
+}
+
 test "a reason stays through all that leaves the standing alone" {
   var bench = bench_with_offer()
   bench.add_release("ann", 1, "bo", 1)
