@@ -18,6 +18,7 @@ None.
 12. I get an offer only with someone whom I'm asking for, or whom my SEEK doesn't except, and one request brings one offer at most.
 13. Nobody sees my reason but the skipper whose offer I declined.
 14. An offer that I have declined is never released, with a reason or without.
+15. No reason that fits on the line stops my CANCEL from declining my offer.
 
 ## Other rules
 - An area is an ICES statistical rectangle, such as 41F2, so the relay only covers the north-east Atlantic. A catch is kilograms of cod, and 0 is good news.
@@ -37,8 +38,7 @@ None.
 - A SEEK keeps its exceptions and misses for as long as it stands, even if its own skipper changes their notes or plan, or the other's token is removed and given back.
 - A SEEK may except a name twice, and as many names as fit on its line.
 - A SEEK has no limit on its work, and other changes may wait for it. If a skipper keeps holding up the relay with full logbooks, the remedy is to remove their token.
-- A CANCEL's reason is checked first, so a bad one gets `ERR reason` even if there is only a request to withdraw, and that request stays.
-- A reason loses the same white space at its ends as a message does, which is ASCII's, tabs included. Other spaces are kept, even if it has nothing else. A line that isn't UTF-8 gets `ERR unknown`, whatever its command.
+- A reason loses the same white space at its ends as a message does, which is ASCII's, tabs included. Other spaces are kept, even if it has nothing else. A line that isn't UTF-8 gets `ERR unknown`, unless its first word is CANCEL.
 - A reason is part of the other skipper's standing. So it lasts until that changes, even past 30 days, the closing of their chat or the removal of either token. So does one that an older relay saved from a stranger.
 - Requests and offers outlast a dropped link, and a restart at which both skippers still have a token. A SEEK needs only its own skipper's. A request never lapses.
 - A removed skipper who had a request or an offer stands at `IDLE`, and any other keeps their standing. One whom they were only asking keeps theirs too, and no longer sees `ASKED`.

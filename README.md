@@ -129,9 +129,9 @@ News comes between replies, on lines that begin with `* `:
 
 The reason is the rest of the line, with its own spacing, less any spaces at its ends. Only the other skipper in the offer is told it: in the news, in STATUS and on signing in. It outlasts a restart, and goes when their standing next changes.
 
-A reason is passed on only if the two have an open chat when the CANCEL is saved. Otherwise it's dropped for good, the offer is still declined, and the reply is `OK untold`. A CANCEL that only withdraws a request tells nobody its reason.
+A reason is passed on only if the two have an open chat when the CANCEL is saved, and it has at most 80 bytes of UTF-8 and no character that SAY would refuse. Any other is dropped whole, and for good. The offer is still declined, and the reply is `OK untold`.
 
-A reason may have up to 80 bytes of UTF-8. One that's longer, or has a character that SAY would refuse, gets `ERR reason`, which comes before `no_offer`. **A refused CANCEL declines nothing,** so an offer that you have accepted can still be released.
+Whatever its reason, a CANCEL that only withdraws a request gets `OK` and tells nobody why, and one with nothing to cancel gets `ERR no_offer`. **A line of over 512 bytes closes the connection and declines nothing,** so an offer that you have accepted can still be released.
 
 ## Room for received notes
 Received notes count until their trade is deleted, once it's over 30 days old. A skipper who holds 1,000 or more from one partner gets `ERR partner_full` when they send TRADE for that partner, and can still ask anyone else. A SEEK passes that pair over. The partner isn't told, and their own request waits as usual. A trade that crosses the limit is released whole.
@@ -182,10 +182,10 @@ The relay doesn't look for lies, and false areas or plans can cheat a partner. P
 - No query or news shows whom a SEEK has excepted or missed, beyond where skippers stand.
 
 **Proved of declining** (src/commands.stet, src/privacy.stet)
-- A CANCEL from a skipper who is in an offer deletes that offer and releases nothing, with a valid reason or without. A later trade begins with nobody's acceptance.
-- Both skippers then stand as declined, and if the two have an open chat, the other skipper's standing has the reason, just as it was given. Nothing else puts a reason in anyone's standing.
+- A CANCEL from a skipper who is in an offer deletes that offer and releases nothing, whether its reason is valid, bad or absent. A later trade begins with nobody's acceptance.
+- Both skippers then stand as declined, and if the two have an open chat, the other skipper's standing has any valid reason, just as it was given. Nothing else puts a reason in anyone's standing.
 - The reply is `OK untold` just when an offer is declined and its reason is dropped. Any other CANCEL that succeeds gets `OK`.
-- The reason shows in no query or news but that other skipper's, and its words make no difference to the CANCEL's own reply. If the CANCEL only withdraws a request, its reason shows to nobody.
+- The reason shows in no query or news but that other skipper's, and a valid one's words make no difference to the CANCEL's own reply. If the CANCEL only withdraws a request, its reason shows to nobody.
 
 **Proved of the daily sweep**
 - It edits no note, removes none of the last 30 days, and accepts nothing for anyone.
@@ -214,7 +214,7 @@ The relay doesn't look for lies, and false areas or plans can cheat a partner. P
 - That no command gives away a note or a reason in its own reply, or by copying it into a plan, a standing or a message.
 - That a valid NOTE, PLAN, TRADE, SEEK or CANCEL gets `OK`.
 - That a SEEK with no offer stands until its skipper ends it, that a new one forgets the last one's exceptions and misses, that those who weren't the best keep their requests, and that a miss is no news to a seeker. A plain model checks every standing and line of news while four skippers ask at random.
-- That a reason is read from its line as described, that a bad one is refused, and that it stays until the standing changes. The referee and the plain model both follow reasons.
+- That a line which begins with CANCEL reaches the proved command whatever bytes follow, that its reason is read and judged as described, and that a reason stays until the standing changes. The referee and the plain model both follow reasons.
 - That a declined offer stays declined, with its reason, through races, crashes, power loss and a full disk.
 - That both get their bundles or neither does, through races, crashes, power loss and a full disk.
 - That nobody is served until the step at startup is on disk, through crashes and a full disk, and that it leaves skippers at `ENDED skipper left` or `IDLE`.

@@ -61,12 +61,12 @@ pub fn run(edit state: State, fleet: [Name], name: Name, command: Command, now: 
     every id: TradeId { not state.is_in_offer(name, id) }
   }
 
-  // With a reason or without, it always declines the offer that they're in, and releases nothing.
+  // With any reason or none, it always declines the offer that they're in, and releases nothing.
   claim every id: TradeId {
-    if command is :cancel(reason)
+    if command is :cancel(why)
         and (old state).standings_match_offers()
         and (old state).is_in_offer(name, id) {
-      succeeds and promises.declines(old state, state, name, id, reason)
+      succeeds and promises.declines(old state, state, name, id, why.reason())
     }
   }
 
@@ -76,15 +76,15 @@ pub fn run(edit state: State, fleet: [Name], name: Name, command: Command, now: 
   // offer.
   claim every other: Name {
     if (old state).standings_match_offers() and promises.adds_reason(old state, state, other) {
-      command is :cancel(some(reason))
+      command is :cancel(:given(reason))
         and state.is_told(other, name, reason)
         and (old state).share_an_offer(name, other)
     }
   }
 
   // A CANCEL's reply says `untold` just when it declines an offer and drops the reason.
-  claim if succeeds and command is :cancel(reason) and (old state).standings_match_offers() {
-    is_dropped = reason is not none and promises.adds_no_reason(old state, state)
+  claim if succeeds and command is :cancel(why) and (old state).standings_match_offers() {
+    is_dropped = why is not :unsaid and promises.adds_no_reason(old state, state)
     result == if is_dropped and not (old state).is_free(name) { "OK untold" } else { "OK" }
   }
 
@@ -127,9 +127,9 @@ pub fn run(edit state: State, fleet: [Name], name: Name, command: Command, now: 
       seeking.seek(edit state, name, excepted, today)
     }
     :accept(id) => offers.accept(edit state, name, id, today)
-    :cancel(reason) => {
-      outcome = offers.cancel(edit state, name, reason)
-      if outcome is :declined and reason is not none { return "OK untold" }
+    :cancel(why) => {
+      outcome = offers.cancel(edit state, name, why.reason())
+      if outcome is :declined and why is not :unsaid { return "OK untold" }
     }
     :say(partner, line) => chat.say(edit state, name, partner, line, now)
   }

@@ -173,7 +173,7 @@ test "skippers who ask and accept at once make one trade" {
 test "when a change of mind races the last acceptance, exactly one of them wins" {
   with_server(() => {
     reach_last_acceptance()
-    second_thought = each("CANCEL", "CANCEL too small", "PRIVATE 1")
+    second_thought = each("CANCEL", "CANCEL too small", "CANCEL a\tb", "PRIVATE 1")
     (anns, bos) = simulate(
       only: [],
       () => tasks.all(() => send("ann", second_thought), () => send("bo", "ACCEPT 1")),
@@ -829,16 +829,10 @@ test "a reason outlasts a restart, and goes when the standing next changes" {
   })
 }
 
-test "a reason has at most 80 bytes and no control characters, or the offer stands" {
+test "the longest reason is told whole" {
   with_second_offer(() => {
-    for reason in ["x".repeat(81), "ø".repeat(41), "a\tb", "a\r* TRADED 2 WITH ann"] {
-      expect send("ann", "CANCEL {reason}")
-        == "ERR reason a reason has at most 80 bytes, and no control characters"
-    }
-
-    expect standing_of("ann") == "{anns_second_offer} ACCEPTED nobody"
-    expect receive("bo") == ""
-
+    send_all("ann", ["ACCEPT 2"])
+    for name in ["ann", "bo"] { _ = receive(name) }
     longest = each("ø".repeat(40), "x".repeat(80))
     decline("CANCEL  {longest} ")
     expect receive("bo") == "* ENDED ann declined {longest}"
@@ -850,13 +844,27 @@ const torshavn_in_latin_1: List<u8> = concat(["T", [0xf3], "rshavn"])
 test "a reason that can't be passed on still declines an offer that its sender has accepted" {
   with_second_offer(() => {
     expect send("ann", "ACCEPT 2") == "OK\n* {anns_second_offer} ACCEPTED you"
-    reason = each(concat(["x".repeat(81)]), concat(["a\tb"]), torshavn_in_latin_1)
+    reason = each(
+      concat(["x".repeat(81)]),
+      concat(["ø".repeat(41)]),
+      concat(["x".repeat(505)]),
+      concat(["a\tb"]),
+      concat(["a\r* TRADED 2 WITH ann"]),
+      torshavn_in_latin_1,
+    )
     reply = write_bytes("ann", concat(["CANCEL ", reason, "\n"]), 5s).bytes()
 
     expect ask_afresh("bo", "ACCEPT 2").starts_with("ERR no_offer ")
     expect ask_afresh("bo", "READ 2").starts_with("ERR no_trade ")
     expect standing_of("bo") == "ENDED ann declined"
     expect reply == "OK untold\n* ENDED bo declined\n"
+  })
+}
+
+test "a CANCEL of over 512 bytes closes the connection, and declines nothing" {
+  with_second_offer(() => {
+    expect send("ann", "CANCEL {"x".repeat(506)}") == "* BYE that line is too long"
+    expect standing_of("ann") == "{anns_second_offer} ACCEPTED nobody"
   })
 }
 
@@ -879,7 +887,7 @@ test "a reason keeps its own spacing, and a later CANCEL can't change it" {
   with_second_offer(() => {
     decline("cancel   not  today  ")
     expect send("ann", "CANCEL again").starts_with("ERR no_offer ")
-    expect send("ann", "CANCEL {"x".repeat(81)}").starts_with("ERR reason ")
+    expect send("ann", "CANCEL {"x".repeat(81)}").starts_with("ERR no_offer ")
     expect write_bytes("bo", "STATUS\n", 5s).bytes()
       == "* ENDED ann declined not  today\nOK 1\nENDED ann declined not  today\n"
   })

@@ -82,15 +82,7 @@ test "a reason may have just the characters that a message may" (character: Char
   bench.add_release("ann", 1, "bo", 1)
   words = "a{character}b"
   expect (bench.send("ann", "SAY bo {words}"), bench.send("ann", "CANCEL {words}")) is ("OK", "OK")
-    | ("ERR message", "ERR reason")
-}
-
-test "a bad reason is refused even for a request, which stays" {
-  var bench = Bench {}
-  (request, standing) = each(("TRADE bo", "ASKING bo"), ("SEEK", "SEEKING"))
-  bench.send_all("ann", ["PLAN 80 120 41F2", request])
-  expect bench.send("ann", "CANCEL {"x".repeat(81)}") == "ERR reason"
-  expect bench.status("ann") == standing
+    | ("ERR message", "OK untold")
 }
 
 // Whatever may follow the word CANCEL. Repeating a piece reaches the limits on a reason and a line.
@@ -118,15 +110,16 @@ test "whatever follows CANCEL on its line, it ends all that a plain one would" (
   if has_chat { bench.add_release("ann", 1, "bo", 1) }
   bench.send_all("ann", ["ACCEPT 1"])
 
-  // Bo is told just what he could have been sent in a message, if that fits in 80 bytes.
-  reason = bytes_of(tail)
-  is_told = bench.send("ann", concat(["SAY bo ", reason])) == "OK" and reason.trim().size <= 80
-  cancel = concat([each("CANCEL ", "cancel\t"), reason])
+  // Bo is told a reason of up to 80 bytes, if he could have been sent it as part of a message.
+  rest = bytes_of(tail)
+  reason = rest.trim()
+  is_told = 1 <= reason.size <= 80 and bench.send("ann", concat(["SAY bo x", reason])) == "OK"
+  cancel = concat([each("CANCEL ", "cancel\t"), rest])
   reply = bench.send("ann", cancel)
   expect bench.send("bo", "ACCEPT 1") == "ERR no_offer"
-  expect reply == if is_told or reason.trim().is_empty() { "OK" } else { "OK untold" }
+  expect reply == if is_told or reason.is_empty() { "OK" } else { "OK untold" }
   expect bench.status("bo")
-    == "ENDED ann declined" + if is_told { " {reason.trim().utf8_lossy()}" } else { "" }
+    == "ENDED ann declined" + if is_told { " {reason.utf8_lossy()}" } else { "" }
 
   expect bench.send("ann", cancel) == "ERR no_offer"
   for request in ["TRADE cy", "SEEK"] {

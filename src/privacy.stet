@@ -1,9 +1,8 @@
 // Proves what a skipper can't learn from the replies and the news. Nothing calls this code.
 import ./commands
-import ./messages { Reason }
 import ./news { Bookmark }
 import ./notes { Name, NoteId }
-import ./protocol { Query }
+import ./protocol { Query, Why }
 import ./queries
 import ./refusal { Refusal }
 import ./state { State }
@@ -78,12 +77,12 @@ pub fn news_keeps_secrets(a: State, b: State, viewer: Name, told: Bookmark) -> B
 
 // **Reasons.** Whatever reason a CANCEL has, or if it has none, all that it saves is the same,
 // apart from a secret, for everyone but the other skipper in the offer that it declines. Its reply
-// doesn't depend on what the reason says.
+// doesn't depend on what a valid reason says.
 pub fn reasons_are_secrets(
   state: State,
   fleet: [Name],
   name: Name,
-  reasons: (Reason?, Reason?),
+  reasons: (Why, Why),
   viewer: Name,
   now: Moment,
 ) -> ProofOnly<Bool> fails nothing {
@@ -97,8 +96,8 @@ pub fn reasons_are_secrets(
 
   // allow(lost-edit): the same
   in_b = outcome(() => commands.run(edit b, fleet, name, :cancel(reasons.1), now))
-  is_same_kind = (reasons.0 is none) == (reasons.1 is none)
-  proof_only((in_a == in_b or not is_same_kind) and differ_only_in_secrets(a, b, viewer))
+  are_valid = reasons is (:given(_), :given(_))
+  proof_only((in_a == in_b or not are_valid) and differ_only_in_secrets(a, b, viewer))
 }
 
 proof fn same_askers(a: State, b: State, viewer: Name) {

@@ -16,8 +16,15 @@ pub type Command =
   | ask(Name)
   | seek(excepted: List<Name>)
   | accept(TradeId)
-  | cancel(Reason?)
+  | cancel(Why)
   | say(Name, Line)
+
+// What follows the word CANCEL. It's `unfit` if it's too long, unprintable or not UTF-8.
+pub type Why = unsaid | given(Reason) | unfit
+
+pub fn Why.reason(self) -> Reason? {
+  if self is :given(reason) { reason } else { none }
+}
 
 // These change what an offer would be based on.
 pub type LogbookEdit =
@@ -53,6 +60,11 @@ pub fn parse_login(line: [u8]) -> Text? {
 }
 
 pub fn parse(line: [u8]) -> Request {
+  // This comes before any refusal, since an offer that isn't declined may be released.
+  if line.words().first() is some(first) and first.equals_no_case_ascii("CANCEL") {
+    return :command(:cancel(parse_why(line.trim()[first.size..].trim())))
+  }
+
   text = line.utf8() else fail Refusal.unknown
   words = text.words().list()
   verb = words.first() else fail Refusal.unknown
@@ -73,8 +85,6 @@ pub fn parse(line: [u8]) -> Request {
     ("SEEK", [keyword, _, ..]) if keyword.equals_no_case_ascii("EXCEPT") =>
       :command(:seek(words[2..].map(word => Text(word))))
     ("ACCEPT", [id]) => :command(:accept(parse_id(id)))
-    ("CANCEL", []) => :command(:cancel(none))
-    ("CANCEL", [_, ..]) => :command(:cancel(parse_reason(text, verb)))
     ("STATUS", []) => :query(:status)
     ("TRADES", []) => :query(:trades)
     ("READ", [id]) => :query(:read(parse_id(id)))
@@ -98,8 +108,10 @@ fn parse_message(text: Str, verb: Str, partner: Str) -> Line {
   Line.of(rest) else fail Refusal.message
 }
 
-fn parse_reason(text: Str, verb: Str) -> Reason {
-  Reason.of(text.trim().trim_prefix(verb).trim()) else fail Refusal.reason
+fn parse_why(rest: [u8]) -> Why fails nothing {
+  if rest.is_empty() { return :unsaid }
+  text = rest.utf8() else return :unfit
+  :given(Reason.of(text) else return :unfit)
 }
 
 fn parse_haul(area: Str, depth: Str, date: Str) -> Haul {

@@ -19,7 +19,6 @@ pub table Refusal | advice: Str {
   yourself        | "it takes two to trade"
   busy            | "ACCEPT or CANCEL your open offer first"
   no_offer        | "you have no such offer or request"
-  reason          | "a reason has at most 80 bytes, and no control characters"
   lapsed          | "that offer lapsed at midnight UTC"
   no_trade        | "no trade with that number has been released to you"
   trades_full     | "you have received too many notes to trade again yet"

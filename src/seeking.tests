@@ -317,11 +317,11 @@ fn Model.change_logbook(edit self, name: Text) {
 }
 
 fn Model.cancel(edit self, name: Text, reason: Str = "") -> Text {
-  if reason.size > 80 { return "ERR reason" }
   if @boats[name].standing.strip_prefix("OFFER ") is some(offered) {
     partner = Text(offered)
     @stand(name, "ENDED {partner} declined")
-    is_told = reason != "" and (@chats.has((name, partner)) or @chats.has((partner, name)))
+    is_told =
+      1 <= reason.size <= 80 and (@chats.has((name, partner)) or @chats.has((partner, name)))
     @stand(
       partner,
       if is_told { "ENDED {name} declined {reason}" } else { "ENDED {name} declined" },

@@ -74,15 +74,15 @@ def trade(first, second):
 
 
 def decline(first, second):
-    """Two who have traded get an offer, and the first declines it with the longest reason, on the
-    longest line."""
-    first.do(f"TRADE {second.name}")
-    second.do(f"TRADE {first.name}")
-    assert first.send("CANCEL " + "x" * 505).startswith("ERR reason ")
-    began = time.monotonic()
-    assert first.send("CANCEL" + " " * 426 + "ø" * 40) == "OK"
-    print(f"declining took {time.monotonic() - began:.3f} s")
-    assert second.listing("STATUS") == [f"ENDED {first.name} declined {'ø' * 40}"]
+    """Two who have traded get an offer twice, and the first declines each on the longest line: with
+    too long a reason, and then with the longest."""
+    for rest, reply, told in ("x" * 505, "OK untold", ""), (" " * 425 + "ø" * 40, "OK", " " + "ø" * 40):
+        first.do(f"TRADE {second.name}")
+        second.do(f"TRADE {first.name}")
+        began = time.monotonic()
+        assert first.send(f"CANCEL {rest}") == reply
+        print(f"declining took {time.monotonic() - began:.3f} s")
+        assert second.listing("STATUS") == [f"ENDED {first.name} declined{told}"]
 
 
 def open_chat(first, second):
