@@ -37,7 +37,8 @@ class Skipper:
         self.name = f"boat{number}"
         self.socket = socket.create_connection(("127.0.0.1", PORT), timeout=60)
         self.lines = self.socket.makefile(encoding="utf-8")
-        assert self.send(f"LOGIN {TOKENS[self.name]}") == f"OK {self.name}"
+        reply = self.send(f"LOGIN {TOKENS[self.name]}")
+        assert reply == f"OK {self.name}", reply
 
     def send(self, line):
         """Returns the first line of the reply, and skips any news."""
