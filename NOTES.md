@@ -50,4 +50,5 @@ None.
 - The limit for each partner doesn't reach back to older data. A skipper who already held 5,000 notes from one partner gets `trades_full` until those expire, and a request or an offer that was already standing can still become one more trade by name.
 - A chat holds 1,000 messages from each skipper, which can't have control characters. A line of over 512 bytes closes the connection.
 - Commands and areas may be in either case. Names are exact, and each is one word of printable ASCII.
-- A skipper may have 16 connections, and each gets the news. One more is refused at LOGIN, and a dead link keeps its place for up to 200 seconds.
+- A skipper may have 16 connections, and each gets the news. One more is refused at LOGIN, and a dead link keeps its place for up to 200 seconds, whatever it's sent.
+- A connection that only listens stays open. One that acknowledges nothing for 80 seconds is taken for dead, and so is one that stops reading and leaves its buffer full for that long.

@@ -220,3 +220,4 @@ The relay doesn't look for lies, and false areas or plans can cheat a partner. P
 - That nobody is served until the step at startup is on disk, through crashes and a full disk, and that it leaves skippers at `ENDED skipper left` or `IDLE`.
 - That PLAN shows only your own plan, and that CHAT and the news show only messages from your own chats.
 - Which token signs in whom, that what has expired is removed, and the quotas, including each skipper's connections and each partner's share of their room. test/run.py runs the largest trades through the built relay, where an offer takes a tenth or two of a second. It can take half a second if both skippers hold thousands of notes on the same few areas, and other changes wait for it. That script also times a SEEK among 200 seekers, and slow/full_logbooks.py does so with full logbooks.
+- That a dead link gives up its place within 200 seconds, and that a live one stays. That relies on Linux's TCP timers, so the gate only checks their settings. slow/dead_links.py kills real links, with news sent at each delay.

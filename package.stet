@@ -5,4 +5,5 @@ limits src/main.stet
   may listen on $--listen
   may read $BACKUP_SENT
   may edit $DATA, data
+  only src/links may use sockets.Sockets.set_option
   nobody may use saved_state.Tx.skip_proof

@@ -7,6 +7,7 @@ import server/config
 import server/listener
 import server/rules
 import ./commands
+import ./links
 import ./news
 import ./notes { Name }
 import ./places { Places }
@@ -30,11 +31,15 @@ pub fn handle_connection(edit connection: listener.Connection, fleet: config.Tok
   claim before queries.run(_, who, _) { has_signed_in(who) }
   claim before news.catch_up(_, who, _) { has_signed_in(who) }
 
+  // A signed-in connection is never timed out, so it takes no place that a dead link could keep.
+  claim before Places.reserve { links.drop_when_dead called }
+
   name = sign_in(edit connection, fleet) else return connection.send("{refused(:login)}\n")
+  links.drop_when_dead(connection.socket)
   _place = Places.reserve(name) else return connection.send("{refused(:connections)}\n")
   connection.send("OK {name}\n")
   names = fleet.names()
-  connection.idle_timeout = forever  // A skipper may only listen. TCP keepalive drops a dead link.
+  connection.idle_timeout = forever  // A skipper may only listen.
   var told = news.bookmark_at_sign_in(database.state(), name)
   loop {
     connection.send(news.catch_up(database.state(), name, edit told))
