@@ -953,3 +953,50 @@ test "whatever fails, an offer is declined together with its reason, or still st
     }
   })
 }
+
+// ## A chat that has closed
+
+// The clock moves on by that many days, and the sweep runs.
+fn pass_days(days: Int) {
+  move_clock(24h * days)
+  wait(1m)
+}
+
+// It's 1 April. Ann and Bo traded on 1 March, and she sent him a message on 31 March.
+fn with_closed_chat(scene: fn()) {
+  with_first_offer(() => {
+    for name in ["ann", "bo"] { send_all(name, ["ACCEPT 1"]) }
+    pass_days(30)
+    expect ask_afresh("ann", "SAY bo cod on the edge") == "OK"
+    pass_days(1)
+    scene()
+  })
+}
+
+test "both can read a message for 30 days, though its chat has closed" {
+  with_closed_chat(() => {
+    for days_later in [0, 29] {
+      pass_days(days_later)
+      for (name, partner) in [("bo", "ann"), ("ann", "bo")] {
+        history = ask_afresh(name, "CHAT {partner}")
+        expect history.starts_with("OK 1\n2027-03-31T")
+          and history.ends_with("Z ann cod on the edge")
+      }
+
+      expect ask_afresh("bo", "SAY ann thanks").starts_with("ERR no_chat ")
+      expect ask_afresh("cy", "CHAT ann").starts_with("ERR no_chat ")
+    }
+
+    pass_days(1)
+    expect ask_afresh("bo", "CHAT ann").starts_with("ERR no_chat ")
+  })
+}
+
+test "a closed chat takes no reason, though it still has a message" {
+  with_closed_chat(() => {
+    send_all("ann", ["NOTE 50F0 100 2027-04-01 350", "TRADE bo"])
+    send_all("bo", ["NOTE 41F2 100 2027-04-01 20", "TRADE ann"])
+    expect ask_afresh("bo", "CANCEL later") == "OK untold"
+    expect standing_of("ann") == "ENDED bo declined"
+  })
+}

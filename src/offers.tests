@@ -135,6 +135,7 @@ test "a reason stays through all that leaves the standing alone" {
   bench.send_all("bo", ["PLAN 80 120 50F1", "DROP 1"])
   expect bench.send("bo", "CANCEL why not") == "ERR no_offer"
   bench.sweep_on_day(400)
+  expect bench.send("ann", "SAY bo hello") == "ERR no_chat"
   expect bench.status("bo") == "ENDED ann declined later"
 }
 
