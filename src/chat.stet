@@ -11,18 +11,14 @@ const max_messages = 1_000
 pub fn say(edit state: State, name: Name, partner: Name, line: Line, now: Moment) {
   claim promises.messages_follow_trades(old state, state)
 
-  // Once two have traded, only a full chat refuses a message, and otherwise the partner gets it.
+  // Once two have traded, only a full chat refuses a message, and otherwise both have it.
   claim if (old state).have_traded(name, partner) { succeeds or fails Refusal.chat_full }
 
   // Only a skipper's own messages can fill it for them.
   claim if fails Refusal.chat_full { (old state).has_said(name, partner, 1_000) }
   claim if succeeds {
-    any key: (Name, MessageId) {
-      key.0 == partner
-        and state.messages.row(key) is some(sent)
-        and sent.line == line
-        and sent.sender == name
-    }
+    sent = Message { sender: name, receiver: partner, sent_at: now, line }
+    state.chat_has(name, partner, sent) and state.chat_has(partner, name, sent)
   }
 
   claim promises.only_speaks_for(old state, state, name)
@@ -48,6 +44,15 @@ fn keys_of_sent(state: State, name: Name, partner: Name) -> List<(Name, MessageI
 
 // Returns both skippers' messages, oldest first.
 pub fn history(state: State, name: Name, partner: Name) -> List<Message> {
+  // Every message that's still saved can be read, and only a closed chat with none is refused.
+  claim every message: Message {
+    if partner != name and state.chat_has(name, partner, message) {
+      succeeds and result.has(message)
+    }
+  }
+
+  claim if state.have_traded(name, partner) { succeeds }
+
   check_open(state, name, partner)
   state.messages.all_with_key(it => it.chat, (name, partner)).values()
 }

@@ -45,6 +45,8 @@ pub fn sweep(edit state: State, name: Name, today: time.Date) {
   // It edits no note, so none stops being private, and removes none of the last 30 days.
   claim only_forgets_old_notes(old state, state, today)
 
+  claim promises.messages_are_kept(old state, state, today)
+
   // It accepts nothing and asks for nothing on anyone's behalf.
   claim promises.only_removes_trades(old state, state)
   claim promises.adds_no_request(old state, state)

@@ -96,6 +96,13 @@ pub spec fn State.have_traded(self, name: Name, partner: Name) -> Bool {
   }
 }
 
+// The skipper's copy of their chat with the partner has the message.
+pub spec fn State.chat_has(self, name: Name, partner: Name, message: Message) -> Bool {
+  ((message.sender == name and message.receiver == partner)
+      or (message.sender == partner and message.receiver == name))
+    and any key: (Name, MessageId) { key.0 == name and @messages.row(key) == some(message) }
+}
+
 // The skipper's chats have at least that many messages from them to the partner.
 pub spec fn State.has_said(self, name: Name, partner: Name, count: Int) -> Bool {
   any keys: List<(Name, MessageId)> {

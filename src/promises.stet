@@ -141,6 +141,15 @@ pub spec fn messages_follow_trades(before: State, after: State) -> Bool {
   }
 }
 
+// A message stays as it is until it's over 30 days old, whatever becomes of its chat.
+pub spec fn messages_are_kept(before: State, after: State, today: time.Date) -> Bool {
+  every key: (Name, MessageId) {
+    if before.messages.row(key) is some(message) and after.messages.row(key) != some(message) {
+      after.messages.row(key) is none and time.days_between(time.date(message.sent_at), today) > 30
+    }
+  }
+}
+
 // A reason is the only other way to write to someone, and it needs an open chat too.
 pub spec fn reasons_follow_trades(before: State, after: State) -> Bool {
   every name: Name {

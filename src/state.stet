@@ -113,6 +113,7 @@ pub State is saved_state.Stored {
       today = time.date(tx.now)
       proved require promises.trades_follow_the_steps(before, after, today)
       proved require promises.messages_follow_trades(before, after)
+      proved require promises.messages_are_kept(before, after, today)
       proved require if before.is_valid() { promises.reasons_follow_trades(before, after) }
       proved require if before.is_valid() { promises.is_orderly(before, after, today) }
     }
