@@ -19,6 +19,7 @@ None.
 13. Nobody sees my reason but the skipper whose offer I declined.
 14. An offer that I have declined is never released, with a reason or without.
 15. No reason that fits on the line stops my CANCEL from declining my offer.
+16. A message that got `OK` can be read by both of us for 30 days.
 
 ## Other rules
 - An area is an ICES statistical rectangle, such as 41F2, so the relay only covers the north-east Atlantic. A catch is kilograms of cod, and 0 is good news.
@@ -32,7 +33,7 @@ None.
 - An offer lists every note of yours that isn't kept back and is relevant to the other's plan. You're never told which of those they got, even after the trade, since a gap would show a haul that they hold.
 - Dropping a note, or making it private, doesn't take it back from anyone who has received it.
 - A note can't be dated after today in UTC, or more than 30 days ago. Its depth is 1 to 11,000 metres, and its catch 0 to 1,000,000 kilograms.
-- Notes, trades and messages are deleted once they're over 30 days old. A chat closes when the pair's last trade is deleted.
+- Notes, trades and messages are deleted once they're over 30 days old. A chat closes when the pair's last trade is deleted, and their next trade opens it again.
 - A skipper has one request or one offer at a time, and a SEEK is a request. A new request replaces the last, and an offer has to be accepted or canceled first.
 - A TRADE replaces its sender's SEEK before anyone is tried, so that SEEK's exceptions and misses don't hold it back.
 - A SEEK keeps its exceptions and misses for as long as it stands, even if its own skipper changes their notes or plan, or the other's token is removed and given back.

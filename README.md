@@ -105,7 +105,7 @@ It's lines of UTF-8 over TCP. A reply is `OK …` or `ERR word advice`, and a li
 | `CANCEL [reason]` | Withdraws your request, or declines your offer if it hasn't been released, and tells that partner why if you have an open chat |
 | `STATUS` | Lists where you stand, and then who is asking for you |
 | `TRADES`, `READ trade` | Lists your released trades, or the notes that one brought you |
-| `SAY skipper message`, `CHAT skipper` | Sends a message to someone you have traded with, or lists your chat |
+| `SAY skipper message`, `CHAT skipper` | Sends a message in an open chat, or lists a chat's messages |
 | `HELP`, `QUIT` | Lists the commands, or hangs up |
 
 News comes between replies, on lines that begin with `* `:
@@ -132,6 +132,9 @@ The reason is the rest of the line, with its own spacing, less any spaces at its
 A reason is passed on only if the two have an open chat when the CANCEL is saved, and it has at most 80 bytes of UTF-8 and no character that SAY would refuse. Any other is dropped whole, and for good. The offer is still declined, and the reply is `OK untold`.
 
 Whatever its reason, a CANCEL that only withdraws a request gets `OK` and tells nobody why, and one with nothing to cancel gets `ERR no_offer`. **A line of over 512 bytes closes the connection and declines nothing,** so an offer that you have accepted can still be released.
+
+## How long a chat lasts
+A chat is open until the pair's last trade is deleted, once it's over 30 days old. A closed chat takes no message or reason. But both skippers can read each message until that is over 30 days old, so CHAT gets `ERR no_chat` only if the chat is closed and has no message left.
 
 ## Room for received notes
 Received notes count until their trade is deleted, once it's over 30 days old. A skipper who holds 1,000 or more from one partner gets `ERR partner_full` when they send TRADE for that partner, and can still ask anyone else. A SEEK passes that pair over. The partner isn't told, and their own request waits as usual. A trade that crosses the limit is released whole.
@@ -165,6 +168,7 @@ The relay doesn't look for lies, and false areas or plans can cheat a partner. P
 - A bundle has only its giver's own notes. None is of a haul that the giver keeps private or that the receiver already holds, either when it's offered or when it's released.
 - An offer can't outlast a change to either skipper's plan or notes, apart from old notes expiring.
 - A message is saved only between two skippers with a released trade, and only in those two's chats. A reason is saved only between two such skippers too.
+- A message stays as it is until it's over 30 days old.
 
 **Proved of the commands**
 - A connection's commands, queries and news are for the owner of the token that it signed in with. Only the function that runs those commands, the daily sweep and the step that deals with removed skippers can start a change.
@@ -172,7 +176,7 @@ The relay doesn't look for lies, and false areas or plans can cheat a partner. P
 - Only a skipper's own ACCEPT with an offer's number accepts it for them, and on the offer's day it always does. A CANCEL that gets `OK` leaves them in no offer.
 - A note is saved as private when its author says so, and no command undoes that but their own SHARE or DROP.
 - READ gives each skipper of a released trade the whole of the other's bundle, and refuses everyone else.
-- Two skippers can send each other messages until their last trade expires, unless the sender already has 1,000 in that chat.
+- Two skippers can send each other messages until their last trade expires, unless the sender already has 1,000 in that chat. Each is saved for both, and a chat's history has every message that's still saved, whether the chat is open or closed.
 - Queries (such as STATUS and READ) and news show nothing of another skipper's notes until they're released to you, beyond [what an offer gives away](#what-you-can-learn-before-a-trade-is-released) (src/privacy.stet). That can include a private note's area, date and depth.
 
 **Proved of requests and seeking** (src/commands.stet, src/offers.stet, src/seeking.stet)
@@ -209,7 +213,7 @@ The relay doesn't look for lies, and false areas or plans can cheat a partner. P
 **Only tested**
 - The three scores, and that another boat's note counts for half. The claims about worth use these as the code has them, and only say that a fresh note from a planned area and depth is fully relevant.
 - Parsing a line, including its `private`, writing out replies and news, and that a release or a message is pushed. A referee accounts for every word that three skippers are sent while they act at random, and checks the prices.
-- That TRADE, SEEK, SAY and the step at startup call their proved functions, with the right names. The rules about finding an offer, counting a miss, sending a message and ending a removed skipper's offer rely on that.
+- That TRADE, SEEK, SAY, CHAT and the step at startup call their proved functions, with the right names. The rules about finding an offer, counting a miss, sending or reading a message and ending a removed skipper's offer rely on that.
 - That an offer's number isn't used again, so a late ACCEPT can't accept a newer offer.
 - That no command gives away a note or a reason in its own reply, or by copying it into a plan, a standing or a message.
 - That a valid NOTE, PLAN, TRADE, SEEK or CANCEL gets `OK`.

@@ -46,15 +46,14 @@ fn keys_of_sent(state: State, name: Name, partner: Name) -> List<(Name, MessageI
 pub fn history(state: State, name: Name, partner: Name) -> List<Message> {
   // Every message that's still saved can be read, and only a closed chat with none is refused.
   claim every message: Message {
-    if partner != name and state.chat_has(name, partner, message) {
-      succeeds and result.has(message)
-    }
+    if state.chat_has(name, partner, message) { succeeds and result.has(message) }
   }
 
-  claim if state.have_traded(name, partner) { succeeds }
+  claim if state.have_traded(name, partner) { succeeds } else { fails or not result.is_empty() }
 
-  check_open(state, name, partner)
-  state.messages.all_with_key(it => it.chat, (name, partner)).values()
+  messages = state.messages.all_with_key(it => it.chat, (name, partner)).values()
+  if messages.is_empty() { check_open(state, name, partner) }
+  messages
 }
 
 fn check_open(state: State, name: Name, partner: Name) {
