@@ -1000,3 +1000,31 @@ test "a closed chat takes no reason, though it still has a message" {
     expect standing_of("ann") == "ENDED bo declined"
   })
 }
+
+// ## Tokens that couldn't be sent
+
+// The relay has to refuse that value of TOKENS, and write nothing. Returns its error.
+fn refusal_of(tokens: Str) -> Text {
+  (since, writes) = (checkpoint(), scenarios.count_writes_containing("ann"))
+  start(["TOKENS={tokens}"])
+  expect since.exit_codes() == [2]
+  expect scenarios.count_writes_containing("ann") == writes
+  since.log_lines().join("\n") + since.output()
+}
+
+test "the relay doesn't start with a token that LOGIN couldn't take, and the offer stays" {
+  with_first_offer(() => {
+    send_all("ann", ["ACCEPT 1"])
+    send_sigterm()
+    said = refusal_of("ann:{token("ann")} bo:{token("bo")},cy:{token("cy")}")
+    expect said.contains("ann") and not said.contains("0123")
+
+    longest = "k".repeat(506)
+    said_of_long = refusal_of("ann:{token("ann")},bo:{longest}k")
+    expect said_of_long.contains("bo") and not said_of_long.contains("kkk")
+
+    start(["TOKENS=ann:{token("ann")},bo:{longest}"])
+    expect send("bo", "LOGIN {longest}{each("", "\r")}").starts_with("OK bo\n* OFFER 1 ")
+    expect send("bo", "ACCEPT 1") == "OK\n* NOTE 1 {anns_note}\n* TRADED 1 WITH ann"
+  })
+}
