@@ -1,4 +1,5 @@
 // These tests run the real main on a simulated network, disk and clock. They start on 2027-03-01.
+import json
 import random
 import tasks
 import server/scenarios {
@@ -1026,5 +1027,58 @@ test "the relay doesn't start with a token that LOGIN couldn't take, and the off
     start(["TOKENS=ann:{token("ann")},bo:{longest}"])
     expect send("bo", "LOGIN {longest}{each("", "\r")}").starts_with("OK bo\n* OFFER 1 ")
     expect send("bo", "ACCEPT 1") == "OK\n* NOTE 1 {anns_note}\n* TRADED 1 WITH ann"
+  })
+}
+
+// Bo's token has any character at any place, and a size that's usual, near the limit or far over
+// it.
+type Oddity = space | tab | other(Char)
+type TokenSize = Int where 20 <= it <= 21 or 505 <= it <= 508 or it == 20_000
+type Place = first | middle | last
+
+fn odd_token(oddity: Oddity, place: Place, size: TokenSize) -> Text {
+  odd = match oddity {
+    :space => " "
+    :tab => "\t"
+    :other(character) => "{character}"
+  }
+
+  rest = size - odd.size
+  before = match place {
+    :first => 0
+    :middle => rest / 2
+    :last => rest
+  }
+
+  "{"k".repeat(before)}{odd}{"k".repeat(rest - before)}"
+}
+
+test "whatever a token is, its skipper can sign in, or else the relay doesn't start" (
+  oddity: Oddity,
+  place: Place,
+  size: TokenSize,
+  is_json: Bool,
+) {
+  odd = odd_token(oddity, place, size)
+  tokens = if is_json {
+    json.encode(Map.of_pairs([(token("ann"), Text("ann")), (odd, "bosun"), (token("cy"), "cy")]))
+  } else {
+    "ann:{token("ann")},bosun:{odd},cy:{token("cy")}"
+  }
+
+  with_server(() => {
+    send_sigterm()
+
+    // The pairs can't hold a comma, and the library refuses some other characters too.
+    if (size > 506 or odd.bytes.any(byte => byte.is_space())) and (is_json or not odd.has(',')) {
+      said = refusal_of(tokens)
+      expect said.contains("bosun") and not said.contains("kkk") and not said.contains("0123")
+    } else {
+      since = checkpoint()
+      start(["TOKENS={tokens}"])
+      is_plain = odd.bytes.all(byte => byte.is_letter() or byte.is_digit())
+      if since.exit_codes() == [2] and not is_plain { return }
+      expect send("bosun", "LOGIN {odd}") == "OK bosun"
+    }
   })
 }
