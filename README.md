@@ -13,6 +13,8 @@ It keeps its data in ./data, or in the folder that DATA names. Whoever runs it c
 
 To remove a skipper, take their token out of TOKENS and restart. Before it serves anyone, the relay ends every request by or for a name that has no token, and every unreleased offer with one, whoever has accepted it. If it can't save that, it exits with 1. A removed seeker stands at `IDLE`. Notes, plans, released trades and chats stay, and SAY still works. Giving the name a token again revives no request or offer, and just replacing a token ends nothing.
 
+The relay exits with 2 and changes nothing if a token couldn't be sent with LOGIN, because it has a space or is over 506 bytes. The error names the skipper, and shows no token. **Other slips in TOKENS can look like a removal.** A misspelled or forgotten name, or a semicolon for a comma, ends that skipper's request or offer, and putting it right doesn't bring that back.
+
 ## A trade
 Connect with any line client, such as `nc 127.0.0.1 7000`. Use your own tokens, and today's and yesterday's dates in UTC. This was on 2027-01-09:
 
@@ -223,5 +225,6 @@ The relay doesn't look for lies, and false areas or plans can cheat a partner. P
 - That both get their bundles or neither does, through races, crashes, power loss and a full disk.
 - That nobody is served until the step at startup is on disk, through crashes and a full disk, and that it leaves skippers at `ENDED skipper left` or `IDLE`.
 - That PLAN shows only your own plan, and that CHAT and the news show only messages from your own chats.
+- That the relay doesn't start with a token that LOGIN couldn't take.
 - Which token signs in whom, that what has expired is removed, and the quotas, including each skipper's connections and each partner's share of their room. test/run.py runs the largest trades through the built relay, where an offer takes a tenth or two of a second. It can take half a second if both skippers hold thousands of notes on the same few areas, and other changes wait for it. That script also times a SEEK among 200 seekers, and slow/full_logbooks.py does so with full logbooks.
 - That a dead link gives up its place within 200 seconds, and that a live one stays. That relies on Linux's TCP timers, so the gate only checks their settings. slow/dead_links.py kills real links, with news sent at each delay.

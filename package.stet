@@ -6,4 +6,5 @@ limits src/main.stet
   may read $BACKUP_SENT
   may edit $DATA, data
   only src/links may use sockets.Sockets.set_option
+  only src/tokens may use settings.Secret.expose
   nobody may use saved_state.Tx.skip_proof

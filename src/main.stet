@@ -11,10 +11,10 @@ import server/listener
 import server/saved_state
 import ./departures
 import ./expiry
-import ./notes
 import ./privacy
 import ./session
 import ./state { database }
+import ./tokens
 
 // Only a signed-in connection's commands, the sweep and the departures at startup change what is
 // saved.
@@ -52,11 +52,7 @@ fn serve(address: net.Address, fleet: config.Tokens) {
 fn main() {
   system.private_file_modes()  // so that this machine's other users can't read the notes
   options = cli.read<Options>("relay")
-  fleet = config.tokens_from_env("TOKENS")
-  if not fleet.names().all(name => notes.is_name(name)) {
-    fail config.exit_error(2, "a name in TOKENS has to be one word of printable ASCII")
-  }
-
+  fleet = tokens.read()
   with saved_state.Store = database.open() {
     database.upkeep().run(() => serve(options.listen, fleet))
   }

@@ -1030,7 +1030,15 @@ test "the relay doesn't start with a token that LOGIN couldn't take, and the off
   })
 }
 
-// Bo's token has any character at any place, and a size that's usual, near the limit or far over
+test "a name that has a token in it isn't shown" {
+  with_server(() => {
+    send_sigterm()
+    said = refusal_of("ann {token("ann")} bo:{token("bo")} cy:{token("cy")}")
+    expect said.contains("a name in TOKENS") and not said.contains("0123")
+  })
+}
+
+// A token has any character at any place, and a size that's usual, near the limit or far over
 // it.
 type Oddity = space | tab | other(Char)
 type TokenSize = Int where 20 <= it <= 21 or 505 <= it <= 508 or it == 20_000

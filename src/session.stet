@@ -16,7 +16,7 @@ import ./queries
 import ./refusal { Refusal }
 import ./state { database }
 
-const max_line_size = 512
+pub const max_line_size = 512
 
 pub const options: listener.Options = listener.Options {
   files_per_connection: 0,
