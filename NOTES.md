@@ -4,7 +4,7 @@
 None.
 
 ## Rules that must always hold
-1. Nobody reads a note of mine until we have both accepted the same trade. Offers that I ask for, by name or with a SEEK, may give away a note's area, date and depth, but never anything of its catch.
+1. Nobody reads a note of mine until we have both accepted the same trade. An offer may give away the area, date and depth of any note that one of its skippers holds, even a private or received one, but never anything of its catch.
 2. If they get my bundle, I get theirs, even if my link drops or the relay loses power.
 3. A note that I have marked private is never offered.
 4. I never pay for a note that I already hold.
@@ -17,7 +17,7 @@ None.
 11. Once someone has missed a SEEK of mine, they can't try other notes or plans against it.
 12. I get an offer only with someone whom I'm asking for, or whom my SEEK doesn't except, and one request brings one offer at most.
 13. Nobody sees my reason but the skipper whose offer I declined.
-14. An offer that I have declined is never released, with a reason or without.
+14. An offer that I have declined is never released, with a reason or without. A CANCEL counts once it's saved, so a partner's ACCEPT can overtake it.
 15. No reason that fits on the line stops my CANCEL from declining my offer.
 16. A message that got `OK` can be read by both of us for 30 days.
 
@@ -37,6 +37,7 @@ None.
 - A skipper has one request or one offer at a time, and a SEEK is a request. A new request replaces the last, and an offer has to be accepted or canceled first.
 - A TRADE replaces its sender's SEEK before anyone is tried, so that SEEK's exceptions and misses don't hold it back.
 - A SEEK keeps its exceptions and misses for as long as it stands, even if its own skipper changes their notes or plan, or the other's token is removed and given back.
+- Only misses count against a SEEK. Someone who has an even trade with it, and gets an offer with another skipper, can try it again.
 - A SEEK may except a name twice, and as many names as fit on its line.
 - A SEEK has no limit on its work, and other changes may wait for it. If a skipper keeps holding up the relay with full logbooks, the remedy is to remove their token.
 - A reason loses the same white space at its ends as a message does, which is ASCII's, tabs included. Other spaces are kept, even if it has nothing else. A line that isn't UTF-8 gets `ERR unknown`, unless its first word is CANCEL.

@@ -15,6 +15,8 @@ To remove a skipper, take their token out of TOKENS and restart. Before it serve
 
 The relay exits with 2 and changes nothing if a token couldn't be sent with LOGIN, because it has a space or is over 506 bytes. The error names the skipper, and shows no token. **Other slips in TOKENS can look like a removal.** A misspelled or forgotten name, or a semicolon for a comma, ends that skipper's request or offer, and putting it right doesn't bring that back.
 
+The relay trusts its clock and its data folder. A clock that's set far ahead deletes notes, trades and messages as too old, and a copy of the folder that's cut short loses what was cut off.
+
 ## A trade
 Connect with any line client, such as `nc 127.0.0.1 7000`. Use your own tokens, and today's and yesterday's dates in UTC. This was on 2027-01-09:
 
@@ -135,6 +137,8 @@ A reason is passed on only if the two have an open chat when the CANCEL is saved
 
 Whatever its reason, a CANCEL that only withdraws a request gets `OK` and tells nobody why, and one with nothing to cancel gets `ERR no_offer`. **A line of over 512 bytes closes the connection and declines nothing,** so an offer that you have accepted can still be released.
 
+A CANCEL counts once it's saved, and not when it's sent. So a partner's ACCEPT can overtake it, even one that was sent later, as when changes are waiting for a long SEEK.
+
 ## How long a chat lasts
 A chat is open until the pair's last trade is deleted, once it's over 30 days old. A closed chat takes no message or reason. But both skippers can read each message until that is over 30 days old, so CHAT gets `ERR no_chat` only if the chat is closed and has no message left.
 
@@ -156,7 +160,7 @@ A bundle has one day's notes from each of its areas: all those of that day that 
 ## What you can learn before a trade is released
 A skipper is told whether an even trade was found, and if so the two worths, the number of areas that they'd get, and who has accepted. They're also told which of their own notes the bundle is drawn from, which depends on the partner's plan but on none of the partner's notes.
 
-Those numbers, and whether there's an offer at all, come from the partner's notes, private ones included. So someone who arranges their plan and notes for it can work out an area where the partner has a note, its date and roughly its depth. If the note is shared, about six offers give its exact depth. If it's private, each offer can confirm one guess at the depth for each area and day. Catches make no difference to the numbers. Every offer takes a fresh request from both skippers, so don't keep asking for someone who never accepts. A SEEK is such a request to everyone, so except them from it. Each skipper can miss it only once, but each new SEEK gives them another try.
+Those numbers, and whether there's an offer at all, come from all the notes that the partner holds, private and received ones included. So someone who arranges their plan and notes for it can work out an area where the partner has a note, its date and roughly its depth. If the note is shared, about six offers give its exact depth. If it's private or received, each offer can confirm one guess at the depth for each area and day. That goes for a note that you have traded away too, in its receiver's offers with others. Catches make no difference to the numbers. Every offer takes a fresh request from both skippers, so don't keep asking for someone who never accepts. A SEEK is such a request to everyone, so except them from it. Each skipper can miss it only once, but each new SEEK gives them another try. Only misses count, so someone whose own SEEK picks another partner can try yours again.
 
 ## Lies
 The relay doesn't look for lies, and false areas or plans can cheat a partner. Pieces of one note that are given false areas are each paid for, and a false plan makes the partner's notes cheap. Every note names its author, and the remedy is for the operator to remove that skipper's token.
@@ -179,7 +183,7 @@ The relay doesn't look for lies, and false areas or plans can cheat a partner. P
 - A note is saved as private when its author says so, and no command undoes that but their own SHARE or DROP.
 - READ gives each skipper of a released trade the whole of the other's bundle, and refuses everyone else.
 - Two skippers can send each other messages until their last trade expires, unless the sender already has 1,000 in that chat. Each is saved for both, and a chat's history has every message that's still saved, whether the chat is open or closed.
-- Queries (such as STATUS and READ) and news show nothing of another skipper's notes until they're released to you, beyond [what an offer gives away](#what-you-can-learn-before-a-trade-is-released) (src/privacy.stet). That can include a private note's area, date and depth.
+- Queries (such as STATUS and READ) and news show nothing of another skipper's notes until they're released to you, beyond [what an offer gives away](#what-you-can-learn-before-a-trade-is-released) (src/privacy.stet). That can include a private or received note's area, date and depth.
 
 **Proved of requests and seeking** (src/commands.stet, src/offers.stet, src/seeking.stet)
 - An offer needs a request from each skipper: a TRADE for the other, or a SEEK that hasn't excepted or missed them. It uses up both requests, and only a skipper's own TRADE or SEEK makes another.
