@@ -277,7 +277,13 @@ fn play(seed: u64) -> Int {
     referee.day = 10 + step / 50
     bench.today = bench.today.with_day(referee.day)
     if step % 50 == 5 {
-      for name in fleet { expiry.sweep(edit bench.state, name, bench.today) }
+      for name in fleet {
+        expiry.sweep(edit bench.state, name, bench.today)
+
+        // Yesterday's offer has lapsed, though the news of that comes after the next request.
+        edit boat = referee.boats[name]
+        if boat.offer is some(offer) and boat.quotes[offer].day < referee.day { boat.offer = none }
+      }
     }
 
     actor = fleet[rng.below(3)]
@@ -311,6 +317,8 @@ test "whatever skippers do, the rules hold" (seed: u64) {
   set_time_limit(120s)
   _ = play(seed)
 }
+
+test "the rules hold in a game where a CANCEL comes just after its offer lapsed" { _ = play(399) }
 
 test "random skippers do reach trades" {
   set_time_limit(120s)
