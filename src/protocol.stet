@@ -23,6 +23,9 @@ pub type Command =
 pub type Why = unsaid | given(Reason) | unfit
 
 pub fn Why.reason(self) -> Reason? {
+  // The claims about declining use this too, so they couldn't notice if it lost a reason.
+  claim every given: Reason { (result == some(given)) == (self == :given(given)) }
+
   if self is :given(reason) { reason } else { none }
 }
 
