@@ -1,4 +1,4 @@
-// A relay with no disk or network, for the tests of requests.
+// A relay with no disk or network, for the tests of commands and queries.
 import time
 import server/saved_state
 import ./bundles { Bundle }
@@ -6,15 +6,27 @@ import ./commands
 import ./expiry
 import ./protocol
 import ./queries
-import ./samples
+import ./samples { four_skippers }
 import ./state { State }
 import ./trades { Trade }
 
-pub const fleet: List<Text> = ["ann", "bo", "cy", "di"]
-
 pub type Bench { pub state: State = State(), pub today: time.Date = samples.today }
 
-// Handles a request as a session does. A refusal is returned without its advice.
+// Ann and Bo have offer 1, and those named have accepted it.
+pub fn Bench.with_offer(accepted_by: [Str] = [], bo_has: Str = samples.bos_note) -> Bench {
+  var bench = Bench {}
+  for (name, lines) in samples.steps_to_offer(accepted_by, bo_has) { bench.send_all(name, lines) }
+  bench
+}
+
+// Each of the four skippers has lodged their plan and note, and nobody has asked for anything.
+pub fn Bench.with_logbooks() -> Bench {
+  var bench = Bench {}
+  for name in four_skippers { bench.send_all(name, samples.logbook(name)) }
+  bench
+}
+
+// Handles a line as a session does. A refusal is returned without its advice.
 pub fn Bench.send(edit self, name: Str, line: [u8]) -> Text {
   var draft = copy @state
   reply = respond(edit draft, name, line, @today) catch refusal { return "ERR {refusal.name}" }
@@ -27,8 +39,13 @@ pub fn Bench.send(edit self, name: Str, line: [u8]) -> Text {
 }
 
 // Sends lines that all have to be accepted.
-pub fn Bench.send_all(edit self, name: Str, lines: [Str]) {
+pub fn Bench.send_all(edit self, name: Str, lines: [Text]) {
   for line in lines { expect @send(name, line).starts_with("OK") }
+}
+
+pub fn Bench.ask_each_other(edit self, first: Str, second: Str) {
+  @send_all(first, ["TRADE {second}"])
+  @send_all(second, ["TRADE {first}"])
 }
 
 pub fn Bench.status(edit self, name: Str) -> Text { @send(name, "STATUS").lines()[1..].join("; ") }
@@ -45,15 +62,17 @@ fn pieces(author: Str, count: Int) -> Bundle {
   Bundle { notes, worth: 224, area_count: 1, drawn_from: [] }
 }
 
+// Day 0 is the one on which the Bench began.
 pub fn Bench.sweep_on_day(edit self, day: Int) {
   @today = samples.today.plus_days(day) else panic("no such date")
-  for name in fleet { expiry.sweep(edit @state, name, @today) }
+  for name in four_skippers { expiry.sweep(edit @state, name, @today) }
 }
 
 fn respond(edit state: State, name: Str, line: [u8], today: time.Date) -> Text {
   match protocol.parse(line) {
     :query(query) => queries.run(state, name, query)
-    :command(command) => commands.run(edit state, fleet, name, command, today.start_of_day())
+    :command(command) =>
+      commands.run(edit state, four_skippers, name, command, today.start_of_day())
     :quit => "OK"
   }
 }

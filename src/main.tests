@@ -5,7 +5,7 @@ import tasks
 import server/scenarios {
   checkpoint, close, move_clock, wait, power_loss, send_sigterm, set_disk_fault, start, write_bytes,
 }
-import ./samples
+import ./samples { anns_offer, bos_offer, four_skippers, new_offer }
 
 with scenarios
 
@@ -88,8 +88,6 @@ test "a shutdown doesn't wait for an idle skipper" {
   })
 }
 
-const anns_offer = "OFFER 1 WITH bo GIVE 224 NOTES 1 GET 208 AREAS 1"
-const bos_offer = "OFFER 1 WITH ann GIVE 208 NOTES 1 GET 224 AREAS 1"
 const anns_note = "ann 50F0 100 2027-03-01 350"
 const bos_note = "bo 41F2 90 2027-02-28 1200"
 
@@ -592,15 +590,13 @@ test "whatever fails as the relay starts, a removed skipper's offer isn't releas
 
 // ## Seeking
 
-const four: List<Text> = ["ann", "bo", "cy", "di"]
-
 // Each is signed in, with a plan and a note. Ann has an even trade of 208 with Bo and one of 224
 // with Cy, and nobody else has any.
 fn with_four_skippers(scene: fn()) {
-  scenarios.run(main, settings: ["--listen", "127.0.0.1:8090", tokens_for(four)], () => {
-    for (name, plan, note) in samples.four_logbooks {
+  scenarios.run(main, settings: ["--listen", "127.0.0.1:8090", tokens_for(four_skippers)], () => {
+    for name in four_skippers {
       sign_in(name)
-      expect send(name, "{plan}\n{note}") == "OK\nOK 1"
+      expect send(name, samples.logbook(name).join("\n")) == "OK\nOK 1"
     }
 
     scene()
@@ -613,13 +609,13 @@ fn seek_in_vain(name: Str) { expect send(name, "SEEK") == "OK\n* SEEKING" }
 test "each SEEK is announced to its sender alone, and lasts until their token is removed" {
   with_four_skippers(() => {
     for name in ["bo", "cy", "cy"] { seek_in_vain(name) }
-    for name in four { expect receive(name) == "" }
+    for name in four_skippers { expect receive(name) == "" }
 
     close("bo")
     restart_with(["ann", "bo", "di"])
     expect send("bo", "LOGIN {token("bo")}") == "OK bo\n* SEEKING"
     expect ask_afresh("ann", "SEEK\nSTATUS") == "OK\nOK 1\n{anns_offer} ACCEPTED nobody"
-    restart_with(four)
+    restart_with(four_skippers)
     expect ask_afresh("cy", "STATUS") == "OK 1\nIDLE"
   })
 }
@@ -634,21 +630,17 @@ test "two seekers get an ordinary offer, which uses up both requests" {
 
     expect send("ann", "ACCEPT 1") == "OK\n* {anns_offer} ACCEPTED you"
     expect send("bo", "ACCEPT 1").ends_with("OK\n* NOTE 1 {anns_note}\n* TRADED 1 WITH ann")
-    expect receive("ann") == "* NOTE 1 bo 41F2 100 2027-02-28 1200\n* TRADED 1 WITH bo"
+    expect receive("ann") == "* NOTE 1 {bos_note}\n* TRADED 1 WITH bo"
 
     seek_in_vain("cy")
     expect send("cy", "CANCEL") == "OK\n* IDLE"
   })
 }
 
-fn level_offer(partner: Str) -> Text {
-  "OFFER 1 WITH {partner} GIVE 224 NOTES 1 GET 224 AREAS 1 ACCEPTED nobody"
-}
-
 test "a SEEK takes the best partner, and the others hear nothing and can be tried again" {
   with_four_skippers(() => {
     for name in ["bo", "cy", "di"] { seek_in_vain(name) }
-    expect send("ann", "SEEK") == "OK\n* {level_offer("cy")}"
+    expect send("ann", "SEEK") == "OK\n* {new_offer(1, "cy")}"
     for name in ["bo", "di"] { expect receive(name) == "" }
 
     expect send("ann", "CANCEL") == "OK\n* ENDED cy declined"
@@ -697,7 +689,7 @@ test "when two skippers go for one seeker at once, just one of them gets an offe
 
     standings = ["ann", "bo", "cy"].map(name => standing_of(name))
     expect standings == ["{anns_offer} ACCEPTED nobody", "{bos_offer} ACCEPTED nobody", waiting]
-      or standings == [level_offer("cy"), waiting, level_offer("ann")]
+      or standings == [new_offer(1, "cy"), waiting, new_offer(1, "ann")]
   })
 }
 
@@ -712,7 +704,7 @@ test "whatever fails, a skipper who learns of a miss can't try that SEEK again" 
     expect has_missed or not reply.starts_with("OK")
 
     send_all("di", ["NOTE 41F2 100 2027-03-01 7", "PLAN 80 120 50F0", "TRADE ann"])
-    expect standing_of("ann") == if has_missed { "SEEKING" } else { level_offer("di") }
+    expect standing_of("ann") == if has_missed { "SEEKING" } else { new_offer(1, "di") }
   })
 }
 
@@ -723,7 +715,7 @@ test "an exception isn't announced, and outlasts the excepted skipper's token" {
 
     restart_with(["ann", "bo"])
     expect ask_afresh("ann", "SEEK EXCEPT cy").starts_with("ERR no_skipper ")
-    restart_with(four)
+    restart_with(four_skippers)
     expect ask_afresh("cy", "SEEK\nSTATUS") == "OK\nOK 1\nSEEKING"
   })
 }

@@ -1,19 +1,5 @@
 import ./bench { Bench }
-
-const anns_offer = "OFFER 1 WITH bo GIVE 224 NOTES 1 GET 208 AREAS 1"
-
-// Ann and Bo each have a note that the other wants, and have been made offer 1.
-fn bench_with_offer() -> Bench {
-  var bench = Bench {}
-  bench.send_all("ann", ["PLAN 80 120 41F2", "NOTE 50F0 100 2027-03-01 350", "TRADE bo"])
-  bench.send_all("bo", ["PLAN 80 120 50F0", "NOTE 41F2 90 2027-02-28 1200", "TRADE ann"])
-  bench
-}
-
-fn Bench.ask_each_other(edit self, first: Str, second: Str) {
-  @send_all(first, ["TRADE {second}"])
-  @send_all(second, ["TRADE {first}"])
-}
+import ./samples { anns_offer, bos_offer }
 
 test "a request needs a plan and a partner, and can be withdrawn" {
   var bench = Bench {}
@@ -33,14 +19,14 @@ test "a request needs a plan and a partner, and can be withdrawn" {
 }
 
 test "notes can be read once both have accepted, and only by those two" {
-  var bench = bench_with_offer()
+  var bench = Bench.with_offer()
   expect bench.status("ann") == "{anns_offer} ACCEPTED nobody"
   expect bench.send("ann", "TRADE cy") == "ERR busy"
 
   bench.send_all("ann", ["ACCEPT 1", "ACCEPT 1"])
   expect bench.send("cy", "ACCEPT 1") == "ERR no_offer"
   expect bench.status("ann") == "{anns_offer} ACCEPTED you"
-  expect bench.status("bo") == "OFFER 1 WITH ann GIVE 208 NOTES 1 GET 224 AREAS 1 ACCEPTED them"
+  expect bench.status("bo") == "{bos_offer} ACCEPTED them"
   for name in ["ann", "bo"] { expect bench.send(name, "READ 1") == "ERR no_trade" }
 
   bench.send_all("bo", ["ACCEPT 1", "ACCEPT 1"])
@@ -53,8 +39,7 @@ test "notes can be read once both have accepted, and only by those two" {
 }
 
 test "an acceptance doesn't carry over to the next offer" {
-  var bench = bench_with_offer()
-  bench.send_all("ann", ["ACCEPT 1"])
+  var bench = Bench.with_offer(accepted_by: ["ann"])
   bench.send_all(each("ann", "bo"), ["CANCEL"])
   expect bench.status("ann") == "ENDED bo declined"
 
@@ -65,7 +50,7 @@ test "an acceptance doesn't carry over to the next offer" {
 }
 
 test "a reason is trimmed as a message is, and may begin with the command's own word" {
-  var bench = bench_with_offer()
+  var bench = Bench.with_offer()
   bench.add_release("ann", 1, "bo", 1)
   (line, ending) = each(
     ("CANCEL \t ", "declined"),
@@ -78,7 +63,7 @@ test "a reason is trimmed as a message is, and may begin with the command's own 
 }
 
 test "a reason may have just the characters that a message may" (character: Char) {
-  var bench = bench_with_offer()
+  var bench = Bench.with_offer()
   bench.add_release("ann", 1, "bo", 1)
   words = "a{character}b"
   expect (bench.send("ann", "SAY bo {words}"), bench.send("ann", "CANCEL {words}")) is ("OK", "OK")
@@ -105,7 +90,7 @@ fn bytes_of(tail: Tail) -> List<u8> {
 }
 
 test "whatever follows CANCEL on its line, it ends all that a plain one would" (tail: Tail) {
-  var bench = bench_with_offer()
+  var bench = Bench.with_offer()
   has_chat = each(true, false)
   if has_chat { bench.add_release("ann", 1, "bo", 1) }
   bench.send_all("ann", ["ACCEPT 1"])
@@ -129,7 +114,7 @@ test "whatever follows CANCEL on its line, it ends all that a plain one would" (
 }
 
 test "a reason stays through all that leaves the standing alone" {
-  var bench = bench_with_offer()
+  var bench = Bench.with_offer()
   bench.add_release("ann", 1, "bo", 1)
   bench.send_all("ann", ["CANCEL later", "TRADE bo", "CANCEL never mind"])
   bench.send_all("bo", ["PLAN 80 120 50F1", "DROP 1"])
@@ -149,14 +134,14 @@ test "a stranger's reason that is already saved stays" {
 }
 
 test "a reason that was dropped stays dropped once the two have a chat" {
-  var bench = bench_with_offer()
+  var bench = Bench.with_offer()
   expect bench.send("bo", "CANCEL buy my nets") == "OK untold"
   bench.add_release("ann", 1, "bo", 1)
   expect (bench.status("ann"), bench.send("ann", "CHAT bo")) == ("ENDED bo declined", "OK 0")
 }
 
 test "any change to notes or a plan ends the offer, and a refused one doesn't" {
-  var bench = bench_with_offer()
+  var bench = Bench.with_offer()
   expect bench.send("ann", "DROP 9") == "ERR no_note"
   bench.send_all("ann", ["ACCEPT 1"])
 
@@ -167,15 +152,13 @@ test "any change to notes or a plan ends the offer, and a refused one doesn't" {
 }
 
 test "an offer can't be accepted on another day" {
-  var bench = bench_with_offer()
-  bench.send_all("ann", ["ACCEPT 1"])
+  var bench = Bench.with_offer(accepted_by: ["ann"])
   bench.today = time.Date { year: 2027, month: 3, day: 2 }
   expect bench.send("bo", "ACCEPT 1") == "ERR lapsed"
 }
 
 test "a traded note can't be sold again, whole or in pieces" {
-  var bench = bench_with_offer()
-  for name in ["ann", "bo"] { bench.send_all(name, ["ACCEPT 1"]) }
+  var bench = Bench.with_offer(accepted_by: ["ann", "bo"])
   bench.send_all("ann", ["DROP 1", "NOTE 50F0 100 2027-03-01 175", "NOTE 50F0 101 2027-03-01 175"])
   bench.send_all("bo", ["NOTE 41F3 90 2027-03-01 5", "NOTE 41F2 90 2027-03-01 5"])
 
@@ -185,8 +168,7 @@ test "a traded note can't be sold again, whole or in pieces" {
 }
 
 test "a received note isn't offered to anyone else" {
-  var bench = bench_with_offer()
-  for name in ["ann", "bo"] { bench.send_all(name, ["ACCEPT 1"]) }
+  var bench = Bench.with_offer(accepted_by: ["ann", "bo"])
   bench.send_all("cy", [
     "PLAN 80 120 41F2",
     "NOTE 41F3 100 2027-03-01 0",
@@ -212,7 +194,7 @@ test "a skipper who has received 5,000 notes can't ask for more" {
 }
 
 test "the thousandth note from a partner stops requests for them, and for nobody else" {
-  var bench = bench_with_offer()
+  var bench = Bench.with_offer()
   bench.send_all("ann", ["CANCEL"])
   bench.add_release("ann", 1, "bo", 999)
   bench.add_release("ann", 1, "cy", 960)
@@ -240,7 +222,7 @@ test "partner_full comes after TRADE's other refusals" {
   bench.add_release("ann", 1, "cy", 1_000)
   expect bench.send("ann", "TRADE cy") == "ERR no_plan"
 
-  bench = bench_with_offer()
+  bench = Bench.with_offer()
   bench.add_release("ann", 1, "cy", 1_000)
   expect bench.send("ann", "TRADE cy") == "ERR busy"
 }
@@ -374,7 +356,7 @@ test "one request shows whether a shared note is at any of 24 depths" {
 }
 
 // Returns Bo's terms, and what Ann gets, when she has lodged these notes.
-fn anns_trade(notes: [Str]) -> (Text, Text) {
+fn anns_trade(notes: [Text]) -> (Text, Text) {
   var bench = Bench {}
   bench.send_all("ann", ["PLAN 80 120 41F2"])
   bench.send_all("ann", notes)
@@ -389,7 +371,7 @@ fn anns_trade(notes: [Str]) -> (Text, Text) {
 }
 
 test "lodging a note in pieces gets a skipper the same bundle, and the partner the same terms" {
-  pieces = each(
+  pieces = each<List<Text>>(
     ["NOTE 50F0 100 2027-03-01 175", "NOTE 50F0 100 2027-03-01 175"],
     ["NOTE 50F0 100 2027-03-01 1", "NOTE 50F0 101 2027-03-01 349"],
   )

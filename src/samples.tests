@@ -1,4 +1,4 @@
-// Short ways to write notes and outlooks in tests.
+// The notes, skippers and offers that tests begin with.
 import time
 import ./areas { Area }
 import ./notes { Haul, Kilograms, Metres, Note }
@@ -25,10 +25,48 @@ pub fn outlook(code: Str, held: List<Note> = []) -> Outlook {
   Outlook { plan: Plan { shallowest: 80, deepest: 120, areas: [area(code)] }, held, today }
 }
 
-// The skippers that the tests of SEEK begin with, and the lines that lodge their plans and notes.
-pub const four_logbooks: List<(Text, Text, Text)> = [
-  ("ann", "PLAN 80 120 41F2", "NOTE 50F0 100 2027-03-01 350"),
-  ("bo", "PLAN 80 120 50F0", "NOTE 41F2 100 2027-02-28 1200"),
-  ("cy", "PLAN 80 120 50F0", "NOTE 41F2 100 2027-03-01 900"),
-  ("di", "PLAN 80 120 30E5", "NOTE 30E5 100 2027-03-01 40"),
-]
+// ## Four skippers
+
+pub const four_skippers: List<Text> = ["ann", "bo", "cy", "di"]
+
+// Ann's note is worth 224 to Bo. His is yesterday's, and worth 208 to her, so that a test notices
+// if the two sides of an offer are mixed up.
+pub const anns_note = "50F0 100 2027-03-01 350"
+pub const bos_note = "41F2 90 2027-02-28 1200"
+
+// Ann wants this one too, and it's worth as much as hers.
+pub const level_note = "41F2 100 2027-03-01 900"
+
+// The lines that lodge a skipper's plan and note. Ann has an even trade of 208 with Bo and one of
+// 224 with Cy, and nobody else has any.
+pub fn logbook(name: Str, bo_has: Str = bos_note) -> List<Text> {
+  match name {
+    "ann" => ["PLAN 80 120 41F2 41F3", "NOTE {anns_note}"]
+    "bo" => ["PLAN 80 120 50F0 50F1", "NOTE {bo_has}"]
+    "cy" => ["PLAN 80 120 50F0", "NOTE {level_note}"]
+    "di" => ["PLAN 80 120 30E5", "NOTE 30E5 100 2027-03-01 40"]
+    else => panic("{name} has no logbook")
+  }
+}
+
+// ## Offers
+
+// The lines that each skipper sends, in turn, until Ann and Bo have offer 1 and those named have
+// accepted it.
+pub fn steps_to_offer(accepted_by: [Str], bo_has: Str) -> List<(Text, List<Text>)> {
+  var steps: List<(Text, List<Text>)> = [
+    ("ann", logbook("ann") + ["TRADE bo"]),
+    ("bo", logbook("bo", bo_has) + ["TRADE ann"]),
+  ]
+  for name in accepted_by { steps.push((name, ["ACCEPT 1"])) }
+  steps
+}
+
+// What each of them is told of that offer, up to who has accepted it.
+pub const anns_offer = "OFFER 1 WITH bo GIVE 224 NOTES 1 GET 208 AREAS 1"
+pub const bos_offer = "OFFER 1 WITH ann GIVE 208 NOTES 1 GET 224 AREAS 1"
+
+// The standing of a skipper who has just been offered one area's news for their note 1.
+pub fn new_offer(id: Int, partner: Str, gives: Int = 224, gets: Int = 224) -> Text {
+  "OFFER {id} WITH {partner} GIVE {gives} NOTES 1 GET {gets} AREAS 1 ACCEPTED nobody"
+}

@@ -1,17 +1,10 @@
 import random
-import ./bench { Bench, fleet }
+import ./bench { Bench }
 import ./news
-import ./samples
-
-// Ann has an even trade of 208 with Bo and one of 224 with Cy. Nobody else has any.
-fn four_skippers() -> Bench {
-  var bench = Bench {}
-  for (name, plan, note) in samples.four_logbooks { bench.send_all(name, [plan, note]) }
-  bench
-}
+import ./samples { four_skippers, new_offer }
 
 test "a SEEK replaces a request, and CANCEL or TRADE ends it" {
-  var bench = four_skippers()
+  var bench = Bench.with_logbooks()
   bench.send_all("ann", ["TRADE bo", "seek"])
   expect (bench.status("ann"), bench.status("bo")) == ("SEEKING", "IDLE")
 
@@ -21,7 +14,7 @@ test "a SEEK replaces a request, and CANCEL or TRADE ends it" {
 }
 
 test "a SEEK never lapses, and outlasts a change of notes or plan" {
-  var bench = four_skippers()
+  var bench = Bench.with_logbooks()
   bench.send_all("ann", ["SEEK", "PRIVATE 1", "NOTE 50F1 90 2027-03-01 5", "PLAN 1 2 01A0"])
   bench.sweep_on_day(400)
   expect bench.status("ann") == "SEEKING"
@@ -39,7 +32,7 @@ test "a SEEK needs good names, a plan, no open offer and room, in that order" {
     expect bench.send("ann", line) == "ERR {reason}"
   }
 
-  bench = four_skippers()
+  bench = Bench.with_logbooks()
   bench.send_all("ann", ["TRADE bo"])
   bench.send_all("bo", ["TRADE ann"])
   count = each(4_999, 5_000)
@@ -51,18 +44,14 @@ test "a SEEK needs good names, a plan, no open offer and room, in that order" {
     == if count == 5_000 { ("ERR trades_full", "ENDED bo declined") } else { ("OK", "SEEKING") }
 }
 
-fn offer(id: Int, partner: Str, gives: Int = 224, gets: Int = 224) -> Text {
-  "OFFER {id} WITH {partner} GIVE {gives} NOTES 1 GET {gets} AREAS 1 ACCEPTED nobody"
-}
-
 test "a tie goes to the first name, whoever was seeking first" {
-  var bench = four_skippers()
+  var bench = Bench.with_logbooks()
   bench.send_all("bo", ["NOTE 41F2 100 2027-03-01 1200"])
   for name in each(["bo", "cy", "di", "ann"], ["di", "cy", "bo", "ann"]) {
     bench.send_all(name, ["SEEK"])
   }
 
-  expect bench.status("ann") == offer(1, "bo")
+  expect bench.status("ann") == new_offer(1, "bo")
 }
 
 test "a capital letter comes first in a tie" {
@@ -71,49 +60,50 @@ test "a capital letter comes first in a tie" {
 }
 
 test "the smaller bundle decides, whichever of the two it is" {
-  var bench = four_skippers()
+  var bench = Bench.with_logbooks()
   bench.send_all("ann", ["NOTE 60F0 100 2027-02-28 1"])
 
   // With Bo she would give 208 for 208, and with Cy either 208 for 224 or 224 for 208.
   bench.send_all("bo", ["PLAN 80 120 60F0", "SEEK"])
   bench.send_all(
     "cy",
-    each<List<Str>>(["PLAN 80 120 60F0"], ["DROP 1", "NOTE 41F2 100 2027-02-28 1"]),
+    each<List<Text>>(["PLAN 80 120 60F0"], ["DROP 1", "NOTE 41F2 100 2027-02-28 1"]),
   )
   for name in ["cy", "ann"] { bench.send_all(name, ["SEEK"]) }
-  expect bench.status("bo") == offer(1, "ann", 208, 208)
+  expect bench.status("bo") == new_offer(1, "ann", 208, 208)
 }
 
 test "a SEEK tries those who are asking for its sender, and not those who ask for others" {
-  var bench = four_skippers()
+  var bench = Bench.with_logbooks()
   bench.send_all("bo", ["TRADE ann"])
   bench.send_all("cy", ["TRADE di"])
   bench.send_all("ann", ["SEEK"])
-  expect (bench.status("ann"), bench.status("cy")) == (offer(1, "bo", gets: 208), "ASKING di")
+  expect (bench.status("ann"), bench.status("cy")) == (new_offer(1, "bo", gets: 208), "ASKING di")
 }
 
 test "a pair is passed over once either holds 1,000 notes from the other" {
-  var bench = four_skippers()
+  var bench = Bench.with_logbooks()
   count = each(999, 1_000)
   bench.add_release("ann", 50, "bo", count)
   [first, second] = each(["ann", "bo"], ["bo", "ann"])
   for name in [first, second] { bench.send_all(name, ["SEEK"]) }
-  expect bench.status("ann") == if count == 1_000 { "SEEKING" } else { offer(2, "bo", gets: 208) }
+  expect bench.status("ann")
+    == if count == 1_000 { "SEEKING" } else { new_offer(2, "bo", gets: 208) }
 }
 
 // After this, Di has an even trade of 224 with Ann.
-const dis_second_attempt: List<Str> = ["DROP 1", "NOTE 41F2 100 2027-03-01 7", "PLAN 80 120 50F0"]
+const dis_second_attempt: List<Text> = ["DROP 1", "NOTE 41F2 100 2027-03-01 7", "PLAN 80 120 50F0"]
 
 test "a miss ends a request by name, and an even trade that isn't the best leaves it" {
-  var bench = four_skippers()
+  var bench = Bench.with_logbooks()
   for name in ["di", "bo"] { bench.send_all(name, ["TRADE ann"]) }
   for name in ["cy", "ann"] { bench.send_all(name, ["SEEK"]) }
-  expect bench.status("ann") == "{offer(1, "cy")}; ASKED bo"
+  expect bench.status("ann") == "{new_offer(1, "cy")}; ASKED bo"
   expect (bench.status("di"), bench.status("bo")) == ("ENDED ann uneven", "ASKING ann")
 }
 
 test "a miss counts against both SEEKs, until each has been replaced" {
-  var bench = four_skippers()
+  var bench = Bench.with_logbooks()
   for name in each(["di", "ann"], ["ann", "di"]) { bench.send_all(name, ["SEEK"]) }
   bench.send_all("di", dis_second_attempt)
   bench.sweep_on_day(0)
@@ -122,11 +112,11 @@ test "a miss counts against both SEEKs, until each has been replaced" {
   bench.send_all(first, ["SEEK", "SEEK", "CANCEL", "SEEK"])
   expect (bench.status("ann"), bench.status("di")) == ("SEEKING", "SEEKING")
   bench.send_all(second, ["SEEK"])
-  expect bench.status("ann") == offer(1, "di")
+  expect bench.status("ann") == new_offer(1, "di")
 }
 
 test "a miss counts against a seeker even if the sender gets an offer with someone else" {
-  var bench = four_skippers()
+  var bench = Bench.with_logbooks()
   for name in ["di", "cy", "ann"] { bench.send_all(name, ["SEEK"]) }
   bench.send_all("di", dis_second_attempt)
   bench.send_all("ann", ["CANCEL", "SEEK"])
@@ -134,7 +124,7 @@ test "a miss counts against a seeker even if the sender gets an offer with someo
 }
 
 test "the sweep forgets the misses of a SEEK that has ended, and no others" {
-  var bench = four_skippers()
+  var bench = Bench.with_logbooks()
   for name in ["di", "ann"] { bench.send_all(name, ["SEEK"]) }
   bench.send_all("di", ["CANCEL"])
   bench.sweep_on_day(400)
@@ -142,7 +132,7 @@ test "the sweep forgets the misses of a SEEK that has ended, and no others" {
 }
 
 test "a TRADE that misses a seeker can't be tried again with other notes" {
-  var bench = four_skippers()
+  var bench = Bench.with_logbooks()
   bench.send_all("ann", ["SEEK"])
   bench.send_all("di", ["TRADE ann"])
   bench.send_all("di", dis_second_attempt)
@@ -151,18 +141,18 @@ test "a TRADE that misses a seeker can't be tried again with other notes" {
 
   // Once she asks for Di by name, they trade as any two do.
   bench.send_all("ann", ["TRADE di"])
-  expect bench.status("ann") == offer(1, "di")
+  expect bench.status("ann") == new_offer(1, "di")
 }
 
 test "a TRADE replaces its sender's SEEK, and that SEEK's misses with it" {
-  var bench = four_skippers()
+  var bench = Bench.with_logbooks()
   for name in ["di", "ann", "ann"] { bench.send_all(name, ["SEEK"]) }
   bench.send_all("di", ["TRADE ann"])
   expect (bench.status("ann"), bench.status("di")) == ("SEEKING", "ENDED ann uneven")
 }
 
 test "a seeker who holds 1,000 notes from a partner is never tried with them" {
-  var bench = four_skippers()
+  var bench = Bench.with_logbooks()
   bench.add_release("ann", 50, "bo", 1_000)
   for name in ["ann", "bo"] { bench.send_all(name, ["SEEK"]) }
   expect (bench.status("ann"), bench.status("bo")) == ("SEEKING", "SEEKING")
@@ -174,11 +164,11 @@ test "a seeker who holds 1,000 notes from a partner is never tried with them" {
   }
 
   bench.send_all("cy", ["SEEK"])
-  expect bench.status("cy") == offer(2, "ann")
+  expect bench.status("cy") == new_offer(2, "ann")
 }
 
 test "being passed over is no miss, and repeating the TRADE tries nobody" {
-  var bench = four_skippers()
+  var bench = Bench.with_logbooks()
   bench.add_release("ann", 50, "bo", 1_000)
   bench.send_all("ann", ["SEEK"])
   bench.send_all("bo", ["TRADE ann"])
@@ -192,7 +182,7 @@ test "being passed over is no miss, and repeating the TRADE tries nobody" {
 }
 
 test "an exception holds whoever asks, and a refused SEEK leaves it" {
-  var bench = four_skippers()
+  var bench = Bench.with_logbooks()
   for (name, line) in [("cy", "SEEK"), ("ann", "seek except cy"), ("cy", "SEEK")] {
     bench.send_all(name, [line])
   }
@@ -210,14 +200,14 @@ test "an exception holds whoever asks, and a refused SEEK leaves it" {
   bench.send_all("cy", ["TRADE ann"])
   expect bench.status("cy") == "ASKING ann"
   bench.send_all("bo", ["SEEK"])
-  expect bench.status("bo") == offer(1, "ann", gives: 208)
+  expect bench.status("bo") == new_offer(1, "ann", gives: 208)
 }
 
 test "an exception is no miss, and ends with its SEEK" {
-  var bench = four_skippers()
+  var bench = Bench.with_logbooks()
   bench.send_all("cy", [each("SEEK", "TRADE ann")])
   bench.send_all("ann", ["SEEK EXCEPT di cy", each("SEEK", "SEEK EXCEPT bo", "TRADE cy")])
-  expect bench.status("ann") == offer(1, "cy")
+  expect bench.status("ann") == new_offer(1, "cy")
 }
 
 // ## A plain model
@@ -288,7 +278,7 @@ fn Model.seek(edit self, bench: Bench, name: Text, excepted: List<Text>) -> Text
   if excepted.has(name) { return "ERR yourself" }
   if @boats[name].standing.starts_with("OFFER") { return "ERR busy" }
   @stand(name, "SEEKING", excepted)
-  waiting = fleet.filter(other => {
+  waiting = four_skippers.filter(other => {
     other != name and ["SEEKING", "ASKING {name}"].has(@boats[other].standing)
   })
 
@@ -336,7 +326,7 @@ fn Model.cancel(edit self, name: Text, reason: Str = "") -> Text {
 
 // One skipper does something at random, both in the model and at the relay.
 fn Model.act(edit self, edit bench: Bench, edit rng: random.Rng) {
-  (name, other) = (fleet[rng.below(4)], fleet[rng.below(4)])
+  (name, other) = (four_skippers[rng.below(4)], four_skippers[rng.below(4)])
   (line, reply) = match rng.below(11) {
     0..=1 => ("SEEK", @seek(bench, name, []))
     2 => ("SEEK EXCEPT {other}", @seek(bench, name, [other]))
@@ -363,29 +353,34 @@ fn Model.act(edit self, edit bench: Bench, edit rng: random.Rng) {
 }
 
 fn play(seed: u64) -> Model {
-  var rng = random.new(seed), bench = four_skippers()
-  full_pair = (fleet[rng.below(4)], fleet[rng.below(4)])
+  var rng = random.new(seed), bench = Bench.with_logbooks()
+  full_pair = (four_skippers[rng.below(4)], four_skippers[rng.below(4)])
   if full_pair.0 != full_pair.1 { bench.add_release(full_pair.0, 1, full_pair.1, 1_000) }
-  var model = Model { boats: Map.of(fleet, name => (name, Boat {})), full_pair, chats: [full_pair] }
-  for at, name in fleet {
-    for other in fleet[..at] {
+  var model = Model {
+    boats: Map.of(four_skippers, name => (name, Boat {})),
+    full_pair,
+    chats: [full_pair],
+  }
+
+  for at, name in four_skippers {
+    for other in four_skippers[..at] {
       if rng.chance(0.5) or [(name, other), (other, name)].has(full_pair) { continue }
       bench.add_release(name, 1, other, 1)
       model.chats.push((name, other))
     }
   }
 
-  var bookmarks = fleet.map(name => news.bookmark_at_sign_in(bench.state, name))
+  var bookmarks = four_skippers.map(name => news.bookmark_at_sign_in(bench.state, name))
 
   for _ in 0..100 {
     model.act(edit bench, edit rng)
     if rng.chance(0.1) { bench.sweep_on_day(0) }
-    for at, name in fleet {
+    for at, name in four_skippers {
       status = bench.send(name, "STATUS").lines()
       standing = status[1].words().list()
       expect model.boats[name].standing
         == if standing is ["OFFER", _, _, partner, ..] { "OFFER {partner}" } else { status[1] }
-      askers = fleet.filter(other => model.boats[other].standing == "ASKING {name}")
+      askers = four_skippers.filter(other => model.boats[other].standing == "ASKING {name}")
       expect status[2..].join("; ") == askers.map(asker => "ASKED {asker}").join("; ")
 
       heard = news.catch_up(bench.state, name, edit bookmarks[at])
@@ -395,7 +390,7 @@ fn play(seed: u64) -> Model {
           + new_askers.map(asker => "* ASKED {asker}\n").join("")
     }
 
-    for name in fleet { model.boats[name].has_news = false }
+    for name in four_skippers { model.boats[name].has_news = false }
   }
 
   model
