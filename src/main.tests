@@ -5,33 +5,19 @@ import tasks
 import server/scenarios {
   checkpoint, close, move_clock, wait, power_loss, send_sigterm, set_disk_fault, start, write_bytes,
 }
-import ./samples { anns_offer, bos_offer, four_skippers, new_offer }
+import ./samples { anns_note, anns_offer, bos_note, bos_offer, four_skippers, new_offer }
+import ./scenes {
+  anns_second_offer, ask_afresh, bos_second_offer, lodge_logbooks, pass_days, reach_last_acceptance,
+  reach_offer, receive, restart_with, seek_in_vain, send, send_all, sign_in, standing_of,
+  three_skippers, token, tokens_for, with_second_offer, with_server,
+}
 
 with scenarios
 
-fn token(name: Str) -> Text { "{name}-0123456789abcdef" }
-
-const everyone: List<Text> = ["ann", "bo", "cy"]
-
-fn tokens_for(fleet: [Text]) -> Text {
-  "TOKENS={fleet.map(name => "{name}:{token(name)}").join(",")}"
+// Every scene starts here, since only this file can name main.
+pub fn run_relay(tokens: Text, scene: fn()) {
+  scenarios.run(main, settings: ["--listen", "127.0.0.1:8090", tokens], scene)
 }
-
-fn with_server(scene: fn()) {
-  scenarios.run(main, settings: ["--listen", "127.0.0.1:8090", tokens_for(everyone)], scene)
-}
-
-// Sends a line on the named connection, which stays open, and returns all that comes back.
-fn send(connection: Str, line: Str) -> Text {
-  write_bytes(connection, "{line}\n", 5s).bytes().utf8_lossy().trim_end()
-}
-
-fn receive(connection: Str) -> Text {
-  write_bytes(connection, "", 1s).bytes().utf8_lossy().trim_end()
-}
-
-// Signs in on a connection that's named after the skipper.
-fn sign_in(name: Str) { expect send(name, "LOGIN {token(name)}") == "OK {name}" }
 
 test "a stranger is turned away, and their later lines aren't run" {
   with_server(() => {
@@ -88,49 +74,28 @@ test "a shutdown doesn't wait for an idle skipper" {
   })
 }
 
-const anns_note = "ann 50F0 100 2027-03-01 350"
-const bos_note = "bo 41F2 90 2027-02-28 1200"
-
-// Ann and Bo sign in, and each lodges a note that the other wants.
-fn lodge_notes() {
-  for name in ["ann", "bo"] { sign_in(name) }
-  expect send("ann", "PLAN 80 120 41F2\nNOTE 50F0 100 2027-03-01 350") == "OK\nOK 1"
-  expect send("bo", "PLAN 80 120 50F0\nNOTE 41F2 90 2027-02-28 1200") == "OK\nOK 1"
-}
-
-// Goes on until Ann has accepted offer 1, and Bo has yet to.
-fn reach_last_acceptance() {
-  lodge_notes()
-  expect send("ann", "TRADE bo") == "OK\n* ASKING bo"
-  expect receive("bo") == "* ASKED ann"
-  expect send("bo", "TRADE ann") == "OK\n* {bos_offer} ACCEPTED nobody"
-  expect receive("ann") == "* {anns_offer} ACCEPTED nobody"
-  expect send("ann", "ACCEPT 1") == "OK\n* {anns_offer} ACCEPTED you"
-  expect receive("bo") == "* {bos_offer} ACCEPTED them"
-}
-
-// Sends a line on a new connection, and returns the reply without any news.
-fn ask_afresh(name: Str, line: Str) -> Text {
-  replies = send("afresh", "LOGIN {token(name)}\n{line}")
-  close("afresh")
-  replies.lines().filter(reply => not reply.starts_with("* "))[1..].join("\n")
-}
-
 // Returns whether trade 1 was released, and fails unless that's so for both or for neither.
 fn is_released_to_both() -> Bool {
   (anns, bos) = (ask_afresh("ann", "READ 1"), ask_afresh("bo", "READ 1"))
   if anns.starts_with("ERR no_trade ") and bos.starts_with("ERR no_trade ") { return false }
-  expect (anns, bos) == ("OK 1\n{bos_note}", "OK 1\n{anns_note}")
+  expect (anns, bos) == ("OK 1\nbo {bos_note}", "OK 1\nann {anns_note}")
   true
 }
 
-test "both bundles arrive at the last acceptance, and a third skipper hears nothing" {
+test "each step is announced, both bundles arrive at the last, and a third skipper hears nothing" {
   with_server(() => {
     sign_in("cy")
-    reach_last_acceptance()
+    lodge_logbooks(["ann", "bo"])
+    expect send("ann", "TRADE bo") == "OK\n* ASKING bo"
+    expect receive("bo") == "* ASKED ann"
+    expect send("bo", "TRADE ann") == "OK\n* {bos_offer} ACCEPTED nobody"
+    expect receive("ann") == "* {anns_offer} ACCEPTED nobody"
+    expect send("ann", "ACCEPT 1") == "OK\n* {anns_offer} ACCEPTED you"
+    expect receive("bo") == "* {bos_offer} ACCEPTED them"
+
     wait(20m)
-    expect send("bo", "ACCEPT 1") == "OK\n* NOTE 1 {anns_note}\n* TRADED 1 WITH ann"
-    expect receive("ann") == "* NOTE 1 {bos_note}\n* TRADED 1 WITH bo"
+    expect send("bo", "ACCEPT 1") == "OK\n* NOTE 1 ann {anns_note}\n* TRADED 1 WITH ann"
+    expect receive("ann") == "* NOTE 1 bo {bos_note}\n* TRADED 1 WITH bo"
     expect receive("cy") == ""
   })
 }
@@ -147,7 +112,7 @@ test "a skipper whose link dropped hears of the trade and of requests on their r
 
 test "each request is announced, and so is each failure to find a trade" {
   with_server(() => {
-    lodge_notes()
+    lodge_logbooks(["ann", "bo"])
     expect send("ann", "PRIVATE 1") == "OK"
     for _ in 0..2 {
       expect send("ann", "TRADE bo\nTRADE bo") == "OK\n* ASKING bo\nOK"
@@ -159,7 +124,7 @@ test "each request is announced, and so is each failure to find a trade" {
 
 test "skippers who ask and accept at once make one trade" {
   with_server(() => {
-    lodge_notes()
+    lodge_logbooks(["ann", "bo"])
     simulate(only: [], () => {
       _ = tasks.all(() => send("ann", "TRADE bo"), () => send("bo", "TRADE ann"))
       _ = tasks.map(["ann", "bo"], name => send(name, "ACCEPT 1"))
@@ -180,7 +145,7 @@ test "when a change of mind races the last acceptance, exactly one of them wins"
     is_released = is_released_to_both()
     expect anns.contains("* ENDED") == not is_released
     expect bos.contains("ERR no_offer") == not is_released
-    expect bos.contains(anns_note) == is_released
+    expect bos.contains("ann {anns_note}") == is_released
   })
 }
 
@@ -193,7 +158,7 @@ test "whatever fails, both get their bundles or neither does" {
     // An ACCEPT with no answer may still be on its way to disk, and could land between the reads.
     if reply.is_empty() { wait(10s) }
     is_released = is_released_to_both()
-    expect is_released or not (reply.starts_with("OK") or reply.contains(anns_note))
+    expect is_released or not (reply.starts_with("OK") or reply.contains("ann {anns_note}"))
   })
 }
 
@@ -206,7 +171,7 @@ test "if a link drops while the release is being saved, neither reads early, and
     expect not is_released_to_both()
 
     wait(10s)
-    expect receive("ann") == "* NOTE 1 {bos_note}\n* TRADED 1 WITH bo"
+    expect receive("ann") == "* NOTE 1 bo {bos_note}\n* TRADED 1 WITH bo"
     expect is_released_to_both()
   })
 }
@@ -379,32 +344,6 @@ test "each skipper has room for 16 connections, whatever others open and however
 
 // ## Skippers who have left
 
-fn restart_with(fleet: [Text]) {
-  send_sigterm()
-  start([tokens_for(fleet)])
-}
-
-// Sends lines that all have to be accepted.
-fn send_all(name: Str, lines: [Str]) {
-  for line in lines { expect ask_afresh(name, line).starts_with("OK") }
-}
-
-// Ann has a note that Bo and Cy want, and each of them has one that she wants.
-fn lodge_three_notes() {
-  send_all("ann", ["PLAN 80 120 41F2", "NOTE 50F0 100 2027-03-01 350"])
-  for name in ["bo", "cy"] {
-    send_all(name, ["PLAN 80 120 50F0", "NOTE 41F2 100 2027-03-01 1200"])
-  }
-}
-
-// Goes on until Ann and Bo have offer 1, and those skippers have accepted it.
-fn reach_offer(accepted_by: [Str]) {
-  lodge_three_notes()
-  send_all("ann", ["TRADE bo"])
-  send_all("bo", ["TRADE ann"])
-  for name in accepted_by { send_all(name, ["ACCEPT 1"]) }
-}
-
 test "an offer ends when a skipper's token is removed, and a new token doesn't revive it" {
   with_server(() => {
     reach_offer(accepted_by: each<List<Str>>(["bo"], ["ann"], []))
@@ -415,18 +354,18 @@ test "an offer ends when a skipper's token is removed, and a new token doesn't r
     expect send("ann", "READ 1").starts_with("ERR no_trade ")
     expect send("ann", "TRADE cy") == "OK\n* ASKING cy"
 
-    restart_with(everyone)
+    restart_with(three_skippers)
     expect ask_afresh("bo", "STATUS") == "OK 1\nIDLE"
     expect ask_afresh("bo", "ACCEPT 1").starts_with("ERR no_offer ")
     expect ask_afresh("bo", "READ 1").starts_with("ERR no_trade ")
-    expect ask_afresh("bo", "NOTES") == "OK 1\n1 41F2 100 2027-03-01 1200 shared"
-    expect ask_afresh("bo", "PLAN") == "OK 80 120 50F0"
+    expect ask_afresh("bo", "NOTES") == "OK 1\n1 {bos_note} shared"
+    expect ask_afresh("bo", "PLAN") == "OK 80 120 50F0 50F1"
   })
 }
 
 test "requests by and for a skipper end when their token is removed, and others stay" {
   with_server(() => {
-    lodge_three_notes()
+    for name in three_skippers { send_all(name, samples.logbook(name)) }
     for (name, partner) in [("bo", "ann"), ("cy", "bo"), ("ann", "cy")] {
       send_all(name, ["TRADE {partner}"])
     }
@@ -443,7 +382,7 @@ test "requests by and for a skipper end when their token is removed, and others 
 // may be refused. Each meeting needs a row of areas of its own, so that its notes are news.
 fn meet_at_random(edit rng: random.Rng, fleet: [Text], row: Int) {
   name = fleet[rng.below(fleet.size)]
-  others = everyone.filter(other => other != name)
+  others = three_skippers.filter(other => other != name)
   partner = others[rng.below(others.size)]
   askers = if fleet.has(partner) and rng.chance(0.6) { 2 } else { 1 }
   sides = [(name, partner, "F", "G"), (partner, name, "G", "F")]
@@ -458,8 +397,6 @@ fn meet_at_random(edit rng: random.Rng, fleet: [Text], row: Int) {
     }
   }
 }
-
-fn standing_of(name: Str) -> Text { ask_afresh(name, "STATUS").lines()[1] }
 
 fn belongings_of(name: Str) -> Text {
   ids = ask_afresh(name, "TRADES").lines()[1..].map(line => Text(line.cut(' ').0))
@@ -483,7 +420,7 @@ test "whoever leaves or returns, nobody waits for one who has left, and all else
 ) {
   set_time_limit(120s)
   with_server(() => {
-    var rng = random.new(seed), fleet = copy everyone
+    var rng = random.new(seed), fleet = copy three_skippers
     var standings = Map<Text, Text>(), belongings = Map<Text, Text>()
     for round in 0..10 {
       for meeting in 0..rng.below(4) { meet_at_random(edit rng, fleet, 10 + 3 * round + meeting) }
@@ -494,16 +431,16 @@ test "whoever leaves or returns, nobody waits for one who has left, and all else
 
       // Up to two are left out. Everyone is back at the end, to show what became of them.
       absent = if round < 9 { List.filled_by(rng.below(3), _ => rng.below(3)) } else { [] }
-      fleet = everyone.filter(name => not absent.any(at => everyone[at] == name))
+      fleet = three_skippers.filter(name => not absent.any(at => three_skippers[at] == name))
       if rng.chance(0.5) { power_loss() } else { send_sigterm() }
       start([tokens_for(fleet)])
 
-      for name in everyone {
+      for name in three_skippers {
         standings[name] = standing_after_restart(name, standings[name], fleet)
       }
 
       for name in fleet {
-        askers = everyone.filter(other => standings[other] == "ASKING {name}")
+        askers = three_skippers.filter(other => standings[other] == "ASKING {name}")
         expect ask_afresh(name, "STATUS").lines()[1..].join("; ")
           == ([standings[name]] + askers.map(asker => "ASKED {asker}")).join("; ")
         expect belongings_of(name) == belongings[name]
@@ -518,14 +455,14 @@ test "a released trade and its chat outlast a skipper's token" {
     send_all("bo", ["SAY ann hello"])
     restart_with(["ann", "cy"])
     expect standing_of("ann") == "TRADED 1 WITH bo"
-    expect ask_afresh("ann", "READ 1") == "OK 1\nbo 41F2 100 2027-03-01 1200"
+    expect ask_afresh("ann", "READ 1") == "OK 1\nbo {bos_note}"
     history = ask_afresh("ann", "CHAT bo")
     expect history.starts_with("OK 1\n") and history.ends_with(" bo hello")
     send_all("ann", ["SAY bo goodbye"])
 
-    restart_with(everyone)
+    restart_with(three_skippers)
     expect standing_of("bo") == "TRADED 1 WITH ann"
-    expect ask_afresh("bo", "READ 1") == "OK 1\n{anns_note}"
+    expect ask_afresh("bo", "READ 1") == "OK 1\nann {anns_note}"
     expect ask_afresh("bo", "CHAT ann").ends_with(" ann goodbye")
   })
 }
@@ -535,8 +472,8 @@ test "a new token for the same name ends nothing, and nor does a third skipper's
     reach_offer(accepted_by: ["bo"])
     send_sigterm()
     start(["{tokens_for(["ann"])},bo:{token("new")}"])
-    expect standing_of("ann") == "OFFER 1 WITH bo GIVE 224 NOTES 1 GET 224 AREAS 1 ACCEPTED them"
-    expect ask_afresh("ann", "ACCEPT 1\nREAD 1") == "OK\nOK 1\nbo 41F2 100 2027-03-01 1200"
+    expect standing_of("ann") == "{anns_offer} ACCEPTED them"
+    expect ask_afresh("ann", "ACCEPT 1\nREAD 1") == "OK\nOK 1\nbo {bos_note}"
     expect send("bo", "LOGIN {token("new")}") == "OK bo\n* TRADED 1 WITH ann"
   })
 }
@@ -545,7 +482,7 @@ test "two skippers who leave together both come back idle" {
   with_server(() => {
     reach_offer(accepted_by: ["bo"])
     restart_with(["cy"])
-    restart_with(everyone)
+    restart_with(three_skippers)
     for name in ["ann", "bo"] { expect standing_of(name) == "IDLE" }
   })
 }
@@ -590,21 +527,13 @@ test "whatever fails as the relay starts, a removed skipper's offer isn't releas
 
 // ## Seeking
 
-// Each is signed in, with a plan and a note. Ann has an even trade of 208 with Bo and one of 224
-// with Cy, and nobody else has any.
+// Each is signed in, and has lodged their plan and note.
 fn with_four_skippers(scene: fn()) {
-  scenarios.run(main, settings: ["--listen", "127.0.0.1:8090", tokens_for(four_skippers)], () => {
-    for name in four_skippers {
-      sign_in(name)
-      expect send(name, samples.logbook(name).join("\n")) == "OK\nOK 1"
-    }
-
+  run_relay(tokens_for(four_skippers), () => {
+    lodge_logbooks(four_skippers)
     scene()
   })
 }
-
-// Sends a SEEK that brings no offer.
-fn seek_in_vain(name: Str) { expect send(name, "SEEK") == "OK\n* SEEKING" }
 
 test "each SEEK is announced to its sender alone, and lasts until their token is removed" {
   with_four_skippers(() => {
@@ -629,8 +558,8 @@ test "two seekers get an ordinary offer, which uses up both requests" {
     expect receive("bo") == "* {bos_offer} ACCEPTED nobody"
 
     expect send("ann", "ACCEPT 1") == "OK\n* {anns_offer} ACCEPTED you"
-    expect send("bo", "ACCEPT 1").ends_with("OK\n* NOTE 1 {anns_note}\n* TRADED 1 WITH ann")
-    expect receive("ann") == "* NOTE 1 {bos_note}\n* TRADED 1 WITH bo"
+    expect send("bo", "ACCEPT 1").ends_with("OK\n* NOTE 1 ann {anns_note}\n* TRADED 1 WITH ann")
+    expect receive("ann") == "* NOTE 1 bo {bos_note}\n* TRADED 1 WITH bo"
 
     seek_in_vain("cy")
     expect send("cy", "CANCEL") == "OK\n* IDLE"
@@ -722,26 +651,15 @@ test "an exception isn't announced, and outlasts the excepted skipper's token" {
 
 // ## Saying why
 
-const anns_second_offer = "OFFER 2 WITH bo GIVE 224 NOTES 1,2 GET 224 AREAS 1"
-const bos_second_offer = "OFFER 2 WITH ann GIVE 224 NOTES 1,2 GET 224 AREAS 1"
-
-// Ann and Bo have never traded, and nobody has accepted their offer 1. Nobody is signed in.
-fn with_first_offer(scene: fn()) {
-  with_server(() => {
-    send_all("ann", ["PLAN 80 120 41F2 41F3", "NOTE 50F0 100 2027-03-01 350", "TRADE bo"])
-    send_all("bo", ["PLAN 80 120 50F0 50F1", "NOTE 41F2 100 2027-03-01 20", "TRADE ann"])
-    scene()
-  })
-}
-
 test "a stranger's reason is dropped, whether they met by name or by SEEK" {
-  with_first_offer(() => {
+  with_server(() => {
+    reach_offer()
     expect send("ann", "LOGIN {token("ann")}").starts_with("OK ann\n* OFFER 1 ")
     reply = ask_afresh("bo", "CANCEL buy my nets")
     expect receive("ann") == "* ENDED bo declined"
     expect reply == "OK untold"
     expect send("ann", "STATUS") == "OK 1\nENDED bo declined"
-    restart_with(everyone)
+    restart_with(three_skippers)
     expect ask_afresh("ann", "STATUS") == "OK 1\nENDED bo declined"
 
     for name in ["ann", "bo"] { send_all(name, ["SEEK"]) }
@@ -755,7 +673,8 @@ test "a stranger's reason is dropped, whether they met by name or by SEEK" {
 }
 
 test "a trade with someone else doesn't let a reason through" {
-  with_first_offer(() => {
+  with_server(() => {
+    reach_offer()
     send_all("ann", ["CANCEL", "TRADE cy"])
     send_all("cy", ["PLAN 80 120 50F0 50F1", "NOTE 41F3 100 2027-03-01 20", "TRADE ann"])
     for name in ["ann", "cy"] { send_all(name, ["ACCEPT 2"]) }
@@ -764,23 +683,6 @@ test "a trade with someone else doesn't let a reason through" {
 
     expect ask_afresh("ann", "CANCEL hello") == "OK untold"
     expect standing_of("bo") == "ENDED ann declined"
-  })
-}
-
-// Ann and Bo have completed trade 1, and nobody has accepted their offer 2. All three are signed
-// in, and have read their news.
-fn with_second_offer(scene: fn()) {
-  with_first_offer(() => {
-    for name in ["ann", "bo"] { send_all(name, ["ACCEPT 1"]) }
-    send_all("ann", ["NOTE 50F1 100 2027-03-01 350", "TRADE bo"])
-    send_all("bo", ["NOTE 41F3 100 2027-03-01 20", "TRADE ann"])
-
-    for (name, offer) in [("ann", anns_second_offer), ("bo", bos_second_offer)] {
-      expect send(name, "LOGIN {token(name)}") == "OK {name}\n* {offer} ACCEPTED nobody"
-    }
-
-    sign_in("cy")
-    scene()
   })
 }
 
@@ -813,8 +715,8 @@ test "a reason outlasts a restart, and goes when the standing next changes" {
     close("bo")
     decline("CANCEL gone in to Tórshavn")
     if each(true, false) { power_loss() } else { send_sigterm() }
-    start([tokens_for(each(everyone, ["bo"], ["ann"]))])
-    restart_with(everyone)
+    start([tokens_for(each(three_skippers, ["bo"], ["ann"]))])
+    restart_with(three_skippers)
 
     expect send("bo", "LOGIN {token("bo")}") == "OK bo\n* ENDED ann declined gone in to Tórshavn"
     expect send("bo", "TRADE ann") == "OK\n* ASKING ann"
@@ -862,7 +764,8 @@ test "a CANCEL of over 512 bytes closes the connection, and declines nothing" {
 }
 
 test "a bad reason makes no difference without an offer, and other lines still need UTF-8" {
-  with_first_offer(() => {
+  with_server(() => {
+    reach_offer()
     send_all("ann", ["CANCEL"])
     cancel = "CANCEL {"x".repeat(81)}"
     expect ask_afresh("ann", cancel).starts_with("ERR no_offer ")
@@ -949,16 +852,10 @@ test "whatever fails, an offer is declined together with its reason, or still st
 
 // ## A chat that has closed
 
-// The clock moves on by that many days, and the sweep runs.
-fn pass_days(days: Int) {
-  move_clock(24h * days)
-  wait(1m)
-}
-
 // It's 1 April. Ann and Bo traded on 1 March, and she sent him a message on 31 March.
 fn with_closed_chat(scene: fn()) {
-  with_first_offer(() => {
-    for name in ["ann", "bo"] { send_all(name, ["ACCEPT 1"]) }
+  with_server(() => {
+    reach_offer(accepted_by: ["ann", "bo"], bo_has: samples.level_note)
     pass_days(30)
     expect ask_afresh("ann", "SAY bo cod on the edge") == "OK"
     pass_days(1)
@@ -1006,8 +903,8 @@ fn refusal_of(tokens: Str) -> Text {
 }
 
 test "the relay doesn't start with a token that LOGIN couldn't take, and the offer stays" {
-  with_first_offer(() => {
-    send_all("ann", ["ACCEPT 1"])
+  with_server(() => {
+    reach_offer(accepted_by: ["ann"])
     send_sigterm()
     said = refusal_of("ann:{token("ann")} bo:{token("bo")},cy:{token("cy")}")
     expect said.contains("ann") and not said.contains("0123")
@@ -1018,7 +915,7 @@ test "the relay doesn't start with a token that LOGIN couldn't take, and the off
 
     start(["TOKENS=ann:{token("ann")},bo:{longest}"])
     expect send("bo", "LOGIN {longest}{each("", "\r")}").starts_with("OK bo\n* OFFER 1 ")
-    expect send("bo", "ACCEPT 1") == "OK\n* NOTE 1 {anns_note}\n* TRADED 1 WITH ann"
+    expect send("bo", "ACCEPT 1") == "OK\n* NOTE 1 ann {anns_note}\n* TRADED 1 WITH ann"
   })
 }
 
