@@ -3,6 +3,7 @@
 import random
 import ./bench { Bench }
 import ./expiry
+import ./news
 
 const fleet: List<Text> = ["ann", "bo", "cy"]
 
@@ -74,7 +75,7 @@ fn Referee.shortlist(self, giver: Boat, receiver: Boat) -> List<Int> {
     .map(slip => slip.id)
 }
 
-// Sends one random request, and returns all that the relay said in reply.
+// Sends one random command, and returns all that the relay said in reply.
 fn Referee.act(edit self, edit bench: Bench, edit rng: random.Rng, name: Text) -> Text {
   edit boat = @boats.get(name) else panic("{name} isn't in the fleet")
   id = boat.own.last()?.id else 1
@@ -269,18 +270,18 @@ fn Boat.has_received(self, line: Str) -> Bool {
 fn play(seed: u64) -> Int {
   var rng = random.new(seed), bench = Bench {}, releases = 0
   var referee = Referee { boats: Map.of(fleet, name => (name, Boat {})) }
-  var bookmarks = fleet.map(name => bookmark_at_sign_in(bench.state, name))
+  var bookmarks = fleet.map(name => news.bookmark_at_sign_in(bench.state, name))
   for name in fleet { bench.send_all(name, ["PLAN 80 120 41F1"]) }
 
   for step in 0..400 {
-    // The sweep comes a little after midnight, so some requests get in ahead of it.
+    // The sweep comes a little after midnight, so some commands get in ahead of it.
     referee.day = 10 + step / 50
     bench.today = bench.today.with_day(referee.day)
     if step % 50 == 5 {
       for name in fleet {
         expiry.sweep(edit bench.state, name, bench.today)
 
-        // Yesterday's offer has lapsed, though the news of that comes after the next request.
+        // Yesterday's offer has lapsed, though the news of that comes after the next command.
         edit boat = referee.boats[name]
         if boat.offer is some(offer) and boat.quotes[offer].day < referee.day { boat.offer = none }
       }
@@ -289,7 +290,7 @@ fn play(seed: u64) -> Int {
     actor = fleet[rng.below(3)]
     reply = referee.act(edit bench, edit rng, actor)
     referee.check_secrecy(actor, reply)
-    pushed = List.filled_by(3, i => catch_up(bench.state, fleet[i], edit bookmarks[i]))
+    pushed = List.filled_by(3, i => news.catch_up(bench.state, fleet[i], edit bookmarks[i]))
     deliveries = List
       .filled_by(3, i => (fleet[i], referee.hear(fleet[i], pushed[i])))
       .filter(((_, slips)) => not slips.is_empty())
