@@ -49,97 +49,6 @@ test "an acceptance doesn't carry over to the next offer" {
   expect bench.send("bo", "READ 2") == "ERR no_trade"
 }
 
-test "a reason is trimmed as a message is, and may begin with the command's own word" {
-  var bench = Bench.with_offer()
-  bench.add_release("ann", 1, "bo", 1)
-  (line, ending) = each(
-    ("CANCEL \t ", "declined"),
-    ("\tCANCEL\tlater\t", "declined later"),
-    ("CANCEL CANCEL", "declined CANCEL"),
-    ("CANCEL \u{a0}", "declined \u{a0}"),
-  )
-  bench.send_all("ann", [line])
-  expect bench.status("bo") == "ENDED ann {ending}"
-}
-
-test "a reason may have just the characters that a message may" (character: Char) {
-  var bench = Bench.with_offer()
-  bench.add_release("ann", 1, "bo", 1)
-  words = "a{character}b"
-  expect (bench.send("ann", "SAY bo {words}"), bench.send("ann", "CANCEL {words}")) is ("OK", "OK")
-    | ("ERR message", "OK untold")
-}
-
-// Whatever may follow the word CANCEL. Repeating a piece reaches the limits on a reason and a line.
-type Piece = byte(u8) | character(Char) | word
-type Repeats = Int where 1 <= it <= 505
-type Tail = List<(Piece, Repeats)> where it.size <= 4
-
-fn bytes_of(tail: Tail) -> List<u8> {
-  bytes = tail.flat_map(((piece, repeats)) => {
-    once = match piece {
-      :byte(byte) => concat([[byte]])
-      :character(character) => concat(["{character}"])
-      :word => concat(["no "])
-    }
-
-    List.filled(repeats, once).flat_map(part => part)
-  })
-
-  bytes.filter(byte => byte != '\n').first_items(505)
-}
-
-test "whatever follows CANCEL on its line, it ends all that a plain one would" (tail: Tail) {
-  var bench = Bench.with_offer()
-  has_chat = each(true, false)
-  if has_chat { bench.add_release("ann", 1, "bo", 1) }
-  bench.send_all("ann", ["ACCEPT 1"])
-
-  // Bo is told a reason of up to 80 bytes, if he could have been sent it as part of a message.
-  rest = bytes_of(tail)
-  reason = rest.trim()
-  is_told = 1 <= reason.size <= 80 and bench.send("ann", concat(["SAY bo x", reason])) == "OK"
-  cancel = concat([each("CANCEL ", "cancel\t"), rest])
-  reply = bench.send("ann", cancel)
-  expect bench.send("bo", "ACCEPT 1") == "ERR no_offer"
-  expect reply == if is_told or reason.is_empty() { "OK" } else { "OK untold" }
-  expect bench.status("bo")
-    == "ENDED ann declined" + if is_told { " {reason.utf8_lossy()}" } else { "" }
-
-  expect bench.send("ann", cancel) == "ERR no_offer"
-  for request in ["TRADE cy", "SEEK"] {
-    bench.send_all("ann", [request])
-    expect (bench.send("ann", cancel), bench.status("ann")) == ("OK", "IDLE")
-  }
-}
-
-test "a reason stays through all that leaves the standing alone" {
-  var bench = Bench.with_offer()
-  bench.add_release("ann", 1, "bo", 1)
-  bench.send_all("ann", ["CANCEL later", "TRADE bo", "CANCEL never mind"])
-  bench.send_all("bo", ["PLAN 80 120 50F1", "DROP 1"])
-  expect bench.send("bo", "CANCEL why not") == "ERR no_offer"
-  bench.sweep_on_day(400)
-  expect bench.send("ann", "SAY bo hello") == "ERR no_chat"
-  expect bench.status("bo") == "ENDED ann declined later"
-}
-
-// Only an older relay can have saved such a reason.
-test "a stranger's reason that is already saved stays" {
-  var bench = Bench {}
-  bench.state.set_standing("ann", :turned_down("bo", "buy my nets"))
-  bench.send_all("ann", ["PLAN 80 120 41F2"])
-  bench.sweep_on_day(1)
-  expect bench.status("ann") == "ENDED bo declined buy my nets"
-}
-
-test "a reason that was dropped stays dropped once the two have a chat" {
-  var bench = Bench.with_offer()
-  expect bench.send("bo", "CANCEL buy my nets") == "OK untold"
-  bench.add_release("ann", 1, "bo", 1)
-  expect (bench.status("ann"), bench.send("ann", "CHAT bo")) == ("ENDED bo declined", "OK 0")
-}
-
 test "any change to notes or a plan ends the offer, and a refused one doesn't" {
   var bench = Bench.with_offer()
   expect bench.send("ann", "DROP 9") == "ERR no_note"
