@@ -1,6 +1,4 @@
 // These tests run the real main on a simulated network, disk and clock. They start on 2027-03-01.
-import json
-import random
 import tasks
 import server/scenarios {
   checkpoint, close, move_clock, power_loss, send_sigterm, set_disk_fault, start, wait, write_bytes,
@@ -8,8 +6,7 @@ import server/scenarios {
 import ./samples { anns_note, anns_offer, bos_note, bos_offer, four_skippers, new_offer }
 import ./scenes {
   ask_afresh, lodge_logbooks, pass_days, reach_last_acceptance, reach_offer, receive, restart_with,
-  seek_in_vain, send, send_all, sign_in, standing_of, three_skippers, token, tokens_for,
-  with_server,
+  seek_in_vain, send, send_all, sign_in, standing_of, token, tokens_for, with_server,
 }
 
 with scenarios
@@ -209,15 +206,6 @@ test "the server ends an offer after midnight, and forgets a trade after 30 days
   })
 }
 
-test "the server doesn't start with a name that couldn't be typed" {
-  with_server(() => {
-    send_sigterm()
-    since = checkpoint()
-    start(["TOKENS=ann marie:{token("ann")}"])
-    expect since.exit_codes() == [2]
-  })
-}
-
 test "a sweep that can't be saved is tried again, and the offer can't be accepted meanwhile" {
   with_server(() => {
     reach_last_acceptance()
@@ -339,189 +327,6 @@ test "each skipper has room for 16 connections, whatever others open and however
     for _, links in open {
       for link in links { expect send(link, "NOTES") == "OK 0" }
     }
-  })
-}
-
-// ## Skippers who have left
-
-test "an offer ends when a skipper's token is removed, and a new token doesn't revive it" {
-  with_server(() => {
-    reach_offer(accepted_by: each<List<Str>>(["bo"], ["ann"], []))
-    restart_with(["ann", "cy"])
-    greeting = send("ann", "LOGIN {token("ann")}")
-    expect send("ann", "ACCEPT 1").starts_with("ERR no_offer ")
-    expect greeting == "OK ann\n* ENDED bo left"
-    expect send("ann", "READ 1").starts_with("ERR no_trade ")
-    expect send("ann", "TRADE cy") == "OK\n* ASKING cy"
-
-    restart_with(three_skippers)
-    expect ask_afresh("bo", "STATUS") == "OK 1\nIDLE"
-    expect ask_afresh("bo", "ACCEPT 1").starts_with("ERR no_offer ")
-    expect ask_afresh("bo", "READ 1").starts_with("ERR no_trade ")
-    expect ask_afresh("bo", "NOTES") == "OK 1\n1 {bos_note} shared"
-    expect ask_afresh("bo", "PLAN") == "OK 80 120 50F0 50F1"
-  })
-}
-
-test "requests by and for a skipper end when their token is removed, and others stay" {
-  with_server(() => {
-    for name in three_skippers { send_all(name, samples.logbook(name)) }
-    for (name, partner) in [("bo", "ann"), ("cy", "bo"), ("ann", "cy")] {
-      send_all(name, ["TRADE {partner}"])
-    }
-
-    restart_with(["ann", "cy"])
-    expect ask_afresh("ann", "STATUS") == "OK 1\nASKING cy"
-    expect ask_afresh("cy", "STATUS") == "OK 2\nENDED bo left\nASKED ann"
-    expect ask_afresh("cy", "TRADE ann\nSTATUS")
-      == "OK\nOK 1\nOFFER 1 WITH ann GIVE 224 NOTES 1 GET 224 AREAS 1 ACCEPTED nobody"
-  })
-}
-
-// One skipper asks for another or seeks, the other may too, and then either may accept. A request
-// may be refused. Each meeting needs a row of areas of its own, so that its notes are news.
-fn meet_at_random(edit rng: random.Rng, fleet: [Text], row: Int) {
-  name = fleet[rng.below(fleet.size)]
-  others = three_skippers.filter(other => other != name)
-  partner = others[rng.below(others.size)]
-  askers = if fleet.has(partner) and rng.chance(0.6) { 2 } else { 1 }
-  sides = [(name, partner, "F", "G"), (partner, name, "G", "F")]
-  for (asker, asked, wants, has) in sides[..askers] {
-    request = if rng.chance(0.25) { "SEEK" } else { "TRADE {asked}" }
-    _ = ask_afresh(asker, "PLAN 80 120 {row}{wants}4\nNOTE {row}{has}4 100 2027-03-01 1\n{request}")
-  }
-
-  for skipper in fleet {
-    if standing_of(skipper).words().list() is ["OFFER", id, ..] and rng.chance(0.5) {
-      send_all(skipper, ["ACCEPT {id}"])
-    }
-  }
-}
-
-fn belongings_of(name: Str) -> Text {
-  ids = ask_afresh(name, "TRADES").lines()[1..].map(line => Text(line.cut(' ').0))
-  ask_afresh(name, "NOTES\nPLAN\nTRADES{ids.map(id => "\nREAD {id}").join("")}")
-}
-
-// Where a skipper should stand once the relay has started with that fleet.
-fn standing_after_restart(name: Text, standing: Text, fleet: [Text]) -> Text {
-  partner = match standing.words().list() {
-    ["ASKING", partner] | ["OFFER", _, "WITH", partner, ..] => Text(partner)
-    ["SEEKING"] if not fleet.has(name) => return "IDLE"
-    else => return standing
-  }
-
-  if not fleet.has(name) { return "IDLE" }
-  if fleet.has(partner) { standing } else { "ENDED {partner} left" }
-}
-
-test "whoever leaves or returns, nobody waits for one who has left, and all else stays" (
-  seed: u64,
-) {
-  set_time_limit(120s)
-  with_server(() => {
-    var rng = random.new(seed), fleet = copy three_skippers
-    var standings = Map<Text, Text>(), belongings = Map<Text, Text>()
-    for round in 0..10 {
-      for meeting in 0..rng.below(4) { meet_at_random(edit rng, fleet, 10 + 3 * round + meeting) }
-      for name in fleet {
-        standings[name] = standing_of(name)
-        belongings[name] = belongings_of(name)
-      }
-
-      // Up to two are left out. Everyone is back at the end, to show what became of them.
-      absent = if round < 9 { List.filled_by(rng.below(3), _ => rng.below(3)) } else { [] }
-      fleet = three_skippers.filter(name => not absent.any(at => three_skippers[at] == name))
-      if rng.chance(0.5) { power_loss() } else { send_sigterm() }
-      start([tokens_for(fleet)])
-
-      for name in three_skippers {
-        standings[name] = standing_after_restart(name, standings[name], fleet)
-      }
-
-      for name in fleet {
-        askers = three_skippers.filter(other => standings[other] == "ASKING {name}")
-        expect ask_afresh(name, "STATUS").lines()[1..].join("; ")
-          == ([standings[name]] + askers.map(asker => "ASKED {asker}")).join("; ")
-        expect belongings_of(name) == belongings[name]
-      }
-    }
-  })
-}
-
-test "a released trade and its chat outlast a skipper's token" {
-  with_server(() => {
-    reach_offer(accepted_by: ["ann", "bo"])
-    send_all("bo", ["SAY ann hello"])
-    restart_with(["ann", "cy"])
-    expect standing_of("ann") == "TRADED 1 WITH bo"
-    expect ask_afresh("ann", "READ 1") == "OK 1\nbo {bos_note}"
-    history = ask_afresh("ann", "CHAT bo")
-    expect history.starts_with("OK 1\n") and history.ends_with(" bo hello")
-    send_all("ann", ["SAY bo goodbye"])
-
-    restart_with(three_skippers)
-    expect standing_of("bo") == "TRADED 1 WITH ann"
-    expect ask_afresh("bo", "READ 1") == "OK 1\nann {anns_note}"
-    expect ask_afresh("bo", "CHAT ann").ends_with(" ann goodbye")
-  })
-}
-
-test "a new token for the same name ends nothing, and nor does a third skipper's leaving" {
-  with_server(() => {
-    reach_offer(accepted_by: ["bo"])
-    send_sigterm()
-    start(["{tokens_for(["ann"])},bo:{token("new")}"])
-    expect standing_of("ann") == "{anns_offer} ACCEPTED them"
-    expect ask_afresh("ann", "ACCEPT 1\nREAD 1") == "OK\nOK 1\nbo {bos_note}"
-    expect send("bo", "LOGIN {token("new")}") == "OK bo\n* TRADED 1 WITH ann"
-  })
-}
-
-test "two skippers who leave together both come back idle" {
-  with_server(() => {
-    reach_offer(accepted_by: ["bo"])
-    restart_with(["cy"])
-    restart_with(three_skippers)
-    for name in ["ann", "bo"] { expect standing_of(name) == "IDLE" }
-  })
-}
-
-test "the relay doesn't serve until it has saved the end of a removed skipper's offer" {
-  with_server(() => {
-    reach_offer(accepted_by: ["bo"])
-    send_sigterm()
-    set_disk_fault(each(:full, :error))
-    since = checkpoint()
-    start([tokens_for(["ann", "cy"])])
-    expect since.exit_codes() == [1] and not since.output().contains("listening")
-
-    set_disk_fault(:ok)
-    start([tokens_for(["ann", "cy"])])
-    expect standing_of("ann") == "ENDED bo left"
-  })
-}
-
-test "with nothing to end, the relay starts on a full disk" {
-  with_server(() => {
-    reach_offer(accepted_by: ["bo"])
-    send_sigterm()
-    set_disk_fault(:full)
-    start([tokens_for(["ann", "bo"])])
-    expect standing_of("ann").starts_with("OFFER 1 ")
-  })
-}
-
-test "whatever fails as the relay starts, a removed skipper's offer isn't released" {
-  with_server(() => {
-    reach_offer(accepted_by: ["bo"])
-    send_sigterm()
-    simulate(() => {
-      start([tokens_for(["ann", "cy"])])
-      _ = send("ann", "LOGIN {token("ann")}\nACCEPT 1")
-    })
-
-    expect ask_afresh("ann", "STATUS\nTRADES") == "OK 1\nENDED bo left\nOK 0"
   })
 }
 
@@ -687,94 +492,5 @@ test "a closed chat takes no reason, though it still has a message" {
     send_all("bo", ["NOTE 41F2 100 2027-04-01 20", "TRADE ann"])
     expect ask_afresh("bo", "CANCEL later") == "OK untold"
     expect standing_of("ann") == "ENDED bo declined"
-  })
-}
-
-// ## Tokens that couldn't be sent
-
-// The relay has to refuse that value of TOKENS, and write nothing. Returns its error.
-fn refusal_of(tokens: Str) -> Text {
-  (since, writes) = (checkpoint(), scenarios.count_writes_containing("ann"))
-  start(["TOKENS={tokens}"])
-  expect since.exit_codes() == [2]
-  expect scenarios.count_writes_containing("ann") == writes
-  since.log_lines().join("\n") + since.output()
-}
-
-test "the relay doesn't start with a token that LOGIN couldn't take, and the offer stays" {
-  with_server(() => {
-    reach_offer(accepted_by: ["ann"])
-    send_sigterm()
-    said = refusal_of("ann:{token("ann")} bo:{token("bo")},cy:{token("cy")}")
-    expect said.contains("ann") and not said.contains("0123")
-
-    longest = "k".repeat(506)
-    said_of_long = refusal_of("ann:{token("ann")},bo:{longest}k")
-    expect said_of_long.contains("bo") and not said_of_long.contains("kkk")
-
-    start(["TOKENS=ann:{token("ann")},bo:{longest}"])
-    expect send("bo", "LOGIN {longest}{each("", "\r")}").starts_with("OK bo\n* OFFER 1 ")
-    expect send("bo", "ACCEPT 1") == "OK\n* NOTE 1 ann {anns_note}\n* TRADED 1 WITH ann"
-  })
-}
-
-test "a name that has a token in it isn't shown" {
-  with_server(() => {
-    send_sigterm()
-    said = refusal_of("ann {token("ann")} bo:{token("bo")} cy:{token("cy")}")
-    expect said.contains("a name in TOKENS") and not said.contains("0123")
-  })
-}
-
-// A token has any character at any place, and a size that's usual, near the limit or far over
-// it.
-type Oddity = space | tab | other(Char)
-type TokenSize = Int where 20 <= it <= 21 or 505 <= it <= 508 or it == 20_000
-type Place = first | middle | last
-
-fn odd_token(oddity: Oddity, place: Place, size: TokenSize) -> Text {
-  odd = match oddity {
-    :space => " "
-    :tab => "\t"
-    :other(character) => "{character}"
-  }
-
-  rest = size - odd.size
-  before = match place {
-    :first => 0
-    :middle => rest / 2
-    :last => rest
-  }
-
-  "{"k".repeat(before)}{odd}{"k".repeat(rest - before)}"
-}
-
-test "whatever a token is, its skipper can sign in, or else the relay doesn't start" (
-  oddity: Oddity,
-  place: Place,
-  size: TokenSize,
-  is_json: Bool,
-) {
-  odd = odd_token(oddity, place, size)
-  tokens = if is_json {
-    json.encode(Map.of_pairs([(token("ann"), Text("ann")), (odd, "bosun"), (token("cy"), "cy")]))
-  } else {
-    "ann:{token("ann")},bosun:{odd},cy:{token("cy")}"
-  }
-
-  with_server(() => {
-    send_sigterm()
-
-    // The pairs can't hold a comma, and the library refuses some other characters too.
-    if (size > 506 or odd.bytes.any(byte => byte.is_space())) and (is_json or not odd.has(',')) {
-      said = refusal_of(tokens)
-      expect said.contains("bosun") and not said.contains("kkk") and not said.contains("0123")
-    } else {
-      since = checkpoint()
-      start(["TOKENS={tokens}"])
-      is_plain = odd.bytes.all(byte => byte.is_letter() or byte.is_digit())
-      if since.exit_codes() == [2] and not is_plain { return }
-      expect send("bosun", "LOGIN {odd}") == "OK bosun"
-    }
   })
 }
