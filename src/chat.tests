@@ -1,4 +1,10 @@
+import server/scenarios { close }
 import ./bench { Bench }
+import ./samples
+import ./scenes {
+  ask_afresh, pass_days, reach_last_acceptance, reach_offer, receive, send, send_all, sign_in,
+  standing_of, with_server,
+}
 
 test "a chat opens at the release, and only for those two" {
   var bench = Bench.with_offer(accepted_by: ["bo"])
@@ -49,4 +55,61 @@ test "a skipper's chats with two partners are kept apart" {
   ] {
     expect bench.send(name, "CHAT {partner}") == "OK 1\n2027-03-01T00:00:00.000Z {last_words}"
   }
+}
+
+test "messages arrive at once and in order, and wait for a skipper who is away" with scenarios {
+  with_server(() => {
+    sign_in("cy")
+    reach_last_acceptance()
+    expect send("bo", "ACCEPT 1\nSAY ann one\nSAY ann two").ends_with("WITH ann\nOK\nOK")
+    expect receive("ann").ends_with("* TRADED 1 WITH bo\n* SAID bo one\n* SAID bo two")
+    expect receive("cy") == ""
+
+    close("bo")
+    expect send("ann", "SAY bo three") == "OK"
+    history = ask_afresh("bo", "CHAT ann")
+    expect history.lines().map(line => Text(line.cut(' ').1 else ""))
+      == ["3", "bo one", "bo two", "ann three"]
+  })
+}
+
+// ## A chat that has closed
+
+// It's 1 April. Ann and Bo traded on 1 March, and she sent him a message on 31 March.
+fn with_closed_chat(scene: fn()) {
+  with_server(() => {
+    reach_offer(accepted_by: ["ann", "bo"], bo_has: samples.level_note)
+    pass_days(30)
+    expect ask_afresh("ann", "SAY bo cod on the edge") == "OK"
+    pass_days(1)
+    scene()
+  })
+}
+
+test "both can read a message for 30 days, though its chat has closed" with scenarios {
+  with_closed_chat(() => {
+    for days_later in [0, 29] {
+      pass_days(days_later)
+      for (name, partner) in [("bo", "ann"), ("ann", "bo")] {
+        history = ask_afresh(name, "CHAT {partner}")
+        expect history.starts_with("OK 1\n2027-03-31T")
+          and history.ends_with("Z ann cod on the edge")
+      }
+
+      expect ask_afresh("bo", "SAY ann thanks").starts_with("ERR no_chat ")
+      expect ask_afresh("cy", "CHAT ann").starts_with("ERR no_chat ")
+    }
+
+    pass_days(1)
+    expect ask_afresh("bo", "CHAT ann").starts_with("ERR no_chat ")
+  })
+}
+
+test "a closed chat takes no reason, though it still has a message" with scenarios {
+  with_closed_chat(() => {
+    send_all("ann", ["NOTE 50F0 100 2027-04-01 350", "TRADE bo"])
+    send_all("bo", ["NOTE 41F2 100 2027-04-01 20", "TRADE ann"])
+    expect ask_afresh("bo", "CANCEL later") == "OK untold"
+    expect standing_of("ann") == "ENDED bo declined"
+  })
 }

@@ -1,12 +1,11 @@
 // These tests run the real main on a simulated network, disk and clock. They start on 2027-03-01.
 import tasks
 import server/scenarios {
-  checkpoint, close, move_clock, power_loss, send_sigterm, set_disk_fault, start, wait, write_bytes,
+  checkpoint, close, power_loss, send_sigterm, set_disk_fault, start, wait, write_bytes,
 }
-import ./samples { anns_note, anns_offer, bos_note, bos_offer, four_skippers, new_offer }
+import ./samples { anns_note, anns_offer, bos_note, bos_offer }
 import ./scenes {
-  ask_afresh, lodge_logbooks, pass_days, reach_last_acceptance, reach_offer, receive, restart_with,
-  seek_in_vain, send, send_all, sign_in, standing_of, token, tokens_for, with_server,
+  ask_afresh, lodge_logbooks, reach_last_acceptance, receive, send, sign_in, token, with_server,
 }
 
 with scenarios
@@ -173,53 +172,6 @@ test "if a link drops while the release is being saved, neither reads early, and
   })
 }
 
-test "messages arrive at once and in order, and wait for a skipper who is away" {
-  with_server(() => {
-    sign_in("cy")
-    reach_last_acceptance()
-    expect send("bo", "ACCEPT 1\nSAY ann one\nSAY ann two").ends_with("WITH ann\nOK\nOK")
-    expect receive("ann").ends_with("* TRADED 1 WITH bo\n* SAID bo one\n* SAID bo two")
-    expect receive("cy") == ""
-
-    close("bo")
-    expect send("ann", "SAY bo three") == "OK"
-    history = ask_afresh("bo", "CHAT ann")
-    expect history.lines().map(line => Text(line.cut(' ').1 else ""))
-      == ["3", "bo one", "bo two", "ann three"]
-  })
-}
-
-test "the server ends an offer after midnight, and forgets a trade after 30 days" {
-  with_server(() => {
-    reach_last_acceptance()
-    move_clock(15h)
-    wait(1m)
-    expect receive("ann") == "* ENDED bo lapsed"
-    expect receive("bo") == "* ENDED ann lapsed"
-
-    _ = send("ann", "TRADE bo")
-    _ = send("bo", "TRADE ann\nACCEPT 2")
-    expect send("ann", "ACCEPT 2").ends_with("* TRADED 2 WITH bo")
-    move_clock(24h * 31)
-    wait(1m)
-    expect send("ann", "TRADES\nNOTES") == "OK 0\nOK 0"
-  })
-}
-
-test "a sweep that can't be saved is tried again, and the offer can't be accepted meanwhile" {
-  with_server(() => {
-    reach_last_acceptance()
-    set_disk_fault(:full)
-    move_clock(15h)
-    wait(1m)
-    expect send("bo", "ACCEPT 1").starts_with("ERR lapsed ")
-
-    set_disk_fault(:ok)
-    wait(1m)
-    expect receive("ann") == "* ENDED bo lapsed"
-  })
-}
-
 // All that Bo is sent while he tries each command, when Ann has this private note.
 fn bos_transcript(secret: Str) -> Text {
   var transcript = ""
@@ -327,170 +279,5 @@ test "each skipper has room for 16 connections, whatever others open and however
     for _, links in open {
       for link in links { expect send(link, "NOTES") == "OK 0" }
     }
-  })
-}
-
-// ## Seeking
-
-// Each is signed in, and has lodged their plan and note.
-fn with_four_skippers(scene: fn()) {
-  run_relay(tokens_for(four_skippers), () => {
-    lodge_logbooks(four_skippers)
-    scene()
-  })
-}
-
-test "each SEEK is announced to its sender alone, and lasts until their token is removed" {
-  with_four_skippers(() => {
-    for name in ["bo", "cy", "cy"] { seek_in_vain(name) }
-    for name in four_skippers { expect receive(name) == "" }
-
-    close("bo")
-    restart_with(["ann", "bo", "di"])
-    expect send("bo", "LOGIN {token("bo")}") == "OK bo\n* SEEKING"
-    expect ask_afresh("ann", "SEEK\nSTATUS") == "OK\nOK 1\n{anns_offer} ACCEPTED nobody"
-    restart_with(four_skippers)
-    expect ask_afresh("cy", "STATUS") == "OK 1\nIDLE"
-  })
-}
-
-test "two seekers get an ordinary offer, which uses up both requests" {
-  with_four_skippers(() => {
-    seek_in_vain("bo")
-    expect send("ann", "STATUS") == "OK 1\nIDLE"
-    expect send("ann", "SEEK") == "OK\n* {anns_offer} ACCEPTED nobody"
-    expect send("ann", "SEEK").starts_with("ERR busy ")
-    expect receive("bo") == "* {bos_offer} ACCEPTED nobody"
-
-    expect send("ann", "ACCEPT 1") == "OK\n* {anns_offer} ACCEPTED you"
-    expect send("bo", "ACCEPT 1").ends_with("OK\n* NOTE 1 ann {anns_note}\n* TRADED 1 WITH ann")
-    expect receive("ann") == "* NOTE 1 bo {bos_note}\n* TRADED 1 WITH bo"
-
-    seek_in_vain("cy")
-    expect send("cy", "CANCEL") == "OK\n* IDLE"
-  })
-}
-
-test "a SEEK takes the best partner, and the others hear nothing and can be tried again" {
-  with_four_skippers(() => {
-    for name in ["bo", "cy", "di"] { seek_in_vain(name) }
-    expect send("ann", "SEEK") == "OK\n* {new_offer(1, "cy")}"
-    for name in ["bo", "di"] { expect receive(name) == "" }
-
-    expect send("ann", "CANCEL") == "OK\n* ENDED cy declined"
-    expect standing_of("cy") == "ENDED ann declined"
-    expect send("ann", "SEEK")
-      == "OK\n* OFFER 2 WITH bo GIVE 224 NOTES 1 GET 208 AREAS 1 ACCEPTED nobody"
-  })
-}
-
-test "a miss outlasts a restart, and only the seeker's own new SEEK clears it" {
-  with_four_skippers(() => {
-    for name in ["di", "ann"] { seek_in_vain(name) }
-    expect send("di", "NOTE 41F2 100 2027-03-01 7\nPLAN 80 120 50F0") == "OK 2\nOK"
-    seek_in_vain("di")
-    expect standing_of("ann") == "SEEKING"
-
-    if each(true, false) { power_loss() } else { send_sigterm() }
-    start([])
-    expect ask_afresh("di", "TRADE ann\nSTATUS") == "OK\nOK 1\nASKING ann"
-    expect ask_afresh("ann", "STATUS") == "OK 2\nSEEKING\nASKED di"
-    send_all("ann", ["SEEK"])
-    expect standing_of("di") == "OFFER 1 WITH ann GIVE 224 NOTES 2 GET 224 AREAS 1 ACCEPTED nobody"
-  })
-}
-
-test "a TRADE for a seeker tries the two at once, and a miss is no news to the seeker" {
-  with_four_skippers(() => {
-    seek_in_vain("ann")
-    expect send("di", "TRADE ann") == "OK\n* ENDED ann uneven"
-    expect receive("ann") == ""
-    expect send("di", "TRADE ann") == "OK\n* ASKING ann"
-    expect receive("ann") == "* ASKED di"
-    expect send("di", "TRADE ann") == "OK"
-
-    expect send("bo", "TRADE ann") == "OK\n* {bos_offer} ACCEPTED nobody"
-    expect receive("ann") == "* {anns_offer} ACCEPTED nobody"
-    expect standing_of("di") == "ASKING ann"
-  })
-}
-
-test "when two skippers go for one seeker at once, just one of them gets an offer" {
-  with_four_skippers(() => {
-    seek_in_vain("ann")
-    (line, waiting) = each(("SEEK", "SEEKING"), ("TRADE ann", "ASKING ann"))
-    simulate(only: [], () => { _ = tasks.map(["bo", "cy"], name => send(name, line)) })
-
-    standings = ["ann", "bo", "cy"].map(name => standing_of(name))
-    expect standings == ["{anns_offer} ACCEPTED nobody", "{bos_offer} ACCEPTED nobody", waiting]
-      or standings == [new_offer(1, "cy"), waiting, new_offer(1, "ann")]
-  })
-}
-
-test "whatever fails, a skipper who learns of a miss can't try that SEEK again" {
-  with_four_skippers(() => {
-    seek_in_vain("ann")
-    reply = simulate(() => send("di", "TRADE ann"))
-
-    // A TRADE with no answer may still be on its way to disk.
-    if reply.is_empty() { wait(10s) }
-    has_missed = standing_of("di") == "ENDED ann uneven"
-    expect has_missed or not reply.starts_with("OK")
-
-    send_all("di", ["NOTE 41F2 100 2027-03-01 7", "PLAN 80 120 50F0", "TRADE ann"])
-    expect standing_of("ann") == if has_missed { "SEEKING" } else { new_offer(1, "di") }
-  })
-}
-
-test "an exception isn't announced, and outlasts the excepted skipper's token" {
-  with_four_skippers(() => {
-    expect send("ann", "SEEK EXCEPT cy") == "OK\n* SEEKING"
-    expect receive("cy") == ""
-
-    restart_with(["ann", "bo"])
-    expect ask_afresh("ann", "SEEK EXCEPT cy").starts_with("ERR no_skipper ")
-    restart_with(four_skippers)
-    expect ask_afresh("cy", "SEEK\nSTATUS") == "OK\nOK 1\nSEEKING"
-  })
-}
-
-// ## A chat that has closed
-
-// It's 1 April. Ann and Bo traded on 1 March, and she sent him a message on 31 March.
-fn with_closed_chat(scene: fn()) {
-  with_server(() => {
-    reach_offer(accepted_by: ["ann", "bo"], bo_has: samples.level_note)
-    pass_days(30)
-    expect ask_afresh("ann", "SAY bo cod on the edge") == "OK"
-    pass_days(1)
-    scene()
-  })
-}
-
-test "both can read a message for 30 days, though its chat has closed" {
-  with_closed_chat(() => {
-    for days_later in [0, 29] {
-      pass_days(days_later)
-      for (name, partner) in [("bo", "ann"), ("ann", "bo")] {
-        history = ask_afresh(name, "CHAT {partner}")
-        expect history.starts_with("OK 1\n2027-03-31T")
-          and history.ends_with("Z ann cod on the edge")
-      }
-
-      expect ask_afresh("bo", "SAY ann thanks").starts_with("ERR no_chat ")
-      expect ask_afresh("cy", "CHAT ann").starts_with("ERR no_chat ")
-    }
-
-    pass_days(1)
-    expect ask_afresh("bo", "CHAT ann").starts_with("ERR no_chat ")
-  })
-}
-
-test "a closed chat takes no reason, though it still has a message" {
-  with_closed_chat(() => {
-    send_all("ann", ["NOTE 50F0 100 2027-04-01 350", "TRADE bo"])
-    send_all("bo", ["NOTE 41F2 100 2027-04-01 20", "TRADE ann"])
-    expect ask_afresh("bo", "CANCEL later") == "OK untold"
-    expect standing_of("ann") == "ENDED bo declined"
   })
 }

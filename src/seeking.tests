@@ -1,5 +1,12 @@
+import tasks
+import server/scenarios { close, power_loss, send_sigterm, start, wait }
 import ./bench { Bench }
-import ./samples { new_offer }
+import ./main { run_relay }
+import ./samples { anns_note, anns_offer, bos_note, bos_offer, four_skippers, new_offer }
+import ./scenes {
+  ask_afresh, lodge_logbooks, receive, restart_with, seek_in_vain, send, send_all, standing_of,
+  token, tokens_for,
+}
 
 test "a SEEK replaces a request, and CANCEL or TRADE ends it" {
   var bench = Bench.with_logbooks()
@@ -206,4 +213,131 @@ test "an exception is no miss, and ends with its SEEK" {
   bench.send_all("cy", [each("SEEK", "TRADE ann")])
   bench.send_all("ann", ["SEEK EXCEPT di cy", each("SEEK", "SEEK EXCEPT bo", "TRADE cy")])
   expect bench.status("ann") == new_offer(1, "cy")
+}
+
+// ## News, restarts, races and failures
+
+// Each is signed in, and has lodged their plan and note.
+fn with_four_skippers(scene: fn()) {
+  run_relay(tokens_for(four_skippers), () => {
+    lodge_logbooks(four_skippers)
+    scene()
+  })
+}
+
+test "each SEEK is announced to its sender alone, and lasts until their token is removed"
+    with scenarios {
+  with_four_skippers(() => {
+    for name in ["bo", "cy", "cy"] { seek_in_vain(name) }
+    for name in four_skippers { expect receive(name) == "" }
+
+    close("bo")
+    restart_with(["ann", "bo", "di"])
+    expect send("bo", "LOGIN {token("bo")}") == "OK bo\n* SEEKING"
+    expect ask_afresh("ann", "SEEK\nSTATUS") == "OK\nOK 1\n{anns_offer} ACCEPTED nobody"
+    restart_with(four_skippers)
+    expect ask_afresh("cy", "STATUS") == "OK 1\nIDLE"
+  })
+}
+
+test "two seekers get an ordinary offer, which uses up both requests" with scenarios {
+  with_four_skippers(() => {
+    seek_in_vain("bo")
+    expect send("ann", "STATUS") == "OK 1\nIDLE"
+    expect send("ann", "SEEK") == "OK\n* {anns_offer} ACCEPTED nobody"
+    expect send("ann", "SEEK").starts_with("ERR busy ")
+    expect receive("bo") == "* {bos_offer} ACCEPTED nobody"
+
+    expect send("ann", "ACCEPT 1") == "OK\n* {anns_offer} ACCEPTED you"
+    expect send("bo", "ACCEPT 1").ends_with("OK\n* NOTE 1 ann {anns_note}\n* TRADED 1 WITH ann")
+    expect receive("ann") == "* NOTE 1 bo {bos_note}\n* TRADED 1 WITH bo"
+
+    seek_in_vain("cy")
+    expect send("cy", "CANCEL") == "OK\n* IDLE"
+  })
+}
+
+test "a SEEK takes the best partner, and the others hear nothing and can be tried again"
+    with scenarios {
+  with_four_skippers(() => {
+    for name in ["bo", "cy", "di"] { seek_in_vain(name) }
+    expect send("ann", "SEEK") == "OK\n* {new_offer(1, "cy")}"
+    for name in ["bo", "di"] { expect receive(name) == "" }
+
+    expect send("ann", "CANCEL") == "OK\n* ENDED cy declined"
+    expect standing_of("cy") == "ENDED ann declined"
+    expect send("ann", "SEEK")
+      == "OK\n* OFFER 2 WITH bo GIVE 224 NOTES 1 GET 208 AREAS 1 ACCEPTED nobody"
+  })
+}
+
+test "a miss outlasts a restart, and only the seeker's own new SEEK clears it" with scenarios {
+  with_four_skippers(() => {
+    for name in ["di", "ann"] { seek_in_vain(name) }
+    expect send("di", "NOTE 41F2 100 2027-03-01 7\nPLAN 80 120 50F0") == "OK 2\nOK"
+    seek_in_vain("di")
+    expect standing_of("ann") == "SEEKING"
+
+    if each(true, false) { power_loss() } else { send_sigterm() }
+    start([])
+    expect ask_afresh("di", "TRADE ann\nSTATUS") == "OK\nOK 1\nASKING ann"
+    expect ask_afresh("ann", "STATUS") == "OK 2\nSEEKING\nASKED di"
+    send_all("ann", ["SEEK"])
+    expect standing_of("di") == "OFFER 1 WITH ann GIVE 224 NOTES 2 GET 224 AREAS 1 ACCEPTED nobody"
+  })
+}
+
+test "a TRADE for a seeker tries the two at once, and a miss is no news to the seeker"
+    with scenarios {
+  with_four_skippers(() => {
+    seek_in_vain("ann")
+    expect send("di", "TRADE ann") == "OK\n* ENDED ann uneven"
+    expect receive("ann") == ""
+    expect send("di", "TRADE ann") == "OK\n* ASKING ann"
+    expect receive("ann") == "* ASKED di"
+    expect send("di", "TRADE ann") == "OK"
+
+    expect send("bo", "TRADE ann") == "OK\n* {bos_offer} ACCEPTED nobody"
+    expect receive("ann") == "* {anns_offer} ACCEPTED nobody"
+    expect standing_of("di") == "ASKING ann"
+  })
+}
+
+test "when two skippers go for one seeker at once, just one of them gets an offer" with scenarios {
+  with_four_skippers(() => {
+    seek_in_vain("ann")
+    (line, waiting) = each(("SEEK", "SEEKING"), ("TRADE ann", "ASKING ann"))
+    simulate(only: [], () => { _ = tasks.map(["bo", "cy"], name => send(name, line)) })
+
+    standings = ["ann", "bo", "cy"].map(name => standing_of(name))
+    expect standings == ["{anns_offer} ACCEPTED nobody", "{bos_offer} ACCEPTED nobody", waiting]
+      or standings == [new_offer(1, "cy"), waiting, new_offer(1, "ann")]
+  })
+}
+
+test "whatever fails, a skipper who learns of a miss can't try that SEEK again" with scenarios {
+  with_four_skippers(() => {
+    seek_in_vain("ann")
+    reply = simulate(() => send("di", "TRADE ann"))
+
+    // A TRADE with no answer may still be on its way to disk.
+    if reply.is_empty() { wait(10s) }
+    has_missed = standing_of("di") == "ENDED ann uneven"
+    expect has_missed or not reply.starts_with("OK")
+
+    send_all("di", ["NOTE 41F2 100 2027-03-01 7", "PLAN 80 120 50F0", "TRADE ann"])
+    expect standing_of("ann") == if has_missed { "SEEKING" } else { new_offer(1, "di") }
+  })
+}
+
+test "an exception isn't announced, and outlasts the excepted skipper's token" with scenarios {
+  with_four_skippers(() => {
+    expect send("ann", "SEEK EXCEPT cy") == "OK\n* SEEKING"
+    expect receive("cy") == ""
+
+    restart_with(["ann", "bo"])
+    expect ask_afresh("ann", "SEEK EXCEPT cy").starts_with("ERR no_skipper ")
+    restart_with(four_skippers)
+    expect ask_afresh("cy", "SEEK\nSTATUS") == "OK\nOK 1\nSEEKING"
+  })
 }
