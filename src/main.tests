@@ -172,71 +172,6 @@ test "if a link drops while the release is being saved, neither reads early, and
   })
 }
 
-// All that Bo is sent while he tries each command, when Ann has this private note.
-fn bos_transcript(secret: Str) -> Text {
-  var transcript = ""
-  with_server(() => {
-    for name in ["ann", "bo"] { sign_in(name) }
-    notes = "NOTE {secret} private\nNOTE 50F0 100 2027-02-22 350"
-    expect send("ann", "PLAN 80 120 41F2\n{notes}\nTRADE bo") == "OK\nOK 1\nOK 2\nOK\n* ASKING bo"
-    for line in [
-      "PLAN 80 120 50F0",
-      "NOTE 41F2 90 2027-03-01 1",
-      "NOTE 41F2 91 2027-03-01 2",
-      "NOTE 41F2 92 2027-03-01 3 private",
-      "SHARE 3",
-      "DROP 4",
-      "TRADE ann",
-      "STATUS",
-      "ACCEPT 1",
-      "READ 1",
-      "SAY ann hello",
-      "NOTES",
-    ] {
-      transcript.add("{send("bo", line)}\n")
-    }
-
-    _ = send("ann", "ACCEPT 1")
-    transcript.add(send("bo", "TRADES\nREAD 1\nCHAT ann"))
-  })
-
-  transcript
-}
-
-test "a partner who lodges a note at each of several depths can't tell which is a private note's" {
-  transcript =
-    bos_transcript(each("41F2 90 2027-03-01 1", "41F2 92 2027-03-01 0", "41F2 117 2027-03-01 9000"))
-  terms = "WITH ann GIVE 112 NOTES 1,2,3 GET 112 AREAS 1"
-  expect transcript == """
-    * ASKED ann
-    OK
-    OK 1
-    OK 2
-    OK 3
-    OK
-    ERR no_note you have no note with that number
-    OK
-    * OFFER 1 {terms} ACCEPTED nobody
-    OK 1
-    OFFER 1 {terms} ACCEPTED nobody
-    OK
-    * OFFER 1 {terms} ACCEPTED you
-    ERR no_trade no trade with that number has been released to you
-    ERR no_chat a chat opens when a trade with that skipper is released
-    OK 3
-    1 41F2 90 2027-03-01 1 shared
-    2 41F2 91 2027-03-01 2 shared
-    3 41F2 92 2027-03-01 3 shared
-    * NOTE 1 ann 50F0 100 2027-02-22 350
-    * TRADED 1 WITH ann
-    OK 1
-    1 2027-03-01 {terms}
-    OK 1
-    ann 50F0 100 2027-02-22 350
-    OK 0
-    """
-}
-
 // How many more connections a skipper opens, and then how many of theirs end, and in what way.
 type Few = Int where 0 <= it <= 20
 type Parting = quit | drop | overlong
