@@ -1,4 +1,6 @@
+import server/scenarios { power_loss, set_disk_fault, start }
 import ./bench { Bench }
+import ./scenes { send, sign_in, token, with_server }
 
 test "a refused request is told why" {
   var bench = Bench {}
@@ -114,4 +116,27 @@ test "a line with any text in any place gets a well-formed reply" (
     expect reply.size == 1 or reply[0] == "OK {reply.size - 1}"
     expect reply[0].cut(' ').0 is "OK" | "ERR"
   }
+}
+
+test "a skipper's notes are their own, and outlast a power failure" with scenarios {
+  with_server(() => {
+    sign_in("ann")
+    expect send("ann", "NOTE 41F2 90 2027-03-01 350") == "OK 1"
+
+    power_loss()
+    start([])
+    expect send("later", "LOGIN {token("ann")}") == "OK ann"
+    expect send("later", "NOTES") == "OK 1\n1 41F2 90 2027-03-01 350 shared"
+    sign_in("bo")
+    expect send("bo", "NOTES") == "OK 0"
+  })
+}
+
+test "a note that can't be saved is refused" with scenarios {
+  with_server(() => {
+    sign_in("ann")
+    set_disk_fault(:full)
+    expect send("ann", "NOTE 41F2 90 2027-03-01 350").starts_with("ERR unsaved ")
+    expect send("ann", "NOTES") == "OK 0"
+  })
 }

@@ -1,5 +1,12 @@
+import tasks
+import server/scenarios { close, set_disk_fault, wait, write_bytes }
 import ./bench { Bench }
-import ./samples { anns_offer, bos_offer }
+import ./samples { anns_note, anns_offer, bos_note, bos_offer }
+import ./scenes {
+  is_released_to_both, lodge_logbooks, reach_last_acceptance, receive, send, with_server,
+}
+
+// ## Accepting
 
 test "notes can be read once both have accepted, and only by those two" {
   var bench = Bench.with_offer()
@@ -48,6 +55,8 @@ test "an offer can't be accepted on another day" {
   bench.today = time.Date { year: 2027, month: 3, day: 2 }
   expect bench.send("bo", "ACCEPT 1") == "ERR lapsed"
 }
+
+// ## What is offered
 
 test "a traded note can't be sold again, whole or in pieces" {
   var bench = Bench.with_offer(accepted_by: ["ann", "bo"])
@@ -108,4 +117,61 @@ test "a fresher note doesn't stand in the way of an even trade for an earlier da
 
   for name in ["ann", "bo"] { bench.send_all(name, ["ACCEPT 1"]) }
   expect bench.send("bo", "READ 1") == "OK 1\nann 50F0 100 2027-02-25 350"
+}
+
+// ## Races and failures
+
+test "skippers who ask and accept at once make one trade" with scenarios {
+  with_server(() => {
+    lodge_logbooks(["ann", "bo"])
+    simulate(only: [], () => {
+      _ = tasks.all(() => send("ann", "TRADE bo"), () => send("bo", "TRADE ann"))
+      _ = tasks.map(["ann", "bo"], name => send(name, "ACCEPT 1"))
+    })
+
+    expect is_released_to_both()
+  })
+}
+
+test "when a change of mind races the last acceptance, exactly one of them wins" with scenarios {
+  with_server(() => {
+    reach_last_acceptance()
+    second_thought = each("CANCEL", "CANCEL too small", "CANCEL a\tb", "PRIVATE 1")
+    (anns, bos) = simulate(
+      only: [],
+      () => tasks.all(() => send("ann", second_thought), () => send("bo", "ACCEPT 1")),
+    )
+    is_released = is_released_to_both()
+    expect anns.contains("* ENDED") == not is_released
+    expect bos.contains("ERR no_offer") == not is_released
+    expect bos.contains("ann {anns_note}") == is_released
+  })
+}
+
+// This runs many times, with a crash, a power loss, a full disk or a failed sync at each step.
+test "whatever fails, both get their bundles or neither does" with scenarios {
+  with_server(() => {
+    reach_last_acceptance()
+    reply = simulate(() => send("bo", "ACCEPT 1"))
+
+    // An ACCEPT with no answer may still be on its way to disk, and could land between the reads.
+    if reply.is_empty() { wait(10s) }
+    is_released = is_released_to_both()
+    expect is_released or not (reply.starts_with("OK") or reply.contains("ann {anns_note}"))
+  })
+}
+
+test "if a link drops while the release is being saved, neither reads early, and then both do"
+    with scenarios {
+  with_server(() => {
+    reach_last_acceptance()
+    set_disk_fault(:slow(2s))
+    expect write_bytes("bo", "ACCEPT 1\n", 100ms).bytes().is_empty()
+    close("bo")
+    expect not is_released_to_both()
+
+    wait(10s)
+    expect receive("ann") == "* NOTE 1 bo {bos_note}\n* TRADED 1 WITH bo"
+    expect is_released_to_both()
+  })
 }

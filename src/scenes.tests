@@ -2,7 +2,7 @@
 // clock. They start on 2027-03-01.
 import server/scenarios { close, move_clock, send_sigterm, start, wait, write_bytes }
 import ./main { run_relay }
-import ./samples { anns_offer, bos_offer }
+import ./samples { anns_note, anns_offer, bos_note, bos_offer }
 
 // ## The relay
 
@@ -63,6 +63,14 @@ pub fn send_all(name: Str, lines: [Text]) {
 }
 
 pub fn standing_of(name: Str) -> Text { ask_afresh(name, "STATUS").lines()[1] }
+
+// Returns whether trade 1 was released, and fails unless that's so for both or for neither.
+pub fn is_released_to_both() -> Bool {
+  (anns, bos) = (ask_afresh("ann", "READ 1"), ask_afresh("bo", "READ 1"))
+  if anns.starts_with("ERR no_trade ") and bos.starts_with("ERR no_trade ") { return false }
+  expect (anns, bos) == ("OK 1\nbo {bos_note}", "OK 1\nann {anns_note}")
+  true
+}
 
 // ## Where scenes begin
 
