@@ -1,6 +1,6 @@
 import server/scenarios { close }
 import ./bench { Bench }
-import ./samples
+import ./samples { level_note }
 import ./scenes {
   ask_afresh, pass_days, reach_last_acceptance, reach_offer, receive, send, send_all, sign_in,
   standing_of, with_server,
@@ -19,6 +19,12 @@ test "a chat opens at the release, and only for those two" {
   for line in ["SAY ann hello", "CHAT ann"] { expect bench.send("cy", line) == "ERR no_chat" }
   expect bench.send("ann", "SAY cy hello") == "ERR no_chat"
   expect bench.send("ann", "SAY ann hello") == "ERR yourself"
+}
+
+test "there is no chat with yourself, or with a name that nobody has" {
+  var bench = Bench.with_offer(bo_has: level_note)
+  expect bench.send("cy", "CHAT cy") == "ERR yourself"
+  for line in ["CHAT zed", "SAY zed hello"] { expect bench.send("cy", line) == "ERR no_chat" }
 }
 
 test "a message is one printable line" {
@@ -105,11 +111,29 @@ test "both can read a message for 30 days, though its chat has closed" with scen
   })
 }
 
+fn reach_offer_in_april() {
+  send_all("ann", ["NOTE 50F0 100 2027-04-01 350", "TRADE bo"])
+  send_all("bo", ["NOTE 41F2 100 2027-04-01 20", "TRADE ann"])
+}
+
 test "a closed chat takes no reason, though it still has a message" with scenarios {
   with_closed_chat(() => {
-    send_all("ann", ["NOTE 50F0 100 2027-04-01 350", "TRADE bo"])
-    send_all("bo", ["NOTE 41F2 100 2027-04-01 20", "TRADE ann"])
+    reach_offer_in_april()
     expect ask_afresh("bo", "CANCEL later") == "OK untold"
     expect standing_of("ann") == "ENDED bo declined"
+  })
+}
+
+test "the next trade opens a closed chat again, with its messages" with scenarios {
+  with_closed_chat(() => {
+    expect ask_afresh("bo", "SAY ann thanks").starts_with("ERR no_chat ")
+    expect standing_of("ann") == "TRADED 1 WITH bo"
+    expect ask_afresh("ann", "READ 1").starts_with("ERR no_trade ")
+
+    reach_offer_in_april()
+    for name in ["ann", "bo"] { send_all(name, ["ACCEPT 2"]) }
+    expect ask_afresh("bo", "SAY ann thanks") == "OK"
+    expect ask_afresh("ann", "CHAT bo").lines().map(line => Text(line.cut(' ').1 else ""))
+      == ["2", "ann cod on the edge", "bo thanks"]
   })
 }

@@ -1,5 +1,6 @@
 import server/scenarios { power_loss, set_disk_fault, start }
 import ./bench { Bench }
+import ./samples { level_note }
 import ./scenes { send, sign_in, token, with_server }
 
 test "a refused request is told why" {
@@ -40,6 +41,15 @@ test "notes are numbered and listed for each skipper" {
   expect bench.send("ann", " note  42f2 110 2027-02-27 0 PRIVATE") == "OK 2"
   expect bench.send("ann", "NOTES")
     == "OK 2\n1 41F2 90 2027-03-01 350 shared\n2 42F2 110 2027-02-27 0 private"
+}
+
+test "a note may be at the limit of each of its ranges" {
+  var bench = Bench.with_offer(bo_has: level_note)
+  expect bench.send("cy", "NOTE 99M8 11000 2027-01-30 1000000") == "OK 1"
+  expect bench.send("cy", "NOTE 01A0 1 2027-03-01 0") == "OK 2"
+  expect bench.send("cy", "NOTE 41F2 100 2027-03-01 1000001") == "ERR cod"
+  expect bench.send("cy", "NOTES")
+    == "OK 2\n1 99M8 11000 2027-01-30 1000000 shared\n2 01A0 1 2027-03-01 0 shared"
 }
 
 test "a skipper may lodge 1,000 notes" {

@@ -1,7 +1,8 @@
 // Signing in, hanging up, and how many connections a skipper may have.
 import tasks
 import server/scenarios { checkpoint, close, send_sigterm, wait, write_bytes }
-import ./scenes { send, sign_in, token, with_server }
+import ./samples { level_note, new_offer }
+import ./scenes { lodge_logbooks, reach_offer, send, sign_in, token, with_server }
 
 with scenarios
 
@@ -11,6 +12,16 @@ test "a stranger is turned away, and their later lines aren't run" {
     reply = write_bytes("stranger", "{first}\nLOGIN {token("ann")}\n", 1s)
     expect reply.bytes() == "ERR login begin with LOGIN and your token\n"
     expect reply.is_closed()
+  })
+}
+
+test "a second LOGIN doesn't change whose connection it is" {
+  with_server(() => {
+    reach_offer()
+    lodge_logbooks(["cy"])
+    expect send("cy", "LOGIN {token("bo")}").starts_with("ERR unknown ")
+    expect send("cy", "NOTE 01A0 1 2027-03-01 0\nNOTES")
+      == "OK 2\nOK 2\n1 {level_note} shared\n2 01A0 1 2027-03-01 0 shared"
   })
 }
 
@@ -34,6 +45,18 @@ test "a shutdown doesn't wait for an idle skipper" {
     send_sigterm()
     expect since.exit_codes() == [0]
     expect checkpoint().at - since.at < 1000
+  })
+}
+
+test "a shutdown says goodbye, and closes the connection" {
+  with_server(() => {
+    reach_offer(bo_has: level_note)
+    sign_in("bo", told: new_offer(1, "ann"))
+    since = checkpoint()
+    send_sigterm()
+    goodbye = write_bytes("bo", "", 1s)
+    expect goodbye.bytes() == "* BYE the relay is shutting down\n" and goodbye.is_closed()
+    expect since.exit_codes() == [0]
   })
 }
 

@@ -1,8 +1,8 @@
 import server/scenarios { close, wait }
-import ./samples { anns_note, anns_offer, bos_note, bos_offer }
+import ./samples { anns_note, anns_offer, bos_note, bos_offer, level_note }
 import ./scenes {
-  is_released_to_both, lodge_logbooks, reach_last_acceptance, receive, send, sign_in, token,
-  with_server,
+  is_released_to_both, lodge_logbooks, reach_last_acceptance, reach_offer, receive, send, send_all,
+  sign_in, token, with_server,
 }
 
 with scenarios
@@ -43,6 +43,20 @@ test "each request is announced, and so is each failure to find a trade" {
       expect send("ann", "TRADE bo\nTRADE bo") == "OK\n* ASKING bo\nOK"
       expect send("bo", "TRADE ann") == "* ASKED ann\nOK\n* ENDED ann uneven"
       expect receive("ann") == "* ENDED bo uneven"
+    }
+  })
+}
+
+test "each of a skipper's connections is sent the news once, and in order" {
+  with_server(() => {
+    reach_offer(accepted_by: ["ann"], bo_has: level_note)
+    for link in ["first", "second"] {
+      expect send(link, "LOGIN {token("ann")}").ends_with(" ACCEPTED you")
+    }
+
+    send_all("bo", ["ACCEPT 1", "SAY ann hello"])
+    for link in ["first", "second"] {
+      expect receive(link) == "* NOTE 1 bo {level_note}\n* TRADED 1 WITH bo\n* SAID bo hello"
     }
   })
 }

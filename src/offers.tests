@@ -1,9 +1,10 @@
 import tasks
 import server/scenarios { close, set_disk_fault, wait, write_bytes }
 import ./bench { Bench }
-import ./samples { anns_note, anns_offer, bos_note, bos_offer }
+import ./samples { anns_note, anns_offer, bos_note, bos_offer, level_note }
 import ./scenes {
-  is_released_to_both, lodge_logbooks, reach_last_acceptance, receive, send, with_server,
+  anns_second_offer, ask_afresh, is_released_to_both, lodge_logbooks, reach_last_acceptance,
+  receive, send, send_all, standing_of, with_second_offer, with_server,
 }
 
 // ## Accepting
@@ -48,6 +49,22 @@ test "any change to notes or a plan ends the offer, and a refused one doesn't" {
   bench.send_all(each("ann", "bo"), [change])
   expect bench.send("bo", "ACCEPT 1") == "ERR no_offer"
   expect bench.status("bo") == "ENDED ann changed"
+}
+
+test "sharing a shared note, or sending the same plan, still ends the offer" {
+  var bench = Bench.with_offer(accepted_by: ["ann"], bo_has: level_note)
+  expect bench.send("ann", each("SHARE 1", "PLAN 80 120 41F2 41F3")) == "OK"
+  expect (bench.status("ann"), bench.status("bo")) == ("ENDED bo changed", "ENDED ann changed")
+  expect bench.send("bo", "ACCEPT 1") == "ERR no_offer"
+}
+
+test "accepting a released trade again doesn't accept the next offer" with scenarios {
+  with_second_offer(() => {
+    send_all("bo", ["ACCEPT 2"])
+    expect ask_afresh("ann", "ACCEPT 1") == "OK"
+    expect standing_of("ann") == "{anns_second_offer} ACCEPTED them"
+    expect ask_afresh("bo", "READ 2").starts_with("ERR no_trade ")
+  })
 }
 
 test "an offer can't be accepted on another day" {

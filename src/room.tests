@@ -1,4 +1,5 @@
 import ./bench { Bench }
+import ./samples { new_offer }
 
 test "a skipper who has received 5,000 notes can't ask for more" {
   var bench = Bench {}
@@ -55,6 +56,17 @@ test "a request that is already over a partner's share stays, but is refused if 
   bench.add_release("ann", 1, "bo", 1_000)
   expect bench.send("ann", "TRADE bo") == "ERR partner_full"
   expect bench.status("ann") == "ASKING bo"
+}
+
+// The same goes for this one.
+test "a request by name that is already over a partner's share can still become one trade" {
+  var bench = Bench.with_logbooks()
+  bench.send_all("ann", ["TRADE bo"])
+  bench.add_release("ann", 1, "bo", 1_000)
+  bench.send_all("bo", ["SEEK"])
+  expect bench.status("bo") == "SEEKING; ASKED ann"
+  bench.send_all("bo", ["TRADE ann"])
+  expect bench.status("ann") == new_offer(2, "bo", gets: 208)
 }
 
 // After some days, two skippers ask each other, and trade if both requests are taken. A bundle can

@@ -23,6 +23,7 @@ test "the relay doesn't start with a token that LOGIN couldn't take, and the off
     longest = "k".repeat(506)
     said_of_long = refusal_of("ann:{token("ann")},bo:{longest}k")
     expect said_of_long.contains("bo") and not said_of_long.contains("kkk")
+    expect said_of_long.contains("has to be one word of at most 506 bytes.")
 
     start(["TOKENS=ann:{token("ann")},bo:{longest}"])
     expect send("bo", "LOGIN {longest}{each("", "\r")}").starts_with("OK bo\n* OFFER 1 ")

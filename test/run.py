@@ -1,7 +1,7 @@
 #!/usr/bin/env python3
-"""Runs the built relay on real sockets: many skippers at once, the largest trades, a kill, a
-skipper who wants every connection, a restart without half of a large fleet, and a SEEK that tries
-200 others."""
+"""Runs the built relay on real sockets: many skippers at once, the largest trades, a second relay
+on the same data, a kill, a skipper who wants every connection, a restart without half of a large
+fleet, and a SEEK that tries 200 others."""
 import datetime
 import os
 import resource
@@ -203,6 +203,20 @@ def check_partner_left(number, offer):
     assert skipper.send(f"ACCEPT {offer}").startswith("ERR no_offer ")
 
 
+def second_relay():
+    """Another relay on the same data, with only one skipper's token, can't end that skipper's offer."""
+    offer = half_accept(12)
+    intruder = subprocess.run(
+        [os.environ["PROGRAM"], "--listen", f"127.0.0.1:{PORT + 1}"],
+        env={**os.environ, "TOKENS": f"boat13:{TOKENS['boat13']}"},
+        timeout=60,
+    )
+    assert intruder.returncode == 3
+    skipper = Skipper(12)
+    assert skipper.send(f"ACCEPT {offer}") == "OK"
+    assert skipper.listing("STATUS") == [f"TRADED {offer} WITH boat13"]
+
+
 def wide_logbook(number, wants, has, count):
     """A skipper with a plan of 16 areas, and that many notes on the 784 in reach of another's."""
     skipper = Skipper(number)
@@ -245,6 +259,7 @@ def main():
         number = widest_trade()
         fullest_logbook()
         padding_partner()
+        second_relay()
         stayers = range(120, len(TOKENS), 2)
         with ThreadPoolExecutor(20) as pool:
             offers = list(pool.map(half_accept, stayers))
