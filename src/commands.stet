@@ -1,6 +1,7 @@
 // The requests that write. Each edits a draft of the State, which is discarded if it's refused.
 import time
 import ./chat
+import ./declining
 import ./notes { Haul, Kilograms, Name, Note, NoteId }
 import ./offers
 import ./promises
@@ -66,7 +67,7 @@ pub fn run(edit state: State, fleet: [Name], name: Name, command: Command, now: 
     if command is :cancel(why)
         and (old state).standings_match_offers()
         and (old state).is_in_offer(name, id) {
-      succeeds and promises.declines(old state, state, name, id, why.reason())
+      succeeds and promises.declines(old state, state, name, id, why)
     }
   }
 
@@ -127,10 +128,7 @@ pub fn run(edit state: State, fleet: [Name], name: Name, command: Command, now: 
       seeking.seek(edit state, name, excepted, today)
     }
     :accept(id) => offers.accept(edit state, name, id, today)
-    :cancel(why) => {
-      outcome = offers.cancel(edit state, name, why.reason())
-      if outcome is :declined and why is not :unsaid { return "OK untold" }
-    }
+    :cancel(why) => return declining.cancel(edit state, name, why)
     :say(partner, line) => chat.say(edit state, name, partner, line, now)
   }
 

@@ -8,13 +8,13 @@ import ./scenes {
 }
 
 // Ann sends a CANCEL that has to decline her offer with Bo.
-fn decline(line: Str) { expect send("ann", line) == "OK\n* ENDED bo declined" }
+fn ann_declines(line: Str) { expect send("ann", line) == "OK\n* ENDED bo declined" }
 
 // ## Who is told a reason
 
 test "a reason goes to the skipper whose offer was declined, and to nobody else" with scenarios {
   with_second_offer(() => {
-    decline("CANCEL hauling now, ask at six")
+    ann_declines("CANCEL hauling now, ask at six")
     expect receive("bo") == "* ENDED ann declined hauling now, ask at six"
     expect send("bo", "STATUS") == "OK 1\nENDED ann declined hauling now, ask at six"
     expect receive("cy") == ""
@@ -68,7 +68,7 @@ test "a reason that was dropped stays dropped once the two have a chat" {
 test "a CANCEL needs no reason, and one that withdraws a request tells nobody its reason"
     with scenarios {
   with_second_offer(() => {
-    decline("CANCEL")
+    ann_declines("CANCEL")
     expect receive("bo") == "* ENDED ann declined"
 
     expect send("ann", "TRADE bo") == "OK\n* ASKING bo"
@@ -86,14 +86,14 @@ test "the longest reason is told whole" with scenarios {
     send_all("ann", ["ACCEPT 2"])
     for name in ["ann", "bo"] { _ = receive(name) }
     longest = each("ø".repeat(40), "x".repeat(80))
-    decline("CANCEL  {longest} ")
+    ann_declines("CANCEL  {longest} ")
     expect receive("bo") == "* ENDED ann declined {longest}"
   })
 }
 
 test "a reason keeps its own spacing, and a later CANCEL can't change it" with scenarios {
   with_second_offer(() => {
-    decline("cancel   not  today  ")
+    ann_declines("cancel   not  today  ")
     expect send("ann", "CANCEL again").starts_with("ERR no_offer ")
     expect send("ann", "CANCEL {"x".repeat(81)}").starts_with("ERR no_offer ")
     expect write_bytes("bo", "STATUS\n", 5s).bytes()
@@ -266,7 +266,7 @@ test "whatever fails, an offer is declined together with its reason, or still st
 test "a reason outlasts a restart, and goes when the standing next changes" with scenarios {
   with_second_offer(() => {
     close("bo")
-    decline("CANCEL gone in to Tórshavn")
+    ann_declines("CANCEL gone in to Tórshavn")
     if each(true, false) { power_loss() } else { send_sigterm() }
     start([tokens_for(each(three_skippers, ["bo"], ["ann"]))])
     restart_with(three_skippers)
@@ -291,7 +291,7 @@ test "a reason stays through all that leaves the standing alone" {
 test "a reason doesn't carry over to the next offer, which either skipper may decline"
     with scenarios {
   with_second_offer(() => {
-    decline("CANCEL later")
+    ann_declines("CANCEL later")
     for name in ["ann", "bo"] { send_all(name, ["SEEK"]) }
     expect standing_of("bo").starts_with("OFFER 3 WITH ann ")
 

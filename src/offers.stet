@@ -2,8 +2,6 @@
 // time, so no other trade can change what its notes are worth.
 import time
 import ./bundles { Bundle, Trader }
-import ./chat
-import ./messages { Reason }
 import ./notes { Name, Note }
 import ./promises
 import ./refusal { Refusal }
@@ -230,51 +228,6 @@ pub fn accept(edit state: State, name: Name, id: TradeId, today: time.Date) {
   }
 }
 
-pub type Cancellation = withdrawn | declined | declined_with_reason
-
-// Withdraws a request, or declines an offer. Only the partner in that offer is told the reason, and
-// only if the two have an open chat.
-pub fn cancel(edit state: State, name: Name, reason: Reason?) -> Cancellation {
-  claim promises.only_removes_trades(old state, state)
-    and promises.adds_no_request(old state, state)
-  claim promises.has_same_plans(old state, state)
-  claim if succeeds and (old state).standings_match_offers() {
-    state.standings_match_offers() and promises.only_ends_offer(old state, state, name)
-  }
-
-  claim every id: TradeId {
-    if (old state).standings_match_offers() and (old state).is_in_offer(name, id) {
-      succeeds and promises.declines(old state, state, name, id, reason)
-    }
-  }
-
-  claim every other: Name {
-    if (old state).standings_match_offers()
-        and other != name
-        and not (old state).share_an_offer(name, other) {
-      state.row_of(other) == (old state).row_of(other)
-    }
-  }
-
-  claim not promises.adds_reason(old state, state, name)
-
-  match state.skipper(name).standing {
-    :asking(_) | :seeking => {
-      state.set_standing(name, :idle)
-      :withdrawn
-    }
-    :offered(id) => {
-      partner = state.trade(id).terms_for(name).partner
-      call_off(edit state, name, :declined)
-      given = reason else return :declined
-      if not chat.is_open(state, name, partner) { return :declined }
-      state.set_standing(partner, :turned_down(name, given))
-      :declined_with_reason
-    }
-    :idle | :traded(_, _) | :ended(_, _) | :turned_down(_, _) => fail Refusal.no_offer
-  }
-}
-
 // Ends the skipper's open offer, if they have one.
 pub fn call_off(edit state: State, name: Name, ending: Ending) {
   claim promises.only_removes_trades(old state, state)
@@ -289,10 +242,6 @@ pub fn call_off(edit state: State, name: Name, ending: Ending) {
   :offered(id) = state.skipper(name).standing else return
   [first, second] = state.trade(id).skippers()
   state.trades.remove(id)
-  end(edit state, first, second, ending)
-}
-
-fn end(edit state: State, first: Name, second: Name, ending: Ending) {
   state.set_standing(first, :ended(second, ending))
   state.set_standing(second, :ended(first, ending))
 }

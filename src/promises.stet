@@ -4,8 +4,9 @@ part proofs/promises
 
 import time
 import ./bundles { Bundle }
-import ./messages { MessageId, Reason }
+import ./messages { MessageId }
 import ./notes { Haul, Name, NoteId }
+import ./protocol { Why }
 import ./state { is_forgotten, State }
 import ./trades { Trade, TradeId }
 
@@ -162,21 +163,15 @@ pub spec fn reasons_follow_trades(before: State, after: State) -> Bool {
 
 // ## Declining
 
-// The offer is gone, and its other skipper stands at the reason, if one was given and the two have
-// an open chat.
-pub spec fn declines(
-  before: State,
-  after: State,
-  name: Name,
-  id: TradeId,
-  reason: Reason?,
-) -> Bool {
+// The offer is gone, and its other skipper stands at the reason, if a valid one was given and the
+// two have an open chat.
+pub spec fn declines(before: State, after: State, name: Name, id: TradeId, why: Why) -> Bool {
   offer = before.trades.row(id) else return false
   partner = offer.partner_of(name)
   after.trades.row(id) is none
     and is_plainly_declined(after, name, partner)
-    and if reason is some(given) and before.have_traded(name, partner) {
-      after.is_told(partner, name, given)
+    and if why is :given(reason) and before.have_traded(name, partner) {
+      after.is_told(partner, name, reason)
     } else {
       is_plainly_declined(after, partner, name)
     }

@@ -20,14 +20,8 @@ pub type Command =
   | say(Name, Line)
 
 // What follows the word CANCEL. It's `unfit` if it's too long, unprintable or not UTF-8.
+// `declining.cancel` decides what becomes of it.
 pub type Why = unsaid | given(Reason) | unfit
-
-pub fn Why.reason(self) -> Reason? {
-  // The claims about declining use this too, so they couldn't notice if it lost a reason.
-  claim every given: Reason { (result == some(given)) == (self == :given(given)) }
-
-  if self is :given(reason) { reason } else { none }
-}
 
 // These change what an offer would be based on.
 pub type LogbookEdit =
