@@ -7,6 +7,7 @@ import ./offers
 import ./promises
 import ./protocol { Command, LogbookEdit }
 import ./refusal { Refusal }
+import ./requests
 import ./seeking
 import ./state { is_forgotten, State }
 import ./trades { TradeId }
@@ -121,7 +122,7 @@ pub fn run(edit state: State, fleet: [Name], name: Name, command: Command, now: 
     }
     :ask(partner) => {
       if not fleet.has(partner) { fail Refusal.no_skipper }
-      offers.ask(edit state, name, partner, today)
+      requests.ask(edit state, name, partner, today)
     }
     :seek(excepted) => {
       if not excepted.all(other => fleet.has(other)) { fail Refusal.no_skipper }

@@ -6,6 +6,8 @@ import ./notes { Name, Note }
 import ./offers
 import ./promises
 import ./refusal { Refusal }
+import ./requests
+import ./room
 import ./state { State }
 
 // `worth` is that of the smaller bundle, or none if the two have no even trade.
@@ -80,9 +82,7 @@ pub fn seek(edit state: State, name: Name, excepted: [Name], today: time.Date) {
   }
 
   if excepted.has(name) { fail Refusal.yourself }
-  offers.check_ready(state, name)
-  received = state.notes_received_by(name)
-  offers.check_room(received)
+  received = requests.check_may_ask(state, name)
 
   (best, missed) = choose(state, name, candidates(state, name, excepted, received), today)
   prove every other in missed { other != name and state.is_free(other) }
@@ -100,8 +100,8 @@ spec fn is_tried(state: State, name: Name, excepted: [Name], other: Name) -> Boo
   other != name
     and not excepted.has(other)
     and state.invites(other, name)
-    and offers.has_room_for(state, name, other)
-    and offers.has_room_for(state, other, name)
+    and room.has_room_for(state, name, other)
+    and room.has_room_for(state, other, name)
 }
 
 // The worth of the smaller bundle, or none if there's no even trade.
@@ -170,8 +170,8 @@ fn candidates(state: State, name: Name, excepted: [Name], received: [Note]) -> L
   state.skippers.all().keys().filter(other => {
     other != name
       and not excepted.has(other)
-      and offers.can_be_tried(state, other, name)
-      and not offers.has_had_share(received, other)
+      and requests.can_be_tried(state, other, name)
+      and not room.has_had_share(received, other)
   })
 }
 

@@ -1,0 +1,97 @@
+// TRADE, which is a request by name, and what it has in common with SEEK.
+import time
+import ./notes { Name, Note }
+import ./offers
+import ./promises
+import ./refusal { Refusal }
+import ./room
+import ./state { State }
+
+// Tries the two if the partner has asked too, or is seeking. That uses up both requests, or else
+// counts against the SEEK, so that nobody can probe another's notes by trying one plan after
+// another.
+pub fn ask(edit state: State, name: Name, partner: Name, today: time.Date) {
+  // When both have asked, the offer is the one that `propose` makes, so all its claims apply.
+  claim if succeeds
+      and (old state).is_asking(partner, name)
+      and not (old state).is_asking(name, partner) {
+    promises.saves_proposal(
+      old state,
+      state,
+      partner,
+      name,
+      offers.proposal(old state, partner, name, today),
+    )
+  }
+
+  // The same goes for a seeker who isn't passed over.
+  claim if succeeds
+      and (old state).invites(partner, name)
+      and room.has_room_for(old state, partner, name)
+      and not (old state).is_asking(name, partner) {
+    promises.saves_proposal(
+      old state,
+      state,
+      partner,
+      name,
+      offers.proposal(old state, partner, name, today),
+    )
+  }
+
+  // **No second try.** A TRADE either just waits, whatever anyone's notes are, or it leaves the
+  // partner no longer inviting its sender.
+  claim if succeeds and not (old state).invites(partner, name) { state.is_asking(name, partner) }
+  claim if succeeds {
+    state.is_asking(name, partner) or not state.invites(partner, name)
+  }
+
+  // A new one that isn't passed over never just waits, so a miss always counts.
+  claim if succeeds
+      and room.has_room_for(old state, partner, name)
+      and not (old state).is_asking(name, partner) {
+    not state.invites(partner, name)
+  }
+
+  claim promises.only_asks_for(old state, state, name) and promises.has_same_plans(old state, state)
+  claim every asked: Name {
+    if succeeds
+        and (state.invites(name, asked) or promises.adds_offer(old state, state, name, asked)) {
+      asked == partner
+    }
+  }
+
+  claim promises.adds_no_acceptance(old state, state) and promises.adds_no_reason(old state, state)
+  claim promises.trades_follow_the_steps(old state, state, today)
+  claim if succeeds and (old state).standings_match_offers() {
+    promises.is_orderly(old state, state, today)
+  }
+
+  if partner == name { fail Refusal.yourself }
+  received = check_may_ask(state, name)
+  if room.has_had_share(received, partner) { fail Refusal.partner_full }
+  if state.skipper(name).standing == :asking(partner) { return }
+
+  if state.skipper(partner).standing == :asking(name) or can_be_tried(state, partner, name) {
+    offers.make_offer(edit state, partner, name, today)
+  } else {
+    state.set_standing(name, :asking(partner))
+  }
+}
+
+// Refuses a skipper who can't make a request of anyone. Returns the notes that they have received,
+// so that the caller needn't gather those again to check each partner's share.
+pub fn check_may_ask(state: State, name: Name) -> List<Note> {
+  skipper = state.skipper(name)
+  if skipper.plan is none { fail Refusal.no_plan }
+  if skipper.standing is :offered(_) { fail Refusal.busy }
+  received = state.notes_received_by(name)
+  if room.is_full(received) { fail Refusal.trades_full }
+  received
+}
+
+// The skipper's request is open to the partner, and they have room for more of the partner's notes.
+pub fn can_be_tried(state: State, name: Name, partner: Name) -> Bool {
+  claim result == (state.invites(name, partner) and room.has_room_for(state, name, partner))
+
+  state.welcomes(name, partner) and not room.has_had_share(state.notes_received_by(name), partner)
+}
