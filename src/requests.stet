@@ -1,7 +1,7 @@
 // TRADE, which is a request by name, and what it has in common with SEEK.
 import time
+import ./matching
 import ./notes { Name, Note }
-import ./offers
 import ./promises
 import ./refusal { Refusal }
 import ./room
@@ -20,7 +20,7 @@ pub fn ask(edit state: State, name: Name, partner: Name, today: time.Date) {
       state,
       partner,
       name,
-      offers.proposal(old state, partner, name, today),
+      matching.proposal(old state, partner, name, today),
     )
   }
 
@@ -34,7 +34,7 @@ pub fn ask(edit state: State, name: Name, partner: Name, today: time.Date) {
       state,
       partner,
       name,
-      offers.proposal(old state, partner, name, today),
+      matching.proposal(old state, partner, name, today),
     )
   }
 
@@ -72,7 +72,7 @@ pub fn ask(edit state: State, name: Name, partner: Name, today: time.Date) {
   if state.skipper(name).standing == :asking(partner) { return }
 
   if state.skipper(partner).standing == :asking(name) or can_be_tried(state, partner, name) {
-    offers.make_offer(edit state, partner, name, today)
+    matching.try_pair(edit state, partner, name, today)
   } else {
     state.set_standing(name, :asking(partner))
   }

@@ -2,8 +2,8 @@
 // offer with the best of them.
 import time
 import ./bundles { Bundle }
+import ./matching
 import ./notes { Name, Note }
-import ./offers
 import ./promises
 import ./refusal { Refusal }
 import ./requests
@@ -18,7 +18,7 @@ pub fn seek(edit state: State, name: Name, excepted: [Name], today: time.Date) {
   claim every other: Name {
     if succeeds
         and is_tried(old state, name, excepted, other)
-        and offers.proposal(old state, other, name, today) is none {
+        and matching.proposal(old state, other, name, today) is none {
       not state.invites(other, name) and not state.invites(name, other)
     }
   }
@@ -27,7 +27,7 @@ pub fn seek(edit state: State, name: Name, excepted: [Name], today: time.Date) {
   claim every other: Name {
     if succeeds
         and is_tried(old state, name, excepted, other)
-        and offers.proposal(old state, other, name, today) is not none {
+        and matching.proposal(old state, other, name, today) is not none {
       not state.is_free(name)
     }
   }
@@ -40,7 +40,7 @@ pub fn seek(edit state: State, name: Name, excepted: [Name], today: time.Date) {
         state,
         partner,
         name,
-        offers.proposal(old state, partner, name, today),
+        matching.proposal(old state, partner, name, today),
       )
     }
   }
@@ -51,9 +51,9 @@ pub fn seek(edit state: State, name: Name, excepted: [Name], today: time.Date) {
           and is_tried(old state, name, excepted, other) {
         is_no_worse(
           partner,
-          worth_of(offers.proposal(old state, partner, name, today)),
+          worth_of(matching.proposal(old state, partner, name, today)),
           other,
-          worth_of(offers.proposal(old state, other, name, today)),
+          worth_of(matching.proposal(old state, other, name, today)),
         )
       }
     }
@@ -87,7 +87,8 @@ pub fn seek(edit state: State, name: Name, excepted: [Name], today: time.Date) {
   (best, missed) = choose(state, name, candidates(state, name, excepted, received), today)
   prove every other in missed { other != name and state.is_free(other) }
   if best is some(partner) {
-    offers.make_offer(edit state, partner, name, today)
+    // They have an even trade, so it's no miss.
+    matching.try_pair(edit state, partner, name, today)
   } else {
     start_seeking(edit state, name, excepted, missed)
   }
@@ -137,7 +138,7 @@ fn record_misses(edit state: State, missed: [Name], sender: Name) {
     invariant promises.adds_no_request(old state, state)
       and promises.has_same_plans(old state, state)
 
-    offers.record_miss(edit state, other, sender)
+    matching.record_miss(edit state, other, sender)
   }
 }
 
@@ -179,7 +180,7 @@ fn candidates(state: State, name: Name, excepted: [Name], received: [Note]) -> L
 fn choose(state: State, name: Name, others: [Name], today: time.Date) -> (Name?, List<Name>) {
   claim every other: Name {
     result.1.has(other)
-      == (others.has(other) and offers.proposal(state, other, name, today) is none)
+      == (others.has(other) and matching.proposal(state, other, name, today) is none)
   }
 
   claim if result.0 is none {
@@ -190,9 +191,9 @@ fn choose(state: State, name: Name, others: [Name], today: time.Date) -> (Name?,
     others.has(partner) and not result.1.has(partner) and every other in others {
       is_no_worse(
         partner,
-        worth_of(offers.proposal(state, partner, name, today)),
+        worth_of(matching.proposal(state, partner, name, today)),
         other,
-        worth_of(offers.proposal(state, other, name, today)),
+        worth_of(matching.proposal(state, other, name, today)),
       )
     }
   }
@@ -205,12 +206,12 @@ fn choose(state: State, name: Name, others: [Name], today: time.Date) -> (Name?,
 fn try_each(state: State, name: Name, partners: [Name], today: time.Date) -> List<Try> {
   claim result.size == partners.size and every at, tried in result { tried.partner == partners[at] }
   claim every tried in result {
-    tried.worth == worth_of(offers.proposal(state, tried.partner, name, today))
+    tried.worth == worth_of(matching.proposal(state, tried.partner, name, today))
   }
 
-  sender = offers.trader(state, name, today)
+  sender = matching.trader(state, name, today)
   partners.map(partner => {
-    proposal = bundles.propose(offers.trader(state, partner, today), sender)
+    proposal = bundles.propose(matching.trader(state, partner, today), sender)
     Try { partner, worth: proposal.map(((gets, gives)) => min(gets.worth, gives.worth)) }
   })
 }
