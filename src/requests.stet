@@ -11,24 +11,12 @@ import ./state { State }
 // counts against the SEEK, so that nobody can probe another's notes by trying one plan after
 // another.
 pub fn ask(edit state: State, name: Name, partner: Name, today: time.Date) {
-  // When both have asked, the offer is the one that `propose` makes, so all its claims apply.
+  // A new TRADE that finds its partner waiting gets the offer that `propose` makes, so all of that
+  // function's claims apply.
   claim if succeeds
-      and (old state).is_asking(partner, name)
-      and not (old state).is_asking(name, partner) {
-    promises.saves_proposal(
-      old state,
-      state,
-      partner,
-      name,
-      matching.proposal(old state, partner, name, today),
-    )
-  }
-
-  // The same goes for a seeker who isn't passed over.
-  claim if succeeds
-      and (old state).invites(partner, name)
-      and room.has_room_for(old state, partner, name)
-      and not (old state).is_asking(name, partner) {
+      and not (old state).is_asking(name, partner)
+      and ((old state).is_asking(partner, name)
+        or ((old state).invites(partner, name) and room.has_room_for(old state, partner, name))) {
     promises.saves_proposal(
       old state,
       state,
@@ -71,11 +59,21 @@ pub fn ask(edit state: State, name: Name, partner: Name, today: time.Date) {
   if room.has_had_share(received, partner) { fail Refusal.partner_full }
   if state.skipper(name).standing == :asking(partner) { return }
 
-  if state.skipper(partner).standing == :asking(name) or can_be_tried(state, partner, name) {
+  if is_waiting_for(state, partner, name) {
     matching.try_pair(edit state, partner, name, today)
   } else {
     state.set_standing(name, :asking(partner))
   }
+}
+
+// A TRADE from `asker` would be tried with the skipper at once.
+fn is_waiting_for(state: State, name: Name, asker: Name) -> Bool {
+  // A request by name was checked for room when it was made, and nobody receives a note while they
+  // wait. Only one that was saved before there was a limit can be over it, and that one is honored.
+  if state.skipper(name).standing == :asking(asker) { return true }
+
+  // A SEEK named nobody, so its room for this partner hasn't been checked yet.
+  can_be_tried(state, name, asker)
 }
 
 // Refuses a skipper who can't make a request of anyone. Returns the notes that they have received,
