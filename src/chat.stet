@@ -12,7 +12,7 @@ pub fn say(edit state: State, name: Name, partner: Name, line: Line, now: Moment
   claim promises.messages_follow_trades(old state, state)
 
   // Once two have traded, only a full chat refuses a message, and otherwise both have it.
-  claim if (old state).have_traded(name, partner) { succeeds or fails Refusal.chat_full }
+  claim if (old state).has_open_chat(name, partner) { succeeds or fails Refusal.chat_full }
 
   // Only a skipper's own messages can fill it for them.
   claim if fails Refusal.chat_full { (old state).has_said(name, partner, 1_000) }
@@ -49,7 +49,7 @@ pub fn history(state: State, name: Name, partner: Name) -> List<Message> {
     if state.chat_has(name, partner, message) { succeeds and result.has(message) }
   }
 
-  claim if state.have_traded(name, partner) { succeeds } else { fails or not result.is_empty() }
+  claim if state.has_open_chat(name, partner) { succeeds } else { fails or not result.is_empty() }
 
   messages = state.messages.all_with_key(it => it.chat, (name, partner)).values()
   if messages.is_empty() { check_open(state, name, partner) }
@@ -57,18 +57,19 @@ pub fn history(state: State, name: Name, partner: Name) -> List<Message> {
 }
 
 fn check_open(state: State, name: Name, partner: Name) {
-  claim succeeds == state.have_traded(name, partner)
+  claim succeeds == state.has_open_chat(name, partner)
   claim if fails Refusal(refusal) {
     refusal == if partner == name { :yourself } else { :no_chat }
   }
 
   if partner == name { fail Refusal.yourself }
-  if not is_open(state, name, partner) { fail Refusal.no_chat }
+  if not has_open_chat(state, name, partner) { fail Refusal.no_chat }
 }
 
-// Whatever passes one skipper's words to another has to ask this first.
-pub fn is_open(state: State, name: Name, partner: Name) -> Bool {
-  claim result == state.have_traded(name, partner)
+// Whatever passes one skipper's words to another has to ask this first. Claims say it with
+// `State.has_open_chat`.
+pub fn has_open_chat(state: State, name: Name, partner: Name) -> Bool {
+  claim result == state.has_open_chat(name, partner)
 
   partner != name and state.trades_released_to(name).any(id => state.trade(id).involves(partner))
 }

@@ -48,7 +48,7 @@ fn decline(edit state: State, name: Name, id: TradeId, why: Why) -> Text {
   partner = state.trade(id).terms_for(name).partner
   (partners_standing, reply): (Standing, Text) = match why {
     :unsaid => (:ended(name, :declined), "OK")
-    :given(reason) if chat.is_open(state, name, partner) => (:turned_down(name, reason), "OK")
+    :given(reason) if chat.has_open_chat(state, name, partner) => (:turned_down(name, reason), "OK")
     :given(_) | :unfit => (:ended(name, :declined), "OK untold")
   }
 

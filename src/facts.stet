@@ -2,7 +2,10 @@
 // and helpers that the commands use. promises.stet has what they say of a change.
 part of state
 
-// A proof's text may be too long to be a key.
+// The skipper's row, or none if they have none. For any real name that's just
+// `@skippers.row(name)`. But a text in a proof can be of any length, while a running program's has
+// at most `Size.max_items()` bytes. A longer one can't be a table's key, so this says outright that
+// it has no row, and a claim about "every name" needs no exception for it.
 pub spec fn State.row_of(self, name: Name) -> Skipper? {
   if name.size <= Size.max_items() { @skippers.row(name) } else { none }
 }
@@ -88,14 +91,6 @@ pub spec fn State.is_fit_to_release(self, trade: Trade, giver: Name) -> Bool {
   }
 }
 
-pub spec fn State.have_traded(self, name: Name, partner: Name) -> Bool {
-  any id: TradeId {
-    @trades.row(id) is some(trade)
-      and trade.is_released_to(name)
-      and trade.partner_of(name) == partner
-  }
-}
-
 // The skipper's copy of their chat with the partner has the message.
 pub spec fn State.chat_has(self, name: Name, partner: Name, message: Message) -> Bool {
   ((message.sender == name and message.receiver == partner)
@@ -121,15 +116,11 @@ pub spec fn State.is_asking(self, name: Name, partner: Name) -> Bool {
 
 pub spec fn State.is_seeking(self, name: Name) -> Bool { @row_of(name)?.standing is some(:seeking) }
 
+// The sizes are tested for the same reason as in `row_of`.
 pub spec fn State.has_bar(self, name: Name, other: Name) -> Bool {
   name.size <= Size.max_items()
     and other.size <= Size.max_items()
     and @bars.row((name, other)) is not none
-}
-
-// The skipper is asking for the partner, or has a SEEK that hasn't excepted or missed them.
-pub spec fn State.invites(self, name: Name, partner: Name) -> Bool {
-  @is_asking(name, partner) or (@is_seeking(name) and not @has_bar(name, partner))
 }
 
 // The skipper stands at the reason that the decliner gave.
@@ -159,4 +150,29 @@ pub spec fn State.is_settled(self, name: Name, fleet: [Name]) -> Bool {
     and every id: TradeId {
       if @is_in_offer(name, id) { fleet.has(name) }
     }
+}
+
+// ## Facts that the code works out too
+// Each of these has a twin of the same name in the code, which claims to give the same answer. Keep
+// them apart, so that one slip can't change both.
+
+// The skipper is asking for the partner, or has a SEEK that hasn't excepted or missed them. Its
+// twin is `requests.invites`.
+pub spec fn State.invites(self, name: Name, partner: Name) -> Bool {
+  @is_asking(name, partner) or (@is_seeking(name) and not @has_bar(name, partner))
+}
+
+// The two have a released trade that hasn't been deleted. Its twin is `chat.has_open_chat`.
+pub spec fn State.has_open_chat(self, name: Name, partner: Name) -> Bool {
+  any id: TradeId {
+    @trades.row(id) is some(trade)
+      and trade.is_released_to(name)
+      and trade.partner_of(name) == partner
+  }
+}
+
+// The skipper holds fewer than 1,000 notes that they received from the partner. Its twin is
+// `room.has_room_for`. A count needs a list, so this one fact does share a helper with the code.
+pub spec fn State.has_room_for(self, name: Name, partner: Name) -> Bool {
+  @notes_received_by(name).count(note => note.author == partner) < 1_000
 }

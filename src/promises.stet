@@ -136,7 +136,7 @@ pub proof fn stays_valid(before: State, after: State, today: time.Date) {
 pub spec fn messages_follow_trades(before: State, after: State) -> Bool {
   every key: (Name, MessageId) {
     if after.messages.row(key) is some(message) and before.messages.row(key) != some(message) {
-      before.have_traded(message.sender, message.receiver)
+      before.has_open_chat(message.sender, message.receiver)
         and (key.0 == message.sender or key.0 == message.receiver)
     }
   }
@@ -156,7 +156,7 @@ pub spec fn reasons_follow_trades(before: State, after: State) -> Bool {
   every name: Name {
     if adds_reason(before, after, name)
         and after.row_of(name)?.standing is some(:turned_down(decliner, _)) {
-      before.have_traded(decliner, name)
+      before.has_open_chat(decliner, name)
     }
   }
 }
@@ -170,7 +170,7 @@ pub spec fn declines(before: State, after: State, name: Name, id: TradeId, why: 
   partner = offer.partner_of(name)
   after.trades.row(id) is none
     and is_plainly_declined(after, name, partner)
-    and if why is :given(reason) and before.have_traded(name, partner) {
+    and if why is :given(reason) and before.has_open_chat(name, partner) {
       after.is_told(partner, name, reason)
     } else {
       is_plainly_declined(after, partner, name)

@@ -16,7 +16,7 @@ pub fn ask(edit state: State, name: Name, partner: Name, today: time.Date) {
   claim if succeeds
       and not (old state).is_asking(name, partner)
       and ((old state).is_asking(partner, name)
-        or ((old state).invites(partner, name) and room.has_room_for(old state, partner, name))) {
+        or ((old state).invites(partner, name) and (old state).has_room_for(partner, name))) {
     promises.saves_proposal(
       old state,
       state,
@@ -35,7 +35,7 @@ pub fn ask(edit state: State, name: Name, partner: Name, today: time.Date) {
 
   // A new one that isn't passed over never just waits, so a miss always counts.
   claim if succeeds
-      and room.has_room_for(old state, partner, name)
+      and (old state).has_room_for(partner, name)
       and not (old state).is_asking(name, partner) {
     not state.invites(partner, name)
   }
@@ -56,7 +56,7 @@ pub fn ask(edit state: State, name: Name, partner: Name, today: time.Date) {
 
   if partner == name { fail Refusal.yourself }
   received = check_may_ask(state, name)
-  if room.has_had_share(received, partner) { fail Refusal.partner_full }
+  if not room.has_room_for(received, partner) { fail Refusal.partner_full }
   if state.skipper(name).standing == :asking(partner) { return }
 
   if is_waiting_for(state, partner, name) {
@@ -89,7 +89,18 @@ pub fn check_may_ask(state: State, name: Name) -> List<Note> {
 
 // The skipper's request is open to the partner, and they have room for more of the partner's notes.
 pub fn can_be_tried(state: State, name: Name, partner: Name) -> Bool {
-  claim result == (state.invites(name, partner) and room.has_room_for(state, name, partner))
+  claim result == (state.invites(name, partner) and state.has_room_for(name, partner))
 
-  state.welcomes(name, partner) and not room.has_had_share(state.notes_received_by(name), partner)
+  invites(state, name, partner) and room.has_room_for(state.notes_received_by(name), partner)
+}
+
+// The skipper has a request that the partner can take up. Claims say this with `State.invites`.
+fn invites(state: State, name: Name, partner: Name) -> Bool {
+  claim result == state.invites(name, partner)
+
+  match state.skipper(name).standing {
+    :asking(asked) => asked == partner
+    :seeking => not state.bars.has((name, partner))
+    :idle | :offered(_) | :traded(_, _) | :ended(_, _) | :turned_down(_, _) => false
+  }
 }

@@ -11,11 +11,13 @@ const max_received_per_partner = 1_000
 
 pub fn is_full(received: [Note]) -> Bool { received.size >= max_received_notes }
 
-// The partner has used up their share of the room of whoever received these notes.
-pub fn has_had_share(received: [Note], partner: Name) -> Bool {
-  received.count(note => note.author == partner) >= max_received_per_partner
-}
+// The partner hasn't used up their share. Claims say this with `State.has_room_for`.
+pub fn has_room_for(received: [Note], partner: Name) -> Bool {
+  claim every state: State {
+    every name: Name {
+      if received == state.notes_received_by(name) { result == state.has_room_for(name, partner) }
+    }
+  }
 
-pub spec fn has_room_for(state: State, name: Name, partner: Name) -> Bool {
-  state.notes_received_by(name).count(note => note.author == partner) < 1_000
+  received.count(note => note.author == partner) < max_received_per_partner
 }

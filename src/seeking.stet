@@ -101,8 +101,8 @@ spec fn is_tried(state: State, name: Name, excepted: [Name], other: Name) -> Boo
   other != name
     and not excepted.has(other)
     and state.invites(other, name)
-    and room.has_room_for(state, name, other)
-    and room.has_room_for(state, other, name)
+    and state.has_room_for(name, other)
+    and state.has_room_for(other, name)
 }
 
 // The worth of the smaller bundle, or none if there's no even trade.
@@ -172,7 +172,7 @@ fn candidates(state: State, name: Name, excepted: [Name], received: [Note]) -> L
     other != name
       and not excepted.has(other)
       and requests.can_be_tried(state, other, name)
-      and not room.has_had_share(received, other)
+      and room.has_room_for(received, other)
   })
 }
 

@@ -154,17 +154,6 @@ pub fn State.askers_of(self, name: Name) -> List<Name> {
   @skippers.all_with_key(it => it.asking, name).keys()
 }
 
-// The skipper has a request that the partner can take up.
-pub fn State.welcomes(self, name: Name, partner: Name) -> Bool {
-  claim result == @invites(name, partner)
-
-  match @skipper(name).standing {
-    :asking(asked) => asked == partner
-    :seeking => not @bars.has((name, partner))
-    :idle | :offered(_) | :traded(_, _) | :ended(_, _) | :turned_down(_, _) => false
-  }
-}
-
 pub fn State.clear_bars(edit self, name: Name) {
   claim every key: (Name, Name) {
     @bars.row(key) == if key.0 == name { none } else { (old self).bars.row(key) }
