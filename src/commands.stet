@@ -58,12 +58,8 @@ pub fn run(edit state: State, fleet: [Name], name: Name, command: Command, now: 
     succeeds and state.trades.row(id) is some(trade) and trade.is_accepted_by(name)
   }
 
-  // A CANCEL that gets OK leaves them in no offer, so an earlier ACCEPT can release nothing.
-  claim if succeeds and command is :cancel(_) and (old state).standings_match_offers() {
-    every id: TradeId { not state.is_in_offer(name, id) }
-  }
-
-  // With any reason or none, it always declines the offer that they're in, and releases nothing.
+  // **Declining.** With any reason or none, a CANCEL deletes the offer that its sender is in. It
+  // adds and releases no trade, so it leaves them in no offer for an earlier ACCEPT to release.
   claim every id: TradeId {
     if command is :cancel(why)
         and (old state).standings_match_offers()
@@ -74,20 +70,19 @@ pub fn run(edit state: State, fleet: [Name], name: Name, command: Command, now: 
 
   claim if command is :cancel(_) { promises.only_removes_trades(old state, state) }
 
-  // **Reasons.** A skipper comes to stand at a reason only by their partner's CANCEL of their
-  // offer.
+  // Its reply says `untold` just when it declines an offer and drops the reason.
+  claim if succeeds and command is :cancel(why) and (old state).standings_match_offers() {
+    is_dropped = why is not :unsaid and promises.adds_no_reason(old state, state)
+    result == if is_dropped and not (old state).is_free(name) { "OK untold" } else { "OK" }
+  }
+
+  // Nothing but their partner's CANCEL of their offer brings a skipper to stand at a reason.
   claim every other: Name {
     if (old state).standings_match_offers() and promises.adds_reason(old state, state, other) {
       command is :cancel(:given(reason))
         and state.is_told(other, name, reason)
         and (old state).share_an_offer(name, other)
     }
-  }
-
-  // A CANCEL's reply says `untold` just when it declines an offer and drops the reason.
-  claim if succeeds and command is :cancel(why) and (old state).standings_match_offers() {
-    is_dropped = why is not :unsaid and promises.adds_no_reason(old state, state)
-    result == if is_dropped and not (old state).is_free(name) { "OK untold" } else { "OK" }
   }
 
   // **Private notes.** A note is saved as it was marked, and only its author's SHARE or DROP undoes
@@ -107,6 +102,7 @@ pub fn run(edit state: State, fleet: [Name], name: Name, command: Command, now: 
     state.waits_only_within(fleet) and promises.releases_only_within(old state, state, fleet)
   }
 
+  // `State.rules` asks these of every change that is saved.
   claim promises.messages_follow_trades(old state, state)
   claim if (old state).standings_match_offers() { promises.reasons_follow_trades(old state, state) }
   claim if succeeds and (old state).standings_match_offers() {

@@ -44,6 +44,26 @@ pub spec fn saves_proposal(
   }
 }
 
+// No trade is added, accepted or released.
+pub spec fn only_removes_trades(before: State, after: State) -> Bool {
+  every id: TradeId {
+    after.trades.row(id) is none or after.trades.row(id) == before.trades.row(id)
+  }
+}
+
+// The trades are the same, except that the skipper's offer, if they had one, is gone.
+pub spec fn only_ends_offer(before: State, after: State, name: Name) -> Bool {
+  every id: TradeId {
+    after.trades.row(id) == if before.is_in_offer(name, id) { none } else { before.trades.row(id) }
+  }
+}
+
+// The trades are the same, and standings that matched them still do.
+pub spec fn has_same_offers(before: State, after: State) -> Bool {
+  identical(after.trades, before.trades)
+    and (after.standings_match_offers() or not before.standings_match_offers())
+}
+
 // ## Between an offer and its release
 
 pub proof fn a_new_state_is_valid() { claim State().is_valid() }
@@ -187,6 +207,10 @@ pub spec fn adds_reason(before: State, after: State, name: Name) -> Bool {
     and after.row_of(name)?.standing != before.row_of(name)?.standing
 }
 
+pub spec fn adds_no_reason(before: State, after: State) -> Bool {
+  every name: Name { not adds_reason(before, after, name) }
+}
+
 // ## Skippers who have left
 
 pub spec fn releases_only_within(before: State, after: State, fleet: [Name]) -> Bool {
@@ -238,11 +262,21 @@ pub spec fn only_edits_logbook(before: State, after: State, name: Name) -> Bool 
     }
 }
 
+pub spec fn has_same_plans(before: State, after: State) -> Bool {
+  every name: Name { after.row_of(name)?.plan == before.row_of(name)?.plan }
+}
+
 // The change records that `who` accepts the trade.
 pub spec fn adds_acceptance(before: State, after: State, id: TradeId, who: Name) -> Bool {
   after.trades.row(id) is some(trade)
     and trade.is_accepted_by(who)
     and not (before.trades.row(id) is some(was) and was.is_accepted_by(who))
+}
+
+pub spec fn adds_no_acceptance(before: State, after: State) -> Bool {
+  every id: TradeId {
+    every who: Name { not adds_acceptance(before, after, id, who) }
+  }
 }
 
 // The skipper has no new request, and any SEEK of theirs has lost no exception or miss.
@@ -251,6 +285,10 @@ pub spec fn asks_no_more(before: State, after: State, name: Name) -> Bool {
     (before.is_asking(name, partner) or not after.is_asking(name, partner))
       and (before.invites(name, partner) or not after.invites(name, partner))
   }
+}
+
+pub spec fn adds_no_request(before: State, after: State) -> Bool {
+  every name: Name { asks_no_more(before, after, name) }
 }
 
 // Nobody else is made to ask for a trade, and an offer is made only to someone who was inviting it.

@@ -1,21 +1,5 @@
-// Steps toward the promises: what each part of a change leaves alone, and why an offer stays fit.
+// The lemmas behind `stays_valid`, which show why an offer stays fit to release.
 part of promises
-
-// The trades are the same, except that the skipper's offer, if they had one, is gone.
-pub spec fn only_ends_offer(before: State, after: State, name: Name) -> Bool {
-  every id: TradeId {
-    after.trades.row(id) == if before.is_in_offer(name, id) { none } else { before.trades.row(id) }
-  }
-}
-
-pub spec fn has_same_plans(before: State, after: State) -> Bool {
-  every name: Name { after.row_of(name)?.plan == before.row_of(name)?.plan }
-}
-
-pub spec fn has_same_offers(before: State, after: State) -> Bool {
-  identical(after.trades, before.trades)
-    and (after.standings_match_offers() or not before.standings_match_offers())
-}
 
 proof fn offers_stay_fit(before: State, after: State, today: time.Date) {
   require before.is_valid(), is_orderly(before, after, today)
@@ -52,25 +36,5 @@ proof fn holds_no_more(before: State, after: State, name: Name, id: TradeId) {
 
   claim every haul: Haul {
     if after.keeps_private(name, haul) { before.keeps_private(name, haul) }
-  }
-}
-
-pub spec fn adds_no_request(before: State, after: State) -> Bool {
-  every name: Name { asks_no_more(before, after, name) }
-}
-
-pub spec fn adds_no_reason(before: State, after: State) -> Bool {
-  every name: Name { not adds_reason(before, after, name) }
-}
-
-pub spec fn only_removes_trades(before: State, after: State) -> Bool {
-  every id: TradeId {
-    after.trades.row(id) is none or after.trades.row(id) == before.trades.row(id)
-  }
-}
-
-pub spec fn adds_no_acceptance(before: State, after: State) -> Bool {
-  every id: TradeId {
-    every who: Name { not adds_acceptance(before, after, id, who) }
   }
 }
