@@ -1,4 +1,6 @@
-// The chat between two skippers, which their first released trade opens.
+// The chat between two skippers. A released trade opens it, and it closes when their last one is
+// deleted. A closed chat takes no message or reason, but what it has can be read until that
+// expires.
 import ./messages { Line, Message, MessageId }
 import ./notes { Name }
 import ./promises

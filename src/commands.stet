@@ -1,4 +1,4 @@
-// The requests that write. Each edits a draft of the State, which is discarded if it's refused.
+// The commands, which write. Each edits a draft of the State, which is discarded if it's refused.
 import time
 import ./chat
 import ./declining

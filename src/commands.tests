@@ -3,7 +3,7 @@ import ./bench { Bench }
 import ./samples { level_note }
 import ./scenes { send, sign_in, token, with_server }
 
-test "a refused request is told why" {
+test "a refused line is told why" {
   var bench = Bench {}
   for (line, reason) in [
     ("", "unknown"),

@@ -14,7 +14,8 @@ pub data Bookmark {
   last_message_id: MessageId,
 }
 
-// The asker's turn tells a new request from one that was announced before.
+// A TRADE that's waiting for this skipper. The asker's turn tells a new one from one that was
+// announced before.
 data Request { asker: Name, turn: Int }
 
 pub fn bookmark(state: State, name: Name) -> Bookmark {

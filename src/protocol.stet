@@ -1,4 +1,4 @@
-// Parses a line into a request. README.md lists the commands.
+// Parses a line into an instruction. README.md lists the commands.
 import time
 import ./areas { Area }
 import ./messages { Line, Reason }
@@ -7,7 +7,8 @@ import ./plans { Plan }
 import ./refusal { Refusal }
 import ./trades { TradeId }
 
-pub type Request = query(Query) | command(Command) | quit
+// A query only reads, and a command may change what is saved.
+pub type Instruction = query(Query) | command(Command) | quit
 
 pub type Query = help | notes | plan | status | trades | read(TradeId) | chat(Name)
 
@@ -56,7 +57,7 @@ pub fn parse_login(line: [u8]) -> Text? {
   if verb.equals_no_case_ascii("LOGIN") { token } else { none }
 }
 
-pub fn parse(line: [u8]) -> Request {
+pub fn parse(line: [u8]) -> Instruction {
   // This comes before any refusal, since an offer that isn't declined may be released.
   if line.words().first() is some(first) and first.equals_no_case_ascii("CANCEL") {
     return :command(:cancel(parse_why(line.trim()[first.size..].trim())))
@@ -93,7 +94,7 @@ pub fn parse(line: [u8]) -> Request {
   }
 }
 
-fn logbook(change: LogbookEdit) -> Request { :command(:logbook(change)) }
+fn logbook(change: LogbookEdit) -> Instruction { :command(:logbook(change)) }
 
 fn is_verb(word: Str) -> Bool { usages.any(usage => usage.cut(' ').0 == word) }
 

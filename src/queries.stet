@@ -1,4 +1,4 @@
-// The requests that only read.
+// The queries, which only read.
 import ./chat
 import ./messages { Message }
 import ./notes { Name, Note }

@@ -1,4 +1,4 @@
-// Why a request was refused. The client gets "ERR", the case's name and its advice.
+// Why a line was refused. The client gets "ERR", the case's name and its advice.
 pub table Refusal | advice: Str {
   login           | "begin with LOGIN and your token"
   connections     | "you have too many connections open, so close one"

@@ -1,4 +1,5 @@
-// TRADE, which is a request by name, and what it has in common with SEEK.
+// A request is a TRADE or a SEEK that waits for an offer. This has TRADE, which asks for one
+// skipper by name, and what it has in common with SEEK.
 import time
 import ./matching
 import ./notes { Name, Note }

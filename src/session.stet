@@ -47,7 +47,7 @@ pub fn handle_connection(edit connection: listener.Connection, fleet: config.Tok
       fail listener.EndReason.aborted
     }
 
-    connection.mark_idle()  // A shutdown doesn't wait for a connection that is between requests.
+    connection.mark_idle()  // A shutdown doesn't wait for a connection that is between lines.
     line = connection.read_line_or(max_line_size, watch.key, () => watch.is_due()) else continue
     reply = respond(names, name, line) else return connection.send("OK\n")
     connection.send("{reply}\n")

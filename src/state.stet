@@ -46,7 +46,8 @@ pub SkipperIndexes is store.Indexes<Name, Skipper> {
   }
 }
 
-// Why a SEEK passes over another skipper.
+// Why a SEEK passes over another skipper. Nothing ever tells the two apart, since all that counts
+// is whether there is a bar. Both stay because saved data has them.
 pub type Bar = excepted | missed
 
 pub data TradeIndexes { released_to: store.Index<Name> }
