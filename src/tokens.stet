@@ -7,6 +7,9 @@ import ./notes { Name }
 import ./protocol
 import ./session
 
+// A token has to fit on its LOGIN line.
+const max_token_size = session.max_line_size - "LOGIN ".size
+
 pub fn read() -> config.Tokens {
   // The library keeps only the tokens' hashes, and doesn't say whose token it refuses. So they're
   // checked here first. A name that isn't one word may have a token in it, and is never shown.
@@ -14,7 +17,7 @@ pub fn read() -> config.Tokens {
     if notes.is_name(name) and not can_be_sent(token) {
       fail config.exit_error(
         2,
-        "the token for {name} in TOKENS has to be one word of at most 506 bytes. Is a comma missing?",
+        "the token for {name} in TOKENS has to be one word of at most {max_token_size} bytes. Is a comma missing?",
       )
     }
   }
@@ -28,8 +31,7 @@ pub fn read() -> config.Tokens {
 }
 
 fn can_be_sent(token: Text) -> Bool {
-  line = "LOGIN {token}"
-  line.size <= session.max_line_size and protocol.parse_login(line) == token
+  token.size <= max_token_size and protocol.parse_login("LOGIN {token}") == token
 }
 
 // TOKENS is `name:token,…`, or a JSON object from tokens to names. What is neither gives no pair,
