@@ -61,9 +61,7 @@ pub fn sweep(edit state: State, name: Name, today: time.Date) {
   if state.skipper(name).standing is not :seeking { state.clear_bars(name) }
   forget_notes(edit state, name, today)
   forget_trades(edit state, name, today)
-  for (key, message) in state.messages.all().under(name).to_list() {
-    if is_forgotten(time.date(message.sent_at), today) { state.messages.remove(key) }
-  }
+  forget_messages(edit state, name, today)
 }
 
 pub spec fn only_forgets_old_notes(before: State, after: State, today: time.Date) -> Bool {
@@ -94,6 +92,15 @@ fn forget_trades(edit state: State, name: Name, today: time.Date) {
 
   for id in state.trades_released_to(name) {
     if is_forgotten(state.trade(id).date, today) { state.trades.remove(id) }
+  }
+}
+
+fn forget_messages(edit state: State, name: Name, today: time.Date) {
+  claim promises.messages_are_kept(old state, state, today)
+  claim promises.messages_follow_trades(old state, state)
+
+  for (key, message) in state.messages.all().under(name).to_list() {
+    if is_forgotten(time.date(message.sent_at), today) { state.messages.remove(key) }
   }
 }
 
